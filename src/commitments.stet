@@ -1,0 +1,52 @@
+// The money. Every amount that's been promised or received belongs to exactly one commitment, which
+// is what keeps it from being counted twice.
+
+pub type Money = Decimal(2)
+pub type Amount = Money where it >= 0
+
+// Whether the money is a donor's own giving, or an employer's match of it.
+pub type Source = donor | employer_match
+
+// Cash that has arrived.
+pub data Payment { amount: Amount }
+
+// A promise, and the cash that has been paid on it. Cash that nobody promised, such as an outright
+// gift, is a commitment with one payment and a promise of 0.
+pub data Commitment { source: Source, promised: Amount, payments: List<Payment> }
+
+pub fn Commitment.received(self) -> Amount {
+  claim result.units == @payments.sum(payment => payment.amount.units)
+
+  @payments.sum(payment => payment.amount)
+}
+
+// Paying too much on one promise doesn't settle any other.
+pub fn Commitment.outstanding(self) -> Amount { max(@promised - @received(), 0) }
+
+pub data Totals { received: Amount, outstanding: Amount }
+
+pub fn Totals.committed(self) -> Amount { @received + @outstanding }
+
+pub fn totals(commitments: [Commitment]) -> Totals {
+  // Each payment is counted once, and each commitment is worth the larger of its promise and its
+  // cash.
+  claim result.received.units == commitments.sum(each => cents_paid(each))
+  claim result.received.units + result.outstanding.units
+    == commitments.sum(each => cents_committed(each))
+
+  var sums = Totals { received: 0, outstanding: 0 }
+  for commitment in commitments {
+    sums.received += commitment.received()
+    sums.outstanding += commitment.outstanding()
+  }
+
+  sums
+}
+
+pub spec fn cents_paid(commitment: Commitment) -> Int {
+  commitment.payments.sum(payment => payment.amount.units)
+}
+
+pub spec fn cents_committed(commitment: Commitment) -> Int {
+  max(commitment.promised.units, cents_paid(commitment))
+}
