@@ -1,0 +1,82 @@
+// Who the donors are, and which household each belongs to.
+import csv
+import unicode
+import ./sheet { Problem, Required }
+
+pub const households_file = "households.csv"
+pub const donors_file = "donors.csv"
+
+pub type DonorId = index of Directory.donors
+pub type PartyId = index of Directory.parties
+
+// `sort_key` puts lists in alphabetical order.
+pub data Name { text: Text, sort_key: Text }
+
+// A person or an organization.
+pub data Donor { id: Text, name: Name, party: PartyId }
+
+// Those who are recognized together: a household, or an organization that belongs to none. A person
+// who belongs to none is a household of one.
+pub data Party { id: Text, name: Name, is_household: Bool }
+
+pub type Directory {
+  pub readonly donors: List<Donor> = [],
+  pub readonly parties: List<Party> = [],
+  donor_positions: Map<Text, Size>,
+}
+
+pub fn Directory.find_donor(self, id: Str) -> DonorId? {
+  DonorId.at(@donors, try @donor_positions.get(id))
+}
+
+type DonorKind = person | organization
+data HouseholdRow { id: Required, name: Required, sort_as: Text? }
+data DonorRow { id: DonorCode, name: Required, kind: DonorKind, household: Text?, sort_as: Text? }
+
+// A record lists the donors who share it with semicolons between them.
+type DonorCode = Required where not it.has(';'), "can't contain a semicolon"
+
+HouseholdRow is csv.Csv
+DonorRow is csv.Csv
+
+pub fn read(households_text: Str, donors_text: Str) -> Directory {
+  households = sheet.read_rows<HouseholdRow>(households_file, households_text, ["sort_as"])
+  household_positions = sheet.positions_by_id(households_file, households, row => row.id)
+  donors = sheet.read_rows<DonorRow>(donors_file, donors_text, ["sort_as"])
+  var directory = Directory {
+    parties: households.map(row => {
+      Party { id: row.cells.id, name: name(row.cells.name, row.cells.sort_as), is_household: true }
+    }),
+    donor_positions: sheet.positions_by_id(donors_file, donors, row => row.id),
+  }
+
+  for row in donors {
+    donor = row.cells
+    donor_name = name(donor.name, donor.sort_as)
+    position = if donor.household is some(household) {
+      household_positions.get(household) else {
+        message = "there's no household {household} in {households_file}"
+        fail Problem { file: donors_file, line: row.line, message }
+      }
+    } else {
+      alone = Party { id: donor.id, name: donor_name, is_household: donor.kind is :person }
+      directory.parties.push(alone)
+      directory.parties.size - 1
+    }
+
+    party = PartyId.at(directory.parties, position)
+    directory.donors.push(Donor { id: donor.id, name: donor_name, party })
+  }
+
+  directory
+}
+
+// The key leaves out case and accents, so that Évora comes before Ewing.
+fn name(text: Str, sort_as: Str?) -> Name {
+  var sort_key = ""
+  for c in unicode.nfd(unicode.name_key(sort_as else text)).chars {
+    if unicode.category(c) is not :nonspacing_mark { sort_key.push_char(c) }
+  }
+
+  Name { text, sort_key }
+}

@@ -1,0 +1,46 @@
+const households = "id,name\nlee,Ann and Bo Lee\n"
+
+fn read_donors(rows: Str) -> Directory { read(households, "id,name,kind,household\n{rows}") }
+
+fn party_of(directory: Directory, id: Str) -> (Text, Bool) {
+  donor = directory.find_donor(id) else panic("the test has that donor")
+  party = directory.parties[directory.donors[donor].party]
+  (party.name.text, party.is_household)
+}
+
+fn refusal(rows: Str) -> Text {
+  _ = read_donors(rows) catch e { return "{e}" }
+  "accepted"
+}
+
+test "a donor is recognized with their household, or else alone" {
+  directory = read_donors("""
+    cy,Cy Dunn,person,
+    ann,Ann Lee,person,lee
+    acme,Acme,organization,
+    fund,Lee Family Fund,organization,lee
+    """)
+
+  expect party_of(directory, "ann") == ("Ann and Bo Lee", true)
+  expect party_of(directory, "fund") == ("Ann and Bo Lee", true)
+  expect party_of(directory, "cy") == ("Cy Dunn", true)
+  expect party_of(directory, "acme") == ("Acme", false)
+  expect directory.find_donor("lee") is none
+}
+
+test "names sort without their case or accents, or as sort_as says" {
+  expect name("Évora", none).sort_key < name("ewing", none).sort_key
+  expect name("Zoe Abel", "Abel, Zoe").sort_key < name("Al Best", "Best, Al").sort_key
+}
+
+test "a mistake in a membership is refused" {
+  expect refusal("ann,Ann,person,li")
+    == "donors.csv, line 2: there's no household li in households.csv"
+  expect refusal("ann,Ann,person,lee\nann,Ann,person,")
+    == "donors.csv, line 3: the id ann is already used on line 2"
+  expect refusal("a;b,Ann,person,") == "donors.csv, line 2: id: can't contain a semicolon"
+  expect refusal(",Ann,person,") == "donors.csv, line 2: id: can't be blank"
+  expect refusal("ann,Ann,pet,")
+    == "donors.csv, line 2: kind: must be one of the allowed values (person, organization)"
+  expect read("id,name\nh,A\nh,B", "id,name,kind,household") fails Problem { line: 3, .. }
+}

@@ -1,0 +1,74 @@
+// Reads a CSV file as a spreadsheet exports it, and keeps each row's line for messages.
+import csv
+import unicode
+
+// A mistake in one of the input files.
+pub data Problem { file: Text, line: Int?, message: Text }
+
+pub Problem is Shown {
+  fn text(self) -> Text {
+    if @line is some(line) { "{@file}, line {line}: {@message}" } else { "{@file}: {@message}" }
+  }
+}
+
+pub data Row<T> { line: Int, cells: T }
+
+// Every column of T has to be there, unless it's in `optional_columns`. Otherwise a misspelled
+// heading such as "annonymous" would read as a column of blanks. Other columns are ignored.
+pub fn read_rows<T: csv.Csv + Owned>(
+  file: Str,
+  text: Str,
+  optional_columns: [Str] = [],
+) -> List<Row<T>> {
+  decode_rows<T>(file, text, optional_columns) catch e {
+    fail match e {
+      Problem(problem) => problem
+      csv.ParseError(syntax) => Problem {
+        file,
+        line: syntax.line,
+        message: "{syntax.kind.message()}",
+      }
+      csv.RecordError(cell) => {
+        hint = if cell.hint.is_empty() { "" } else { " ({cell.hint})" }
+        Problem { file, line: cell.line, message: "{cell.column}: {cell.message}{hint}" }
+      }
+    }
+  }
+}
+
+fn decode_rows<T: csv.Csv + Owned>(file: Str, text: Str, optional_columns: [Str]) -> List<Row<T>> {
+  var reader = csv.named_reader(text, ',')
+  reader.rename_columns(name => unicode.name_key(name))
+  for column in csv.column_names<T>() {
+    if not reader.names.has(column) and not optional_columns.has(column) {
+      fail Problem { file, line: none, message: "there's no column named {column}" }
+    }
+  }
+
+  options = csv.RecordOptions { allow_missing: optional_columns, trim_cells: true }
+  var rows = List<Row<T>>()
+  while reader.next() {
+    if reader.row.all(cell => cell.is_blank()) { continue }
+    rows.push(Row { line: reader.line, cells: reader.decode<T>(options) })
+  }
+
+  rows
+}
+
+pub type Required = Text where not it.is_empty(), "can't be blank"
+
+// Returns the position of the row that has each id, and refuses an id that's used twice.
+pub fn positions_by_id<T>(file: Str, rows: [Row<T>], id_of: fn(T) -> Text) -> Map<Text, Size> {
+  var positions = Map<Text, Size>()
+  for position, row in rows {
+    id = id_of(row.cells)
+    if positions.get(id) is some(earlier) {
+      message = "the id {id} is already used on line {rows[earlier].line}"
+      fail Problem { file, line: row.line, message }
+    }
+
+    positions[id] = position
+  }
+
+  positions
+}

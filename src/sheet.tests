@@ -1,0 +1,29 @@
+data Pet { id: Required, legs: Int, note: Text? }
+Pet is csv.Csv
+
+fn read_pets(text: Str) -> List<Row<Pet>> { read_rows<Pet>("pets.csv", text, ["note"]) }
+
+fn refusal(text: Str) -> Text {
+  _ = positions_by_id("pets.csv", read_pets(text), pet => pet.id) catch e { return "{e}" }
+  "accepted"
+}
+
+test "a spreadsheet's export is read, whatever its order, case, spaces and blank rows" {
+  expect read_pets("\u{feff}Legs, ID ,color,,\r\n4, rex ,red,,\r\n,,,,\r\n\r\n2,\"a, b\",,,\r\n")
+    == [
+      Row { line: 2, cells: Pet { id: "rex", legs: 4, note: none } },
+      Row { line: 5, cells: Pet { id: "a, b", legs: 2, note: none } },
+    ]
+}
+
+test "a mistake is refused with its file and line" {
+  expect refusal("") == "pets.csv: there's no column named id"
+  expect refusal("id,lgs\n") == "pets.csv: there's no column named legs"
+  expect refusal("id,legs\nrex,four") == "pets.csv, line 2: legs: must be a whole number"
+  expect refusal("id,legs\n ,4") == "pets.csv, line 2: id: can't be blank"
+  expect refusal("id,legs\n\"rex,4") == "pets.csv, line 2: a quote isn't closed"
+  expect refusal("id,legs\nrex,1,000")
+    == "pets.csv, line 2: a row has a different number of cells than the header"
+  expect refusal("id,legs\nrex,4\nrex,2")
+    == "pets.csv, line 3: the id rex is already used on line 2"
+}
