@@ -1,0 +1,51 @@
+const sample = """
+  \{
+    "name": "Annual Fund",
+    "starts": "2026-01-01",
+    "ends": "2026-12-31",
+    "goal": 2500.50,
+    "toward_goal": \{"pledges": "promised", "matches": "received"},
+    "recognition": \{"pledges": "received", "matches": "excluded"},
+    "tiers": [\{"name": "Friends", "minimum": 1}, \{"name": "Patrons", "minimum": 1000}]
+  }
+  """
+
+fn refusal(right: Str, wrong: Str) -> Text {
+  _ = read(sample.replace(right, wrong)) catch e { return "{e}" }
+  "accepted"
+}
+
+test "a policy is read" {
+  policy = read(sample)
+  expect policy.goal == 2500.50
+  expect policy.toward_goal == Counting { pledges: :promised, matches: :received }
+  expect policy.recognition == Counting { pledges: :received, matches: :excluded }
+  expect policy.tiers[1] == Tier { name: "Patrons", minimum: 1000 }
+}
+
+test "the appeal includes its first and last days" {
+  days = ["2025-12-31", "2026-01-01", "2026-12-31", "2027-01-01"]
+  covered = days.map(day => read(sample).covers(time.Date.read(day) else panic("that's a date")))
+  expect covered == [false, true, true, false]
+}
+
+test "a mistake in the policy is refused" {
+  expect refusal("2500.50", "0") == `policy.json: "goal": must be more than 0`
+  expect refusal("2500.50", "2500.505")
+    == `policy.json: "goal": must have at most 2 digits after the point`
+  expect refusal("2026-12-31", "2025-12-31") == "policy.json: the appeal can't end before it starts"
+  expect refusal("2026-12-31", "2026-02-30")
+    == `policy.json: "ends": must be a date, such as 2026-01-02`
+  expect refusal(`"goal"`, `"gaol"`)
+    == "policy.json: line 5: gaol isn't allowed here. Did you mean goal?"
+  expect refusal("excluded", "sometimes")
+    == `policy.json: "recognition.matches": must be promised, received or excluded`
+  expect refusal("1000}]", "1000}")
+    == "policy.json: must be JSON, but has a syntax error at line 9, column 1"
+}
+
+test "two tiers can't tie" {
+  tied = `policy.json: "tiers": can't have two with the same name or the same minimum`
+  expect refusal("1000", "1") == tied
+  expect refusal("Patrons", "Friends") == tied
+}
