@@ -1,0 +1,128 @@
+// Reads the linked records of giving, and refuses any that don't fit together.
+import csv
+import time
+import ./commitments { Money }
+import ./directory { Directory, DonorId, donors_file }
+import ./policy { Positive }
+import ./sheet { Problem, Required, Row }
+
+pub const file = "gifts.csv"
+
+pub table Kind | link_rule: Str {
+  gift         | "a gift has no link, and cash toward a pledge is a payment"
+  pledge       | "a pledge has no link"
+  payment      | "a payment links to a pledge or a match_pledge"
+  match_pledge | "a match_pledge links to a gift, a pledge or a payment on a pledge"
+  match        | "a match links to a gift, a pledge, a payment on a pledge or a match_pledge"
+}
+
+pub type RecordId = index of Records.all
+
+pub data Record {
+  id: Text,
+  line: Int,
+  date: time.Date,
+  kind: Kind,
+  donor: DonorId,
+  amount: Positive,
+  link: RecordId?,
+  shared_with: List<DonorId>,
+  is_anonymous: Bool,
+}
+
+// Only `read` makes these, so every link is one that `may_link` allows, and any sum of the amounts
+// fits in Money.
+pub type Records { pub readonly all: List<Record> }
+
+data GiftRow {
+  id: Required,
+  date: time.Date,
+  kind: Kind,
+  donor: Required,
+  amount: Positive,
+  link: Text?,
+  shared_with: Text,
+  anonymous: Text,
+}
+
+GiftRow is csv.Csv
+
+pub fn read(text: Str, directory: Directory) -> Records {
+  rows = sheet.read_rows<GiftRow>(file, text)
+  positions = sheet.positions_by_id(file, rows, row => row.id)
+  var records = Records { all: rows.map(row => unlinked_record(row, directory)) }
+
+  // A link may name a later row.
+  for position, row in rows {
+    link = row.cells.link else continue
+    target = positions.get(link) else fail problem(row.line, "there's no record {link} to link to")
+    records.all[position].link = RecordId.at(records.all, target)
+  }
+
+  records.check_links()
+  records.check_total()
+  records
+}
+
+fn problem(line: Int, message: Str) -> Problem { Problem { file, line, message } }
+
+fn unlinked_record(row: Row<GiftRow>, directory: Directory) -> Record {
+  cells = row.cells
+  sharers = cells.shared_with.split(';').map(id => id.trim()).filter(id => not id.is_empty())
+  Record {
+    id: cells.id,
+    line: row.line,
+    date: cells.date,
+    kind: cells.kind,
+    donor: known_donor(cells.donor, directory, row.line),
+    amount: cells.amount,
+    link: none,
+    shared_with: sharers.map(id => known_donor(id, directory, row.line)),
+    is_anonymous: yes_or_no(cells.anonymous.lower_ascii())
+      else fail problem(row.line, "anonymous: must be yes, no or blank"),
+  }
+}
+
+fn known_donor(id: Str, directory: Directory, line: Int) -> DonorId {
+  directory.find_donor(id) else fail problem(line, "there's no donor {id} in {donors_file}")
+}
+
+table yes_or_no(word: Str) -> Bool? {
+  "yes"      => true
+  "no" or "" => false
+  else       => none
+}
+
+// `beyond` is the kind of record that the target itself links to. A match is never matched, so
+// links can't run in a circle.
+table may_link(kind: Kind, target: Kind?, beyond: Kind?) -> Bool {
+  :gift or :pledge        | none                         | _             => true
+  :payment                | some(:pledge)                | _             => true
+  :payment or :match      | some(:match_pledge)          | _             => true
+  :match or :match_pledge | some(:gift) or some(:pledge) | _             => true
+  :match or :match_pledge | some(:payment)               | some(:pledge) => true
+  _                       | _                            | _             => false
+}
+
+fn Records.check_links(self) {
+  for record in @all {
+    target = record.link.map(link => @all[link].kind)
+    beyond = if record.link is some(link) {
+      @all[link].link.map(next => @all[next].kind)
+    } else {
+      none
+    }
+
+    if not may_link(record.kind, target, beyond) {
+      fail problem(record.line, record.kind.link_rule)
+    }
+  }
+}
+
+fn Records.check_total(self) {
+  var total: Money = 0
+  for record in @all {
+    total = total.checked_add(record.amount)
+      else fail problem(record.line, "the amounts are too large to add up")
+  }
+}

@@ -1,0 +1,71 @@
+import ./helpers { read_records }
+
+const pledge = "P,2026-02-01,pledge,ann,900,,,"
+const gift = "G,2026-02-01,gift,ann,100,,,"
+
+// Returns the line and the message.
+fn refusal(rows: [Str]) -> Text {
+  _ = read_records(rows) catch e { return "{e}".trim_prefix("gifts.csv, line ") }
+  "accepted"
+}
+
+test "a record is read, and may link to a later row" {
+  payment = read_records(["A,2026-03-01,payment,fund,300.5,P,bo; cy;,Yes", pledge]).all[0]
+  expect payment.amount == 300.50 and payment.is_anonymous
+  expect payment.link is some(link) and Int(link) == 1
+  expect Int(payment.donor) == 3 and payment.shared_with.map(donor => Int(donor)) == [1, 2]
+}
+
+test "an id that's unknown or used twice is refused" {
+  expect refusal([gift, gift]) == "3: the id G is already used on line 2"
+  expect refusal(["G,2026-02-01,gift,al,1,,,"]) == "2: there's no donor al in donors.csv"
+  expect refusal(["G,2026-02-01,gift,ann,1,,bo;al,"]) == "2: there's no donor al in donors.csv"
+  expect refusal(["A,2026-02-01,payment,ann,1,P,,"]) == "2: there's no record P to link to"
+}
+
+test "an amount is more than 0, in whole cents" {
+  amount = each("0", "-5", "1.005", "", "$5", `"1,000"`, "99999999999999999999")
+  expect refusal(["G,2026-02-01,gift,ann,{amount},,,"]).starts_with("2: amount: ")
+}
+
+test "amounts whose sum doesn't fit are refused" {
+  expect refusal(["H,2026-02-01,gift,ann,92233720368547758.07,,,", gift])
+    == "3: the amounts are too large to add up"
+}
+
+test "a doubt about anonymity is refused, and never read as a no" {
+  expect refusal(["G,2026-02-01,gift,ann,1,,,x"]) == "2: anonymous: must be yes, no or blank"
+  misspelled = "id,date,kind,donor,amount,link,shared_with,annonymous"
+  expect read(misspelled, helpers.sample_directory()) fails Problem {
+    message: "there's no column named anonymous",
+    ..,
+  }
+}
+
+test "each kind links only to what it can pay or match" {
+  targets = [
+    gift,
+    pledge,
+    "A,2026-03-01,payment,ann,1,P,,",
+    "MP,2026-03-01,match_pledge,fund,1,P,,",
+    "MA,2026-03-01,payment,fund,1,MP,,",
+    "M,2026-03-01,match,fund,1,G,,",
+  ]
+
+  kind = each(Kind.all)
+  link = each("", "G", "P", "A", "MP", "MA", "M", "X")
+  is_allowed = match kind {
+    :gift | :pledge => link == ""
+    :payment => link is "P" | "MP"
+    :match_pledge => link is "G" | "P" | "A"
+    :match => link is "G" | "P" | "A" | "MP"
+  }
+
+  answer = refusal(targets + ["X,2026-04-01,{kind.name},acme,1,{link},,"])
+  expect answer == if is_allowed { "accepted" } else { "8: {kind.link_rule}" }
+}
+
+test "links can't run in a circle" {
+  circle = ["A,2026-03-01,payment,ann,1,M,,", "M,2026-03-01,match_pledge,acme,1,A,,"]
+  expect refusal(circle) == "3: {Kind.match_pledge.link_rule}"
+}
