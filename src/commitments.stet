@@ -1,5 +1,7 @@
 // The money. Every amount that's been promised or received belongs to exactly one commitment, which
 // is what keeps it from being counted twice.
+import time
+import ./directory { DonorId }
 
 pub type Money = Decimal(2)
 pub type Amount = Money where it >= 0
@@ -8,11 +10,19 @@ pub type Amount = Money where it >= 0
 pub type Source = donor | employer_match
 
 // Cash that has arrived.
-pub data Payment { amount: Amount }
+pub data Payment { date: time.Date, payer: DonorId, amount: Amount }
 
 // A promise, and the cash that has been paid on it. Cash that nobody promised, such as an outright
 // gift, is a commitment with one payment and a promise of 0.
-pub data Commitment { source: Source, promised: Amount, payments: List<Payment> }
+pub data Commitment {
+  id: Text,
+  source: Source,
+  donor: DonorId,
+  // The date of the pledge or gift that began it all, which decides the appeal that it belongs to.
+  act_date: time.Date,
+  promised: Amount,
+  payments: List<Payment>,
+}
 
 pub fn Commitment.received(self) -> Amount {
   claim result.units == @payments.sum(payment => payment.amount.units)

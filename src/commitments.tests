@@ -1,5 +1,9 @@
+import ./helpers { day, donor }
+
 fn pledge(promised: Amount, paid: [Amount]) -> Commitment {
-  Commitment { source: :donor, promised, payments: paid.map(amount => Payment { amount }) }
+  date = day("2026-02-01")
+  payments = paid.map(amount => Payment { date, payer: donor("ann"), amount })
+  Commitment { id: "P", source: :donor, donor: donor("ann"), act_date: date, promised, payments }
 }
 
 test "payments turn a promise into cash, and the committed total stays the same" {

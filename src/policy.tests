@@ -1,3 +1,5 @@
+import ./helpers { day }
+
 const sample = """
   \{
     "name": "Annual Fund",
@@ -25,7 +27,7 @@ test "a policy is read" {
 
 test "the appeal includes its first and last days" {
   days = ["2025-12-31", "2026-01-01", "2026-12-31", "2027-01-01"]
-  covered = days.map(day => read(sample).covers(time.Date.read(day) else panic("that's a date")))
+  covered = days.map(text => read(sample).covers(day(text)))
   expect covered == [false, true, true, false]
 }
 

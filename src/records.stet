@@ -60,8 +60,27 @@ pub fn read(text: Str, directory: Directory) -> Records {
   }
 
   records.check_links()
+  records.check_promised_matches()
   records.check_total()
   records
+}
+
+// Returns the promise that this record pays toward, if any.
+pub fn Records.promise_paid_by(self, record: Record) -> RecordId? {
+  link = try record.link
+  if record.kind is :payment or @all[link].kind is :match_pledge { link } else { none }
+}
+
+// Returns the giving that this record begins a match of, if any.
+pub fn Records.matched_by(self, record: Record) -> RecordId? {
+  if @promise_paid_by(record) is none { record.link } else { none }
+}
+
+// Returns the pledge or gift that a record's links lead back to.
+pub fn Records.origin(self, id: RecordId) -> RecordId {
+  var current = id
+  while @all[current].link is some(link) { current = link }
+  current
 }
 
 fn problem(line: Int, message: Str) -> Problem { Problem { file, line, message } }
@@ -115,6 +134,44 @@ fn Records.check_links(self) {
 
     if not may_link(record.kind, target, beyond) {
       fail problem(record.line, record.kind.link_rule)
+    }
+  }
+}
+
+// An employer's promise to match some money, and a separate match of the same money, are probably
+// one match that was entered twice. A pledge and its payments are the same money.
+fn Records.check_promised_matches(self) {
+  var promises_on = Map<(DonorId, RecordId), RecordId>()
+  var promises_under = Map<(DonorId, RecordId), RecordId>()
+  for id: RecordId, record in @all {
+    if record.kind is :match_pledge and record.link is some(target) {
+      promises_on[(record.donor, target)] = id
+      promises_under[(record.donor, @origin(target))] = id
+    }
+  }
+
+  for id: RecordId, record in @all {
+    target = @matched_by(record) else continue
+    overlapping = [
+      promises_on.get((record.donor, target)),
+      promises_on.get((record.donor, @origin(target))),
+      promises_under.get((record.donor, target)),
+    ]
+
+    for found in overlapping {
+      if found is some(other) and other != id {
+        promise = @all[other].id
+        advice = if record.kind is :match {
+          "link this match to {promise}"
+        } else {
+          "merge the two"
+        }
+
+        fail problem(
+          record.line,
+          "this employer already promised a match in {promise}, so {advice}",
+        )
+      }
     }
   }
 }

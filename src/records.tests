@@ -69,3 +69,22 @@ test "links can't run in a circle" {
   circle = ["A,2026-03-01,payment,ann,1,M,,", "M,2026-03-01,match_pledge,acme,1,A,,"]
   expect refusal(circle) == "3: {Kind.match_pledge.link_rule}"
 }
+
+test "an employer's promised match can't be entered a second time" {
+  giving = [pledge, "A,2026-03-01,payment,ann,1,P,,", "B,2026-04-01,payment,ann,1,P,,"]
+  promised_on = each("P", "A")
+  kind = each("match", "match_pledge")
+  link = each("P", "A", "B")
+  employer = each("acme", "fund")
+  promise = "MP,2026-05-01,match_pledge,acme,1,{promised_on},,"
+  second = "M,2026-06-01,{kind},{employer},1,{link},,"
+  answer = refusal(giving + if each(true, false) { [promise, second] } else { [second, promise] })
+
+  is_other_money = promised_on == "A" and link == "B"
+  if employer == "fund" or is_other_money {
+    expect answer == "accepted"
+  } else {
+    expect answer.contains("this employer already promised a match in ")
+    expect answer.ends_with(if kind == "match" { "link this match to MP" } else { "merge the two" })
+  }
+}

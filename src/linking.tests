@@ -1,0 +1,32 @@
+import ./commitments { Totals, totals }
+import ./helpers { day, read_records }
+
+const one_generous_act = [
+  "P,2026-12-01,pledge,ann,5000,,bo,",
+  "A,2026-12-10,payment,ann,1000,P,,",
+  "B,2027-01-10,payment,bo,1000,P,,",
+  "C,2027-02-10,payment,ann,1000,P,,",
+  "F,2027-03-10,payment,fund,1500,P,,",
+  "MP,2027-01-05,match_pledge,acme,3000,P,,",
+  "M1,2027-02-05,match,acme,1000,MP,,",
+  "M2,2027-03-05,payment,acme,1000,MP,,",
+]
+
+test "a pledge, its payments, a foundation's check and a match are counted once, in any order" {
+  rows = if each(true, false) { copy one_generous_act[..] } else { one_generous_act.reversed() }
+  gathered = gather(read_records(rows)).sorted_by(commitment => commitment.id)
+  expect gathered.map(commitment => commitment.source) == [:employer_match, :donor]
+  expect totals(gathered[..1]) == Totals { received: 2000, outstanding: 1000 }
+  expect totals(gathered[1..]) == Totals { received: 4500, outstanding: 500 }
+}
+
+test "a match is extra money, which is dated by the pledge that began it" {
+  gathered = gather(read_records([
+    "P,2026-12-01,pledge,ann,500,,,",
+    "A,2027-01-10,payment,ann,100,P,,",
+    "M,2027-02-05,match,acme,200,A,,",
+  ]))
+
+  expect totals(gathered) == Totals { received: 300, outstanding: 400 }
+  expect gathered.all(commitment => commitment.act_date == day("2026-12-01"))
+}
