@@ -1,0 +1,53 @@
+// Lays out each report as text.
+import printf
+import unicode
+import ./appeal { Appeal }
+import ./commitments { Money }
+import ./progress { Line }
+
+const bar_width = 40
+
+pub fn progress_report(appeal: Appeal) -> Text {
+  measured = progress.measure(appeal.commitments, appeal.policy.toward_goal)
+  total = measured.total()
+  rows: List<List<Text>> = [
+    ["", "Received", "Outstanding", "Committed", "Toward goal"],
+    progress_row("Donors", measured.donors),
+    progress_row("Employer matches", measured.matches),
+    progress_row("Total", total),
+  ]
+
+  goal = appeal.policy.goal
+  percent = progress.percent_of_goal(total.toward_goal, goal)
+  filled = Int(min(percent, 100)) * bar_width / 100
+  verdict = if total.toward_goal < goal {
+    "{money(goal - total.toward_goal)} to go"
+  } else if total.toward_goal > goal {
+    "{money(total.toward_goal - goal)} over"
+  } else {
+    "reached exactly"
+  }
+
+  title(appeal, "progress")
+    + unicode.format_table(rows, [:left, :right, :right, :right, :right])
+    + "\n[{"#".repeat(filled)}{".".repeat(bar_width - filled)}] {percent}%\n"
+    + "Goal {money(goal)}: {verdict}\n"
+}
+
+fn progress_row(label: Str, line: Line) -> List<Text> {
+  sums = line.totals
+  [
+    label,
+    money(sums.received),
+    money(sums.outstanding),
+    money(sums.committed()),
+    money(line.toward_goal),
+  ]
+}
+
+fn title(appeal: Appeal, subject: Str) -> Text {
+  name = printf.replace_control_chars(appeal.policy.name)
+  "{name}: {subject}\n{appeal.policy.starts} to {appeal.policy.ends}\n\n"
+}
+
+fn money(amount: Money) -> Text { amount.text().with_commas() }
