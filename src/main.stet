@@ -15,6 +15,7 @@ import ./sheet
 // households.csv, donors.csv and gifts.csv.
 type Command =
   | progress(folder: cli.File)  // cash received, promises outstanding and the goal
+  | promises(folder: cli.File)  // each pledge or promised match that isn't fully paid
 
 Command is cli.Cli
 
@@ -31,6 +32,7 @@ fn load(folder: cli.File) -> Appeal {
 fn run(command: Command) -> Text {
   match command {
     :progress(folder) => reports.progress_report(load(folder))
+    :promises(folder) => reports.promises_report(load(folder))
   }
 }
 

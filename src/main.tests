@@ -57,6 +57,21 @@ test "a goal that's been reached or passed fills the bar" with scenarios {
   })
 }
 
+test "promises" with scenarios {
+  expect_report(
+    "promises",
+    """
+      Riverside Library Annual Fund: promises outstanding (confidential: includes anonymous gifts)
+      2026-01-01 to 2026-12-31
+
+      Record  Kind    Donor       Promised  Received  Outstanding
+      7       pledge  Ann Lee     6,000.00  5,000.00     1,000.00
+      12      match   Acme Tools  3,000.00  2,000.00     1,000.00
+      Total                       9,000.00  7,000.00     2,000.00
+      """,
+  )
+}
+
 test "a mistake in the records prints no report, and exits with 1" with scenarios {
   with_example(() => {
     write_file("example/gifts.csv", "{gifts_csv}20,2026-05-05,payment,eva,10,99,,,\n")

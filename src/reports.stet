@@ -2,10 +2,11 @@
 import printf
 import unicode
 import ./appeal { Appeal }
-import ./commitments { Money }
+import ./commitments { Money, totals }
 import ./progress { Line }
 
 const bar_width = 40
+const for_staff = "(confidential: includes anonymous gifts)"
 
 pub fn progress_report(appeal: Appeal) -> Text {
   measured = progress.measure(appeal.commitments, appeal.policy.toward_goal)
@@ -43,6 +44,33 @@ fn progress_row(label: Str, line: Line) -> List<Text> {
     money(sums.committed()),
     money(line.toward_goal),
   ]
+}
+
+pub fn promises_report(appeal: Appeal) -> Text {
+  unpaid = appeal.commitments.filter(commitment => commitment.outstanding() > 0)
+  var rows: List<List<Text>> = [["Record", "Kind", "Donor", "Promised", "Received", "Outstanding"]]
+  for promise in unpaid {
+    rows.push([
+      promise.id,
+      if promise.source is :donor { "pledge" } else { "match" },
+      appeal.directory.donors[promise.donor].name.text,
+      money(promise.promised),
+      money(promise.received()),
+      money(promise.outstanding()),
+    ])
+  }
+
+  sums = totals(unpaid)
+  rows.push([
+    "Total",
+    "",
+    "",
+    money(sums.committed()),
+    money(sums.received),
+    money(sums.outstanding),
+  ])
+  title(appeal, "promises outstanding {for_staff}")
+    + unicode.format_table(rows, [:left, :left, :left, :right, :right, :right])
 }
 
 fn title(appeal: Appeal, subject: Str) -> Text {
