@@ -9,8 +9,8 @@ pub type Amount = Money where it >= 0
 // Whether the money is a donor's own giving, or an employer's match of it.
 pub type Source = donor | employer_match
 
-// Cash that has arrived.
-pub data Payment { date: time.Date, payer: DonorId, amount: Amount }
+// Cash that has arrived. `credited` has the payer and those who share this payment.
+pub data Payment { date: time.Date, payer: DonorId, amount: Amount, credited: List<DonorId> = [] }
 
 // A promise, and the cash that has been paid on it. Cash that nobody promised, such as an outright
 // gift, is a commitment with one payment and a promise of 0.
@@ -22,6 +22,10 @@ pub data Commitment {
   act_date: time.Date,
   promised: Amount,
   payments: List<Payment>,
+  // The donor and those who share the commitment. They share each of its payments too.
+  credited: List<DonorId> = [],
+  // For a match, those who are credited with the giving that it matches.
+  matched: List<DonorId> = [],
 }
 
 pub fn Commitment.received(self) -> Amount {

@@ -1,5 +1,6 @@
 // Follows the records' links, to gather each promise and its cash into one commitment.
 import ./commitments { Commitment, Payment }
+import ./directory { DonorId }
 import ./records { Record, RecordId, Records }
 
 // The commitments are in the order of the records that begin them.
@@ -28,9 +29,18 @@ fn begin(records: Records, id: RecordId) -> Commitment {
     act_date: records.all[records.origin(id)].date,
     promised: if is_promise { record.amount } else { 0 },
     payments: if is_promise { [] } else { [payment(record)] },
+    credited: credited(record),
+    matched: records.sources_of(record).flat_map(source => credited(records.all[source])),
   }
 }
 
 fn payment(record: Record) -> Payment {
-  Payment { date: record.date, payer: record.donor, amount: record.amount }
+  Payment {
+    date: record.date,
+    payer: record.donor,
+    amount: record.amount,
+    credited: credited(record),
+  }
 }
+
+fn credited(record: Record) -> List<DonorId> { [record.donor] + record.shared_with }

@@ -16,6 +16,7 @@ import ./sheet
 type Command =
   | progress(folder: cli.File)  // cash received, promises outstanding and the goal
   | promises(folder: cli.File)  // each pledge or promised match that isn't fully paid
+  | credit(folder: cli.File)    // what each donor has paid, owes and is recognized for
 
 Command is cli.Cli
 
@@ -33,6 +34,7 @@ fn run(command: Command) -> Text {
   match command {
     :progress(folder) => reports.progress_report(load(folder))
     :promises(folder) => reports.promises_report(load(folder))
+    :credit(folder) => reports.credit_report(load(folder))
   }
 }
 

@@ -72,6 +72,29 @@ test "promises" with scenarios {
   )
 }
 
+test "credit" with scenarios {
+  expect_report(
+    "credit",
+    """
+      Riverside Library Annual Fund: credit by donor (confidential: includes anonymous gifts)
+      2026-01-01 to 2026-12-31
+
+      Id       Donor                       Paid      Owes  Recognition
+      acme     Acme Tools              2,600.00  1,000.00     2,600.00
+      eva      Eva Évora               5,150.00      0.00     5,150.00
+      leefund  Lee Family Foundation   2,000.00      0.00     2,000.00
+      ann      Ann Lee                 2,000.00  1,000.00     8,000.00
+      bo       Bo Lee                  1,000.00      0.00     8,000.00
+      finn     Finn Marsh                600.00      0.00     1,200.00
+      chidi    Chidi Okafor            1,100.00      0.00     1,100.00
+      dara     Dara Okafor                 0.00      0.00     1,100.00
+      Total                           14,450.00  2,000.00
+
+      Recognition has no total, since several donors may be recognized for the same money.
+      """,
+  )
+}
+
 test "a mistake in the records prints no report, and exits with 1" with scenarios {
   with_example(() => {
     write_file("example/gifts.csv", "{gifts_csv}20,2026-05-05,payment,eva,10,99,,,\n")

@@ -76,12 +76,14 @@ pub fn Records.matched_by(self, record: Record) -> RecordId? {
   if @promise_paid_by(record) is none { record.link } else { none }
 }
 
-// Returns the pledge or gift that a record's links lead back to.
-pub fn Records.origin(self, id: RecordId) -> RecordId {
-  var current = id
-  while @all[current].link is some(link) { current = link }
-  current
+// Returns the record that this one links to, the one that that links to, and so on.
+pub fn Records.sources_of(self, record: Record) -> List<RecordId> {
+  link = record.link else return []
+  [link] + @sources_of(@all[link])
 }
+
+// Returns the pledge or gift that a record's links lead back to, which may be itself.
+pub fn Records.origin(self, id: RecordId) -> RecordId { @sources_of(@all[id]).last() else id }
 
 fn problem(line: Int, message: Str) -> Problem { Problem { file, line, message } }
 

@@ -4,6 +4,7 @@ import unicode
 import ./appeal { Appeal }
 import ./commitments { Money, totals }
 import ./progress { Line }
+import ./recognition
 
 const bar_width = 40
 const for_staff = "(confidential: includes anonymous gifts)"
@@ -71,6 +72,29 @@ pub fn promises_report(appeal: Appeal) -> Text {
   ])
   title(appeal, "promises outstanding {for_staff}")
     + unicode.format_table(rows, [:left, :left, :left, :right, :right, :right])
+}
+
+pub fn credit_report(appeal: Appeal) -> Text {
+  var lines =
+    recognition.donor_credits(appeal.commitments, appeal.policy.recognition, appeal.directory)
+  lines.sort_by(line => appeal.directory.donors[line.donor].name.sort_key[..])
+
+  var rows: List<List<Text>> = [["Id", "Donor", "Paid", "Owes", "Recognition"]]
+  for line in lines {
+    donor = appeal.directory.donors[line.donor]
+    rows.push([
+      donor.id,
+      donor.name.text,
+      money(line.paid),
+      money(line.owed),
+      money(line.recognition),
+    ])
+  }
+
+  rows.push(["Total", "", money(lines.sum(line => line.paid)), money(lines.sum(line => line.owed))])
+  title(appeal, "credit by donor {for_staff}")
+    + unicode.format_table(rows, [:left, :left, :right, :right, :right])
+    + "\nRecognition has no total, since several donors may be recognized for the same money.\n"
 }
 
 fn title(appeal: Appeal, subject: Str) -> Text {
