@@ -14,9 +14,10 @@ import ./sheet
 // Totals a charity appeal, and works out each donor's recognition. FOLDER holds policy.json,
 // households.csv, donors.csv and gifts.csv.
 type Command =
-  | progress(folder: cli.File)  // cash received, promises outstanding and the goal
-  | promises(folder: cli.File)  // each pledge or promised match that isn't fully paid
-  | credit(folder: cli.File)    // what each donor has paid, owes and is recognized for
+  | progress(folder: cli.File)    // cash received, promises outstanding and the goal
+  | promises(folder: cli.File)    // each pledge or promised match that isn't fully paid
+  | credit(folder: cli.File)      // what each donor has paid, owes and is recognized for
+  | households(folder: cli.File)  // the new, renewed and lapsed households
 
 Command is cli.Cli
 
@@ -35,6 +36,7 @@ fn run(command: Command) -> Text {
     :progress(folder) => reports.progress_report(load(folder))
     :promises(folder) => reports.promises_report(load(folder))
     :credit(folder) => reports.credit_report(load(folder))
+    :households(folder) => reports.households_report(load(folder))
   }
 }
 

@@ -95,6 +95,31 @@ test "credit" with scenarios {
   )
 }
 
+test "households" with scenarios {
+  expect_report(
+    "households",
+    """
+      Riverside Library Annual Fund: households (confidential: includes anonymous gifts)
+      2026-01-01 to 2026-12-31
+
+      New (3)
+      Id      Household          Recognition  Last gave before
+      eva     Eva Évora             5,150.00  never
+      finn    Finn Marsh            1,200.00  never
+      okafor  The Okafor Family     1,100.00  never
+
+      Renewed (2)
+      Id    Household       Recognition  Last gave before
+      lee   Ann and Bo Lee     8,000.00  2025-03-10
+      hana  Hana Sato              0.00  2025-12-01
+
+      Lapsed (1)
+      Id     Household          Recognition  Last gave before
+      weiss  Ida and Jon Weiss         0.00  2025-11-20
+      """,
+  )
+}
+
 test "a mistake in the records prints no report, and exits with 1" with scenarios {
   with_example(() => {
     write_file("example/gifts.csv", "{gifts_csv}20,2026-05-05,payment,eva,10,99,,,\n")

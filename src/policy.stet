@@ -44,7 +44,11 @@ pub data Policy {
   toward_goal: Counting,
   recognition: Counting,
   tiers: Tiers,
-} where starts <= ends, "the appeal can't end before it starts"
+  // A household that last gave before this date is left off the list of lapsed households.
+  lapsed_since: time.Date?,
+}
+  where starts <= ends, "the appeal can't end before it starts",
+    lapsed_since.map(since => since < starts) else true, "lapsed_since has to be before starts"
 
 Policy is Json
 

@@ -46,6 +46,12 @@ test "a mistake in the policy is refused" {
     == "policy.json: must be JSON, but has a syntax error at line 9, column 1"
 }
 
+test "lapsed_since is before the appeal" {
+  expect refusal(`"goal"`, `"lapsed_since": "2025-12-31", "goal"`) == "accepted"
+  expect refusal(`"goal"`, `"lapsed_since": "2026-01-01", "goal"`)
+    == "policy.json: lapsed_since has to be before starts"
+}
+
 test "two tiers can't tie" {
   tied = `policy.json: "tiers": can't have two with the same name or the same minimum`
   expect refusal("1000", "1") == tied

@@ -3,6 +3,7 @@ import printf
 import unicode
 import ./appeal { Appeal }
 import ./commitments { Money, totals }
+import ./households { Status }
 import ./progress { Line }
 import ./recognition
 
@@ -95,6 +96,30 @@ pub fn credit_report(appeal: Appeal) -> Text {
   title(appeal, "credit by donor {for_staff}")
     + unicode.format_table(rows, [:left, :left, :right, :right, :right])
     + "\nRecognition has no total, since several donors may be recognized for the same money.\n"
+}
+
+pub fn households_report(appeal: Appeal) -> Text {
+  var standings = households.standings(appeal)
+  standings.sort_by(standing => appeal.directory.parties[standing.party].name.sort_key[..])
+
+  sections = Status.all.map(status => {
+    listed = standings.filter(standing => standing.status == status)
+    var rows: List<List<Text>> = [["Id", "Household", "Recognition", "Last gave before"]]
+    for standing in listed {
+      party = appeal.directory.parties[standing.party]
+      before = if standing.last_gave_before is some(date) { "{date}" } else { "never" }
+      rows.push([party.id, party.name.text, money(standing.recognition), before])
+    }
+
+    heading = "{status.heading} ({listed.size})\n"
+    if listed.is_empty() {
+      heading
+    } else {
+      heading + unicode.format_table(rows, [:left, :left, :right])
+    }
+  })
+
+  title(appeal, "households {for_staff}") + sections.join("\n")
 }
 
 fn title(appeal: Appeal, subject: Str) -> Text {
