@@ -10,7 +10,13 @@ pub type Amount = Money where it >= 0
 pub type Source = donor | employer_match
 
 // Cash that has arrived. `credited` has the payer and those who share this payment.
-pub data Payment { date: time.Date, payer: DonorId, amount: Amount, credited: List<DonorId> = [] }
+pub data Payment {
+  date: time.Date,
+  payer: DonorId,
+  amount: Amount,
+  credited: List<DonorId> = [],
+  is_anonymous: Bool,
+}
 
 // A promise, and the cash that has been paid on it. Cash that nobody promised, such as an outright
 // gift, is a commitment with one payment and a promise of 0.
@@ -26,6 +32,8 @@ pub data Commitment {
   credited: List<DonorId> = [],
   // For a match, those who are credited with the giving that it matches.
   matched: List<DonorId> = [],
+  // If this is true, all of its payments are anonymous, whatever they say.
+  is_anonymous: Bool,
 }
 
 pub fn Commitment.received(self) -> Amount {

@@ -2,8 +2,16 @@ import ./helpers { day, donor }
 
 fn pledge(promised: Amount, paid: [Amount]) -> Commitment {
   date = day("2026-02-01")
-  payments = paid.map(amount => Payment { date, payer: donor("ann"), amount })
-  Commitment { id: "P", source: :donor, donor: donor("ann"), act_date: date, promised, payments }
+  payments = paid.map(amount => Payment { date, payer: donor("ann"), amount, is_anonymous: false })
+  Commitment {
+    id: "P",
+    source: :donor,
+    donor: donor("ann"),
+    act_date: date,
+    promised,
+    payments,
+    is_anonymous: false,
+  }
 }
 
 test "payments turn a promise into cash, and the committed total stays the same" {

@@ -21,6 +21,7 @@ pub fn gather(records: Records) -> List<Commitment> {
 
 fn begin(records: Records, id: RecordId) -> Commitment {
   record = records.all[id]
+  sources = records.sources_of(record)
   is_promise = record.kind is :pledge | :match_pledge
   Commitment {
     id: record.id,
@@ -30,7 +31,8 @@ fn begin(records: Records, id: RecordId) -> Commitment {
     promised: if is_promise { record.amount } else { 0 },
     payments: if is_promise { [] } else { [payment(record)] },
     credited: credited(record),
-    matched: records.sources_of(record).flat_map(source => credited(records.all[source])),
+    matched: sources.flat_map(source => credited(records.all[source])),
+    is_anonymous: record.is_anonymous or sources.any(source => records.all[source].is_anonymous),
   }
 }
 
@@ -40,6 +42,7 @@ fn payment(record: Record) -> Payment {
     payer: record.donor,
     amount: record.amount,
     credited: credited(record),
+    is_anonymous: record.is_anonymous,
   }
 }
 

@@ -18,6 +18,7 @@ type Command =
   | promises(folder: cli.File)    // each pledge or promised match that isn't fully paid
   | credit(folder: cli.File)      // what each donor has paid, owes and is recognized for
   | households(folder: cli.File)  // the new, renewed and lapsed households
+  | roll(folder: cli.File)        // the public honor roll
 
 Command is cli.Cli
 
@@ -37,6 +38,7 @@ fn run(command: Command) -> Text {
     :promises(folder) => reports.promises_report(load(folder))
     :credit(folder) => reports.credit_report(load(folder))
     :households(folder) => reports.households_report(load(folder))
+    :roll(folder) => reports.roll_report(load(folder))
   }
 }
 

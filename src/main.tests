@@ -120,6 +120,51 @@ test "households" with scenarios {
   )
 }
 
+test "roll" with scenarios {
+  expect_report(
+    "roll",
+    """
+      Riverside Library Annual Fund: honor roll
+      2026-01-01 to 2026-12-31
+
+      Benefactors (5,000.00 and up)
+        Ann and Bo Lee
+        Anonymous
+
+      Patrons (1,000.00 and up)
+        Acme Tools
+        Lee Family Foundation
+        Finn Marsh
+        The Okafor Family
+
+      Friends (50.00 and up)
+        Eva Évora
+      """,
+  )
+}
+
+test "the roll counts anonymous donors, and is plain about being empty" with scenarios {
+  with_example(() => {
+    write_file("example/gifts.csv", "{gifts_csv}20,2026-05-05,gift,gil,5000,,,yes,\n")
+    expect run_command("roll example").stdout.contains("Ann and Bo Lee\n  Anonymous (2)\n")
+
+    write_file("example/gifts.csv", gifts_csv.lines()[0])
+    expect run_command("roll example").stdout.ends_with("\n\nNobody has reached a tier yet.\n")
+  })
+}
+
+test "a name can't add lines to a report, or control the terminal" with scenarios {
+  report = each("promises", "credit", "households", "roll")
+  with_example(() => {
+    plain = run_command("{report} example").stdout
+    write_file("example/policy.json", policy_json.replace("Annual", `\n`).replace("Patr", `\u001b`))
+    write_file("example/donors.csv", donors_csv.replace("Acme Tools", "\"Acme\n\u{1b}[2J\""))
+    write_file("example/households.csv", households_csv.replace("Ann and Bo Lee", "\"A\nB\""))
+    hostile = run_command("{report} example").stdout
+    expect hostile.lines().size == plain.lines().size and not hostile.contains("\u{1b}")
+  })
+}
+
 test "a mistake in the records prints no report, and exits with 1" with scenarios {
   with_example(() => {
     write_file("example/gifts.csv", "{gifts_csv}20,2026-05-05,payment,eva,10,99,,,\n")

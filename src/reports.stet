@@ -6,6 +6,7 @@ import ./commitments { Money, totals }
 import ./households { Status }
 import ./progress { Line }
 import ./recognition
+import ./roll
 
 const bar_width = 40
 const for_staff = "(confidential: includes anonymous gifts)"
@@ -120,6 +121,32 @@ pub fn households_report(appeal: Appeal) -> Text {
   })
 
   title(appeal, "households {for_staff}") + sections.join("\n")
+}
+
+// This one is for publishing. It has no amounts, and a tier's names are in alphabetical order.
+pub fn roll_report(appeal: Appeal) -> Text {
+  honored = roll.honor_roll(appeal)
+  var sections = List<Text>()
+  for tier in appeal.policy.tiers.sorted_by(tier => tier.minimum).reversed() {
+    var lines = honored.named
+      .filter(listing => listing.tier == tier)
+      .map(listing => appeal.directory.parties[listing.party].name)
+      .sorted_by(name => name.sort_key[..])
+      .map(name => name.text)
+    anonymous = honored.anonymous.count(earned => earned == tier)
+    if anonymous > 0 {
+      lines.push(if anonymous == 1 { "Anonymous" } else { "Anonymous ({anonymous})" })
+    }
+
+    if lines.is_empty() { continue }
+
+    var section = "{printf.replace_control_chars(tier.name)} ({money(tier.minimum)} and up)\n"
+    for line in lines { section.add("  {printf.replace_control_chars(line)}\n") }
+    sections.push(section)
+  }
+
+  if sections.is_empty() { sections.push("Nobody has reached a tier yet.\n") }
+  title(appeal, "honor roll") + sections.join("\n")
 }
 
 fn title(appeal: Appeal, subject: Str) -> Text {

@@ -1,0 +1,47 @@
+import ./helpers { read_appeal }
+
+// Friends start at 100, and Patrons at 1,000.
+fn roll_of(rows: [Str]) -> Text {
+  sample = read_appeal(rows)
+  roll = honor_roll(sample)
+  named = roll.named.map(each => "{sample.directory.parties[each.party].id} {each.tier.name}")
+  (named + roll.anonymous.map(tier => "? {tier.name}")).join(", ")
+}
+
+test "a household is in the highest tier whose minimum it has reached" {
+  expect roll_of(["G,2026-02-01,gift,cy,99.99,,,"]) == ""
+  expect roll_of(["G,2026-02-01,gift,cy,100,,,"]) == "cy Friends"
+  expect roll_of(["G,2026-02-01,gift,ann,999.99,,bo,"]) == "lee Friends"
+  expect roll_of(["G,2026-02-01,gift,ann,500,,,", "H,2026-02-01,gift,bo,500,,,"]) == "lee Patrons"
+  expect roll_of(["G,2025-02-01,gift,cy,1000,,,"]) == ""
+}
+
+test "an anonymous gift is honored apart from its donor's named ones" {
+  anonymous = "H,2026-02-01,gift,bo,900,,,yes"
+  expect roll_of([anonymous]) == "? Friends"
+  expect roll_of(["G,2026-02-01,gift,ann,100,,,", anonymous]) == "lee Friends, ? Friends"
+}
+
+test "whatever pays or matches an anonymous pledge is anonymous too" {
+  expect roll_of([
+    "P,2026-02-01,pledge,ann,500,,,yes",
+    "A,2026-03-01,payment,fund,500,P,,no",
+    "MP,2026-03-01,match_pledge,acme,500,A,,no",
+    "M,2026-04-01,match,acme,500,MP,,no",
+  ]) == "? Patrons, ? Patrons, ? Friends"
+}
+
+test "an anonymous payment neither lowers nor raises a named pledge's tier" {
+  expect roll_of(["P,2026-02-01,pledge,ann,1000,,,", "A,2026-03-01,payment,cy,400,P,,yes"])
+    == "lee Patrons, ? Friends"
+  expect roll_of(["P,2026-02-01,pledge,ann,900,,,", "A,2026-03-01,payment,ann,1000,P,,yes"])
+    == "lee Friends, ? Friends"
+}
+
+test "the match of an anonymous payment is anonymous, though the pledge is named" {
+  expect roll_of([
+    "P,2026-02-01,pledge,ann,900,,,",
+    "A,2026-03-01,payment,ann,900,P,,yes",
+    "M,2026-04-01,match,acme,900,A,,",
+  ]) == "lee Friends, ? Friends, ? Friends"
+}
