@@ -1,5 +1,7 @@
 // How far the appeal has come toward its goal.
-import ./commitments { Amount, Commitment, Source, Totals, totals }
+import ./commitments {
+  Amount, Commitment, Source, Payment, Totals, cents_committed, cents_paid, totals,
+}
 import ./policy { Counting, Positive }
 
 pub data Line { totals: Totals, toward_goal: Amount }
@@ -17,6 +19,12 @@ pub fn Progress.total(self) -> Line {
 
 // `commitments` are the ones that belong to the appeal.
 pub fn measure(commitments: [Commitment], counting: Counting) -> Progress {
+  // No money is counted twice or lost, and the goal gets just what the policy counts.
+  claim result.total().totals.received.units == commitments.sum(each => cents_paid(each))
+  claim result.total().totals.committed().units == commitments.sum(each => cents_committed(each))
+  claim result.total().toward_goal.units == commitments.sum(each => cents_counted(each, counting))
+  claim result.total().toward_goal <= result.total().totals.committed()
+
   Progress {
     donors: line(commitments, :donor, counting),
     matches: line(commitments, :employer_match, counting),
@@ -36,4 +44,45 @@ pub fn percent_of_goal(raised: Amount, goal: Positive) -> i128 {
   claim (result >= 100) == (raised >= goal)
 
   i128(raised.units) * 100 / i128(goal.units)
+}
+
+spec fn cents_counted(commitment: Commitment, counting: Counting) -> Int {
+  match (commitment.source, counting.pledges, counting.matches) {
+    (:donor, :promised, _) | (:employer_match, _, :promised) => cents_committed(commitment)
+    (:donor, :received, _) | (:employer_match, _, :received) => cents_paid(commitment)
+    (:employer_match, _, :excluded) => 0
+  }
+}
+
+// One more payment raises the committed total only by what it pays beyond its promise.
+pub proof fn a_payment_adds_only_its_excess(
+  before: [Commitment],
+  after: [Commitment],
+  at: Size,
+  payment: Payment,
+  counting: Counting,
+) {
+  require at < before.size and after.size == before.size
+  require identical(after, before.with_item_at(at, after[at]))
+  require after[at].promised == before[at].promised
+  require after[at].payments == before[at].payments + [payment]
+
+  spec still_owed = max(before[at].promised.units - cents_paid(before[at]), 0)
+  claim measure(after, counting).total().totals.committed().units
+    == measure(before, counting).total().totals.committed().units
+      + max(payment.amount.units - still_owed, 0)
+
+  sum_with(before, at, after[at], each => cents_committed(each))
+}
+
+// The money raised is the same, whoever shares the recognition and whoever is anonymous.
+pub proof fn sharing_raises_no_money(a: [Commitment], b: [Commitment], counting: Counting) {
+  require a.size == b.size
+  require every i in 0..a.size {
+    a[i].source == b[i].source
+      and a[i].promised == b[i].promised
+      and cents_paid(a[i]) == cents_paid(b[i])
+  }
+
+  claim measure(a, counting).total() == measure(b, counting).total()
 }
