@@ -1,27 +1,8 @@
 // The credit that's due to each donor and each household. Many people may be recognized for the
 // same money, so nothing here is ever added to the appeal's totals.
-import ./commitments { Amount, Commitment }
+import ./commitments { Amount, Commitment, Payment, cents_committed, cents_paid }
 import ./directory { Directory, DonorId, PartyId }
 import ./policy { Counting }
-
-// Some money, and everyone who's recognized for the whole of it. A donor may be listed twice.
-pub data Credit { amount: Amount, donors: List<DonorId> }
-
-// Each payment is one credit, and what's still owed is another, so no money is in two of them.
-pub fn credits(commitment: Commitment, counting: Counting) -> List<Credit> {
-  var sharers = copy commitment.credited
-  if counting.counts_cash(commitment.source) { sharers.extend(commitment.matched) }
-
-  var found = commitment.payments.map(payment => {
-    Credit { amount: payment.amount, donors: payment.credited + sharers }
-  })
-
-  if counting.counts_promises(commitment.source) {
-    found.push(Credit { amount: commitment.outstanding(), donors: sharers })
-  }
-
-  found
-}
 
 // An amount for each donor or party, which is 0 until something is added.
 pub type Tally<K: Key + Plain> { amounts: Map<K, Amount> }
@@ -32,31 +13,126 @@ pub fn Tally.of(self, key: K) -> Amount { @amounts.get(key) else 0 }
 
 pub fn Tally.add(edit self, key: K, amount: Amount) { @amounts[key] = @of(key) + amount }
 
-pub fn by_donor(commitments: [Commitment], counting: Counting) -> Tally<DonorId> {
-  tally(commitments, counting, donor => donor)
-}
-
 pub fn by_party(
   commitments: [Commitment],
   counting: Counting,
   directory: Directory,
 ) -> Tally<PartyId> {
-  tally(commitments, counting, donor => directory.donors[donor].party)
+  spec parties = directory.donors.map(donor => donor.party)
+  claim every party: PartyId {
+    result.of(party).units == commitments.sum(each => cents_due(each, counting, parties, party))
+  }
+
+  // However many members share a gift, their household never gets more than was committed.
+  claim every party: PartyId {
+    result.of(party).units <= commitments.sum(each => cents_committed(each))
+  }
+
+  tally(commitments, counting, directory.donors.map(donor => donor.party))
 }
 
-fn tally<K: Key + Plain>(
-  commitments: [Commitment],
-  counting: Counting,
-  group_of: fn(DonorId) -> K,
-) -> Tally<K> {
+// `groups` has each donor's group, in the directory's order.
+fn tally<K: Key + Plain>(commitments: [Commitment], counting: Counting, groups: [K]) -> Tally<K> {
+  claim every group: K {
+    result.of(group).units == commitments.sum(each => cents_due(each, counting, groups, group))
+  }
+
   var recognized = Tally<K>.new()
-  for commitment in commitments {
-    for credit in credits(commitment, counting) {
-      for group in Set.of(credit.donors.map(group_of)) { recognized.add(group, credit.amount) }
+  for at, commitment in commitments {
+    invariant every group: K {
+      recognized.of(group).units
+        == commitments[..at].sum(each => cents_due(each, counting, groups, group))
     }
+
+    recognized.add_commitment(commitment, counting, groups)
   }
 
   recognized
+}
+
+// Each payment is shared out, and then what's still owed, so no money is shared out twice.
+fn Tally.add_commitment(edit self, commitment: Commitment, counting: Counting, groups: [K]) {
+  claim every group: K {
+    @of(group).units == (old self).of(group).units + cents_due(commitment, counting, groups, group)
+  }
+
+  var sharers = copy commitment.credited
+  if counting.counts_cash(commitment.source) { sharers.extend(commitment.matched) }
+  prove every group: K {
+    names(sharers, groups, group) == shares_all(commitment, counting, groups, group)
+  }
+
+  for at, payment in commitment.payments {
+    invariant every group: K {
+      @of(group).units
+        == (old self).of(group).units
+          + if names(sharers, groups, group) {
+            commitment.payments[..at].sum(each => each.amount.units)
+          } else {
+            cents_naming(commitment.payments[..at], groups, group)
+          }
+    }
+
+    @share(payment.amount, payment.credited + copy sharers, groups)
+  }
+
+  if counting.counts_promises(commitment.source) {
+    @share(commitment.outstanding(), sharers, groups)
+  }
+}
+
+// Adds the whole amount to each group that has any of these donors, once.
+fn Tally.share(edit self, amount: Amount, donors: [DonorId], groups: [K]) {
+  claim every group: K {
+    @of(group).units
+      == (old self).of(group).units + if names(donors, groups, group) { amount.units } else { 0 }
+  }
+
+  for group in Set.of(donors.map(donor => groups[Int(donor)])) { @add(group, amount) }
+}
+
+// What a group is recognized for. It only matters whether a member is named, and not how many are.
+pub spec fn cents_due<K: Key + Plain>(
+  commitment: Commitment,
+  counting: Counting,
+  groups: [K],
+  group: K,
+) -> Int {
+  counts_promise = match commitment.source {
+    :donor => counting.pledges is :promised
+    :employer_match => counting.matches is :promised
+  }
+
+  if not shares_all(commitment, counting, groups, group) {
+    cents_naming(commitment.payments, groups, group)
+  } else if counts_promise {
+    cents_committed(commitment)
+  } else {
+    cents_paid(commitment)
+  }
+}
+
+spec fn shares_all<K: Key + Plain>(
+  commitment: Commitment,
+  counting: Counting,
+  groups: [K],
+  group: K,
+) -> Bool {
+  is_excluded = commitment.source is :employer_match and counting.matches is :excluded
+  names(commitment.credited, groups, group)
+    or (names(commitment.matched, groups, group) and not is_excluded)
+}
+
+spec fn cents_naming<K: Key + Plain>(payments: [Payment], groups: [K], group: K) -> Int {
+  payments.sum(payment => if names(payment.credited, groups, group) {
+    payment.amount.units
+  } else {
+    0
+  })
+}
+
+spec fn names<K: Key + Plain>(donors: [DonorId], groups: [K], group: K) -> Bool {
+  donors.any(donor => Int(donor) < groups.size and groups[Int(donor)] == group)
 }
 
 // `paid` and `owed` are the donor's own money, so they add up to the appeal's totals.
@@ -74,9 +150,10 @@ pub fn donor_credits(
     for payment in commitment.payments { paid.add(payment.payer, payment.amount) }
   }
 
-  recognized = by_donor(commitments, counting)
+  everyone = List.filled_by(directory.donors.size, at => DonorId.at(directory.donors, at))
+  recognized = tally(commitments, counting, everyone)
   var lines = List<DonorCredit>()
-  for donor: DonorId, _ in directory.donors {
+  for donor in everyone {
     line = DonorCredit {
       donor,
       paid: paid.of(donor),
