@@ -1,6 +1,6 @@
 // The public honor roll. The names on it are placed as if anonymous giving had never happened.
 import ./appeal { Appeal }
-import ./commitments { Commitment, Money }
+import ./commitments { Commitment, Money, Payment }
 import ./directory { Directory, PartyId }
 import ./policy { Tier }
 import ./recognition { Tally }
@@ -11,22 +11,42 @@ pub data Listing { party: PartyId, tier: Tier }
 pub data Roll { named: List<Listing>, anonymous: List<Tier> }
 
 pub fn honor_roll(appeal: Appeal) -> Roll {
-  counting = appeal.policy.recognition
-  tiers = appeal.policy.tiers
-  named = recognition.by_party(without_anonymous(appeal.commitments), counting, appeal.directory)
-  whole = recognition.by_party(appeal.commitments, counting, appeal.directory)
+  claim result.named == named_listings(appeal)
 
-  var anonymous = List<Tier>()
+  Roll { named: named_listings(appeal), anonymous: anonymous_tiers(appeal) }
+}
+
+fn named_listings(appeal: Appeal) -> List<Listing> {
+  listings(named_recognition(appeal), appeal.policy.tiers, appeal.directory)
+}
+
+fn anonymous_tiers(appeal: Appeal) -> List<Tier> {
+  whole = recognition.by_party(appeal.commitments, appeal.policy.recognition, appeal.directory)
+  named = named_recognition(appeal)
+  var earned = List<Tier>()
   for party: PartyId, _ in appeal.directory.parties {
-    if tier_for(whole.of(party) - named.of(party), tiers) is some(tier) { anonymous.push(tier) }
+    anonymous = whole.of(party) - named.of(party)
+    if tier_for(anonymous, appeal.policy.tiers) is some(tier) { earned.push(tier) }
   }
 
-  Roll { named: listings(named, tiers, appeal.directory), anonymous }
+  earned
+}
+
+fn named_recognition(appeal: Appeal) -> Tally<PartyId> {
+  recognition.by_party(
+    without_anonymous(appeal.commitments),
+    appeal.policy.recognition,
+    appeal.directory,
+  )
 }
 
 // An anonymous payment is taken out before what's owed is worked out. If it were only hidden
 // afterward, it would shrink the open part of a named pledge, and could lower that donor's tier.
 fn without_anonymous(commitments: [Commitment]) -> List<Commitment> {
+  claim every kept in result {
+    not kept.is_anonymous and every payment in kept.payments { not payment.is_anonymous }
+  }
+
   commitments.filter(commitment => not commitment.is_anonymous).map(commitment => {
     Commitment {
       ..commitment,
@@ -36,6 +56,16 @@ fn without_anonymous(commitments: [Commitment]) -> List<Commitment> {
 }
 
 fn listings(recognized: Tally<PartyId>, tiers: [Tier], directory: Directory) -> List<Listing> {
+  claim every listing in result {
+    tier_for(recognized.of(listing.party), tiers) == listing.tier
+  }
+
+  claim every party: PartyId {
+    if Int(party) < directory.parties.size and tier_for(recognized.of(party), tiers) is not none {
+      result.any(listing => listing.party == party)
+    }
+  }
+
   var found = List<Listing>()
   for party: PartyId, _ in directory.parties {
     if tier_for(recognized.of(party), tiers) is some(tier) { found.push(Listing { party, tier }) }
@@ -45,5 +75,58 @@ fn listings(recognized: Tally<PartyId>, tiers: [Tier], directory: Directory) -> 
 }
 
 fn tier_for(amount: Money, tiers: [Tier]) -> Tier? {
+  claim (result is none) == every tier in tiers { amount < tier.minimum }
+  claim if result is some(earned) {
+    tiers.has(earned)
+      and earned.minimum <= amount
+      and every tier in tiers { tier.minimum <= earned.minimum or amount < tier.minimum }
+  }
+
   tiers.filter(tier => tier.minimum <= amount).max_by(tier => tier.minimum)
+}
+
+// Adding an anonymous gift, pledge or match anywhere changes no name and no tier.
+pub proof fn an_anonymous_gift_moves_nobody(
+  before: Appeal,
+  after: Appeal,
+  at: Size,
+  gift: Commitment,
+) {
+  require identical(after, Appeal { ..before, commitments: after.commitments })
+  require gift.is_anonymous and at <= before.commitments.size
+  require identical(
+    after.commitments[..],
+    before.commitments[..at] + [gift] + before.commitments[at..],
+  )
+
+  claim named_listings(after) == named_listings(before)
+
+  prove identical(without_anonymous(after.commitments), without_anonymous(before.commitments))
+}
+
+// Nor does adding an anonymous payment, even to a named pledge.
+pub proof fn an_anonymous_payment_moves_nobody(
+  before: Appeal,
+  after: Appeal,
+  at: Size,
+  place: Size,
+  payment: Payment,
+) {
+  require identical(after, Appeal { ..before, commitments: after.commitments })
+  require at < before.commitments.size and after.commitments.size == before.commitments.size
+
+  spec unpaid = before.commitments[at]
+  spec paid = after.commitments[at]
+
+  require identical(after.commitments[..], before.commitments.with_item_at(at, paid))
+  require identical(paid, Commitment { ..unpaid, payments: paid.payments })
+  require (payment.is_anonymous or unpaid.is_anonymous) and place <= unpaid.payments.size
+  require identical(
+    paid.payments[..],
+    unpaid.payments[..place] + [payment] + unpaid.payments[place..],
+  )
+
+  claim named_listings(after) == named_listings(before)
+
+  prove identical(without_anonymous(after.commitments), without_anonymous(before.commitments))
 }
