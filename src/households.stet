@@ -73,6 +73,14 @@ fn givings(commitment: Commitment, directory: Directory) -> List<Giving> {
 }
 
 fn status_of(gave_now: Bool, last_gave_before: time.Date?, lapsed_since: time.Date?) -> Status? {
+  // Someone who gave is always listed and never as lapsed, and a past donor is never called new.
+  claim gave_now == (result == :new or result == :renewed)
+  claim if last_gave_before is none {
+    result != :renewed and result != :lapsed
+  } else {
+    result != :new
+  }
+
   last = last_gave_before else return if gave_now { :new } else { none }
   if gave_now { return :renewed }
   if lapsed_since is some(since) and last < since { none } else { :lapsed }
