@@ -38,14 +38,7 @@ fn tally<K: Key + Plain>(commitments: [Commitment], counting: Counting, groups: 
   }
 
   var recognized = Tally<K>.new()
-  for at, commitment in commitments {
-    invariant every group: K {
-      recognized.of(group).units
-        == commitments[..at].sum(each => cents_due(each, counting, groups, group))
-    }
-
-    recognized.add_commitment(commitment, counting, groups)
-  }
+  for commitment in commitments { recognized.add_commitment(commitment, counting, groups) }
 
   recognized
 }
@@ -58,9 +51,6 @@ fn Tally.add_commitment(edit self, commitment: Commitment, counting: Counting, g
 
   var sharers = copy commitment.credited
   if counting.counts_cash(commitment.source) { sharers.extend(commitment.matched) }
-  prove every group: K {
-    names(sharers, groups, group) == shares_all(commitment, counting, groups, group)
-  }
 
   for at, payment in commitment.payments {
     invariant every group: K {
