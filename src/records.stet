@@ -163,10 +163,12 @@ fn Records.check_promised_matches(self) {
     for found in overlapping {
       if found is some(other) and other != id {
         promise = @all[other].id
-        advice = if record.kind is :match {
-          "link this match to {promise}"
-        } else {
+        advice = if record.kind is not :match {
           "merge the two"
+        } else if @all[target].is_anonymous {
+          "link this match to {promise}, and mark it anonymous"
+        } else {
+          "link this match to {promise}"
         }
 
         fail problem(

@@ -88,3 +88,12 @@ test "an employer's promised match can't be entered a second time" {
     expect answer.ends_with(if kind == "match" { "link this match to MP" } else { "merge the two" })
   }
 }
+
+test "the advice to move a match doesn't expose the anonymous payment that it matched" {
+  expect refusal([
+    pledge,
+    "A,2026-03-01,payment,ann,1,P,,yes",
+    "MP,2026-03-01,match_pledge,acme,1,P,,",
+    "M,2026-04-01,match,acme,1,A,,",
+  ]).ends_with("link this match to MP, and mark it anonymous")
+}
