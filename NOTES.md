@@ -16,3 +16,18 @@
 5. Anonymous gifts never affect a named donor's tier on the public roll, and never put a name on it.
 6. A household that gave to this appeal is never called lapsed, and one that gave before is never called new.
 7. Records that don't make sense are refused, with their file and line. No total is printed from part of them.
+
+## Other rules
+- Every row counts as having happened, even one dated in the future. Don't list scheduled installments as payments.
+- A payment may be dated before its pledge, and a link may name a later row.
+- Overpaying one promise doesn't settle another. Only its link makes cash pay a pledge, so a `gift` from someone with an open pledge is new money.
+- A `match_pledge` is refused beside any other match by that employer of the same money, unless the other links to it. A pledge and its payments are the same money, but two payments aren't. A match can't be matched.
+- Whoever pays another's pledge is recognized for that payment and its matches, and not for the rest of the pledge.
+- An employer is recognized for the matches that it paid, even if the policy excludes matches from the employee's recognition.
+- An organization that belongs to a household, such as a family foundation, gives as a member of it. Any other has its own line on the roll, and is on no list of households.
+- An unpaid pledge, a shared gift and an anonymous gift all count as a household's giving, whatever the policy recognizes. An employer's match doesn't count as the employee giving again, and a gift after the appeal makes no difference.
+- A household whose last gift was before `lapsed_since` is renewed if it gives again.
+- A household can be on the roll twice: by name for its named giving, and as "Anonymous" for the rest of its recognition. An anonymous gift that two households share counts as two.
+- The roll shows no donor's amount. Its tiers run from the highest down, and empty ones are left out. Lists of names are alphabetical, ignoring case and accents.
+- The percentage of the goal rounds down.
+- Amounts are more than 0, and ids are case-sensitive. Every column but `sort_as` has to be there, so that a misspelled heading can't expose an anonymous gift. Only the first mistake is reported.
