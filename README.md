@@ -47,7 +47,7 @@ Start from a copy of [example/](example). The files are UTF-8, dates are like 20
 
 ## How it counts
 - A pledge or a gift belongs to the appeal that it's dated in, and so does everything that's linked to it. A promise is worth the larger of its amount and what's been paid on it.
-- The donor of a record, and each person who shares it, is recognized for all of it, and for the payments and matches that are linked to it. A household is recognized once.
+- The donor of a record, and each person who shares it, is recognized for all of it, and for the payments and matches that are linked to it, as far as the policy counts them. A household is recognized once.
 - A household is **new** if it gave to this appeal and never before, **renewed** if it gave to this one and before, and **lapsed** if it gave before and not to this one.
 - Whatever is linked to an anonymous record is anonymous too. The roll places names as if none of those records existed, and lists anonymous giving apart, as "Anonymous".
 
