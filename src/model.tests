@@ -1,19 +1,23 @@
 // Compares the program with a slow model, on generated records. The model works on the rows as
 // they're written, in cents, and uses none of the program's code.
-import ./appeal { Appeal }
-import ./helpers
+import ./appeal { Appeal, Files }
 import ./households
 import ./policy { Counting }
 import ./progress
 import ./recognition
 import ./roll
 
-table Who | party: Str {
-  ann     | "lee"
-  bo      | "lee"
-  cy      | "cy"
-  fund    | "fund"
-  acme    | "acme"
+table Who | title: Str    | is_person: Bool {
+  ann     | "Ann Zell"    | true
+  bo      | "bo Yates"    | true
+  cy      | "Ćy Dunn"     | true
+  fund    | "Family Fund" | false
+  acme    | "Acme"        | false
+}
+
+table Home | title: Str {
+  lee      | "The Lees"
+  ito      | "Dai and Emi Ito"
 }
 
 table When  | date: Str    | is_in_appeal: Bool {
@@ -33,14 +37,32 @@ table Sum | cents: Int | text: Str {
 }
 
 type Kind = gift | pledge | payment | match_pledge | match
-data Row { kind: Kind, when: When, donor: Who, sum: Sum, sharer: Who?, is_anonymous: Bool }
+type Sharers = List<Who> where it.size <= 3
+data Row { kind: Kind, when: When, donor: Who, sum: Sum, sharers: Sharers, is_anonymous: Bool }
 
 // `chain` has this row and then each row that its links lead to. `ids` has their ids.
 data Linked { row: Row, chain: List<Row>, ids: List<Int> }
 
-// `choice` picks one of the earlier rows that this one may link to.
-data Draw { row: Row, choice: u8 }
+// `choice` picks one of the earlier rows that this one may link to. The file is in order of
+// `place`.
+data Draw { row: Row, choice: u8, place: u8 }
 type Draws = List<Draw> where it.size <= 14
+
+// `homes` has each donor's household, so any of them may be in one, even an employer.
+data Sample { draws: Draws, homes: [Home?; 5], toward_goal: Counting, recognition: Counting }
+
+data Party { id: Text, title: Text, members: List<Who>, is_household: Bool }
+
+fn Sample.parties(self) -> List<Party> {
+  together = Home.all.map(home => {
+    members = Who.all.filter(who => @homes[Int(who)] == home)
+    Party { id: home.name, title: home.title, members, is_household: true }
+  })
+
+  together + Who.all.filter(who => @homes[Int(who)] is none).map(who => {
+    Party { id: who.name, title: who.title, members: [who], is_household: who.is_person }
+  })
+}
 
 // A row that has nothing to link to becomes a pledge.
 fn link_up(draws: [Draw]) -> List<Linked> {
@@ -88,7 +110,7 @@ fn Linked.own_rows(self) -> [Row] {
 }
 
 fn names(rows: [Row], group: [Who]) -> Bool {
-  rows.any(row => group.has(row.donor) or (row.sharer is some(sharer) and group.has(sharer)))
+  rows.any(row => group.has(row.donor) or row.sharers.any(sharer => group.has(sharer)))
 }
 
 fn cash(linked: Linked) -> Int {
@@ -114,14 +136,12 @@ fn recognized(all: [Linked], group: [Who], counting: Counting) -> Int {
   })
 }
 
-fn members(party: Str) -> List<Who> { Who.all.filter(who => who.party == party) }
-
 fn tier(cents: Int) -> Text? {
   if cents >= 100_000 { "Patrons" } else if cents >= 10_000 { "Friends" } else { none }
 }
 
-fn status(all: [Linked], party: Str) -> Text? {
-  theirs = all.filter(linked => names(linked.own_rows(), members(party)))
+fn status(all: [Linked], members: [Who]) -> Text? {
+  theirs = all.filter(linked => names(linked.own_rows(), members))
 
   // A match is dated by the giving that it follows, and its cash by the day that it arrived too.
   dates = theirs.filter(linked => not linked.is_in_appeal()).flat_map(linked => {
@@ -138,24 +158,58 @@ fn status(all: [Linked], party: Str) -> Text? {
   }
 }
 
-fn read_by_program(all: [Linked], counting: Counting, is_reversed: Bool) -> Appeal {
-  var lines = all.map(linked => {
-    row = linked.row
-    link = if linked.ids.size > 1 { "{linked.ids[1]}" } else { "" }
-    sharer = row.sharer?.name else ""
-    anonymous = if row.is_anonymous { "yes" } else { "" }
-    "{linked.ids[0]},{row.when.date},{row.kind.name},{row.donor.name},{row.sum.text},{link},{sharer},{anonymous}"
-  })
+fn Sample.files(self, rows: [Linked]) -> Files {
+  var households = "id,name\n"
+  for home in Home.all { households.add("{home.name},{home.title}\n") }
 
-  if is_reversed { lines.reverse() }
-  var sample = helpers.read_appeal(lines.map(line => line[..]))
-  sample.policy.recognition = counting
-  sample
+  var donors = "id,name,kind,household\n"
+  for who in Who.all {
+    kind = if who.is_person { "person" } else { "organization" }
+    donors.add("{who.name},{who.title},{kind},{@homes[Int(who)]?.name else ""}\n")
+  }
+
+  var gifts = "id,date,kind,donor,amount,link,shared_with,anonymous\n"
+  for linked in @in_file_order(rows) { gifts.add("{linked.line()}\n") }
+
+  Files { policy: @policy_json(), households, donors, gifts }
 }
 
-test "the totals match the model" (draws: Draws, counting: Counting, is_reversed: Bool) {
-  all = link_up(draws)
-  measured = progress.measure(read_by_program(all, counting, is_reversed).commitments, counting)
+fn Sample.in_file_order(self, rows: [Linked]) -> List<Linked> {
+  rows.sorted_by(linked => @draws[linked.ids[0]].place)
+}
+
+fn Linked.line(self) -> Text {
+  link = if @ids.size > 1 { "{@ids[1]}" } else { "" }
+  sharers = @row.sharers.map(sharer => sharer.name).join(";")
+  anonymous = if @row.is_anonymous { "yes" } else { "" }
+  "{@ids[0]},{@row.when.date},{@row.kind.name},{@row.donor.name},{@row.sum.text},{link},{sharers},{anonymous}"
+}
+
+fn Sample.policy_json(self) -> Text {
+  """
+    \{
+      "name": "Fund",
+      "starts": "2026-01-01",
+      "ends": "2026-12-31",
+      "lapsed_since": "2024-01-01",
+      "goal": 1000,
+      "toward_goal": {counting_json(@toward_goal)},
+      "recognition": {counting_json(@recognition)},
+      "tiers": [\{"name": "Friends", "minimum": 100}, \{"name": "Patrons", "minimum": 1000}]
+    }
+    """
+}
+
+fn counting_json(counting: Counting) -> Text {
+  "\{\"pledges\": \"{counting.pledges.name}\", \"matches\": \"{counting.matches.name}\"}"
+}
+
+fn Sample.read_by_program(self, rows: [Linked]) -> Appeal { appeal.read(@files(rows)) }
+
+test "the totals match the model" (sample: Sample) {
+  all = link_up(sample.draws)
+  counting = sample.toward_goal
+  measured = progress.measure(sample.read_by_program(all).commitments, counting)
   for (line, is_match) in [(measured.donors, false), (measured.matches, true)] {
     rows = all.filter(linked => linked.is_in_appeal() and linked.is_match() == is_match)
     counted = rows.sum(linked => cash(linked) + owed_if_counted(all, linked, counting))
@@ -166,17 +220,17 @@ test "the totals match the model" (draws: Draws, counting: Counting, is_reversed
   }
 }
 
-test "each donor's credit matches the model" (draws: Draws, counting: Counting, is_reversed: Bool) {
-  all = link_up(draws)
-  sample = read_by_program(all, counting, is_reversed)
-  lines = recognition.donor_credits(sample.commitments, counting, sample.directory)
+test "each donor's credit matches the model" (sample: Sample) {
+  all = link_up(sample.draws)
+  actual = sample.read_by_program(all)
+  lines = recognition.donor_credits(actual.commitments, sample.recognition, actual.directory)
   expected = Who.all.map(who => {
     own = all.filter(linked => linked.is_in_appeal() and linked.row.donor == who)
     (
       Int(who),
       own.sum(cash),
       own.sum(linked => owed(all, linked)),
-      recognized(all, [who], counting),
+      recognized(all, [who], sample.recognition),
     )
   })
 
@@ -185,35 +239,36 @@ test "each donor's credit matches the model" (draws: Draws, counting: Counting, 
   ) == expected.filter(line => line.1 + line.2 + line.3 > 0)
 }
 
-test "the households match the model" (draws: Draws, counting: Counting, is_reversed: Bool) {
-  all = link_up(draws)
-  sample = read_by_program(all, counting, is_reversed)
-  found = households.standings(sample).map(each => {
-    "{sample.directory.parties[each.party].id} {each.status.name} {each.recognition.units}"
+test "the households match the model" (sample: Sample) {
+  all = link_up(sample.draws)
+  actual = sample.read_by_program(all)
+  found = households.standings(actual).map(each => {
+    "{actual.directory.parties[each.party].id} {each.status.name} {each.recognition.units}"
   })
 
-  expect found == ["lee", "cy"].filter_map(party => {
-    "{party} {try status(all, party)} {recognized(all, members(party), counting)}"
+  expect found == sample.parties().filter(party => party.is_household).filter_map(party => {
+    cents = recognized(all, party.members, sample.recognition)
+    "{party.id} {try status(all, party.members)} {cents}"
   })
 }
 
-test "the roll matches the model" (draws: Draws, counting: Counting, is_reversed: Bool) {
-  all = link_up(draws)
+test "the roll matches the model" (sample: Sample) {
+  all = link_up(sample.draws)
   public = all.filter(linked => not linked.chain.any(row => row.is_anonymous))
   var named = List<Text>(), anonymous = List<Text>()
-  for party in ["lee", "cy", "fund", "acme"] {
-    in_public = recognized(public, members(party), counting)
-    if tier(in_public) is some(name) { named.push("{party} {name}") }
-    if tier(recognized(all, members(party), counting) - in_public) is some(name) {
+  for party in sample.parties() {
+    in_public = recognized(public, party.members, sample.recognition)
+    if tier(in_public) is some(name) { named.push("{party.id} {name}") }
+    if tier(recognized(all, party.members, sample.recognition) - in_public) is some(name) {
       anonymous.push(name)
     }
   }
 
   // The names are the same whether or not the anonymous rows are in the file.
   for (rows, expected) in [(all, anonymous), (public, List<Text>())] {
-    sample = read_by_program(rows, counting, is_reversed)
-    honored = roll.honor_roll(sample)
-    expect honored.named.map(each => "{sample.directory.parties[each.party].id} {each.tier.name}")
+    actual = sample.read_by_program(rows)
+    honored = roll.honor_roll(actual)
+    expect honored.named.map(each => "{actual.directory.parties[each.party].id} {each.tier.name}")
       == named
     expect honored.anonymous.map(earned => "{earned.name}") == expected
   }
