@@ -1,11 +1,8 @@
-// Compares the program with a slow model, on generated records. The model works on the rows as
-// they're written, in cents, and uses none of the program's code.
+// Compares the printed reports with a slow model, on generated files. The model works on the rows
+// as they're written, in cents, and uses none of the program's code.
 import ./appeal { Appeal, Files }
-import ./households
 import ./policy { Counting }
-import ./progress
-import ./recognition
-import ./roll
+import ./reports
 
 table Who | title: Str    | is_person: Bool {
   ann     | "Ann Zell"    | true
@@ -20,8 +17,12 @@ table Home | title: Str {
   ito      | "Dai and Emi Ito"
 }
 
+// The ids by their titles, ignoring case and accents.
+const alphabetical = ["acme", "ann", "bo", "cy", "ito", "fund", "lee"]
+
 table When  | date: Str    | is_in_appeal: Bool {
   long_ago  | "2023-12-31" | false
+  cutoff    | "2024-01-01" | false
   last_year | "2025-12-31" | false
   first_day | "2026-01-01" | true
   midyear   | "2026-06-15" | true
@@ -53,16 +54,21 @@ data Sample { draws: Draws, homes: [Home?; 5], toward_goal: Counting, recognitio
 
 data Party { id: Text, title: Text, members: List<Who>, is_household: Bool }
 
+// They're in alphabetical order.
 fn Sample.parties(self) -> List<Party> {
   together = Home.all.map(home => {
     members = Who.all.filter(who => @homes[Int(who)] == home)
     Party { id: home.name, title: home.title, members, is_household: true }
   })
 
-  together + Who.all.filter(who => @homes[Int(who)] is none).map(who => {
+  alone = Who.all.filter(who => @homes[Int(who)] is none).map(who => {
     Party { id: who.name, title: who.title, members: [who], is_household: who.is_person }
   })
+
+  (together + alone).sorted_by(party => rank(party.id))
 }
+
+fn rank(id: Str) -> Int { alphabetical.find(id) else panic("every id is listed") }
 
 // A row that has nothing to link to becomes a pledge.
 fn link_up(draws: [Draw]) -> List<Linked> {
@@ -117,10 +123,12 @@ fn cash(linked: Linked) -> Int {
   if linked.is_promise() { 0 } else { linked.row.sum.cents }
 }
 
+fn paid_on(all: [Linked], promise: Linked) -> Int {
+  all.filter(other => other.pays_a_promise() and other.ids[1] == promise.ids[0]).sum(cash)
+}
+
 fn owed(all: [Linked], linked: Linked) -> Int {
-  if not linked.is_promise() { return 0 }
-  payments = all.filter(other => other.pays_a_promise() and other.ids[1] == linked.ids[0])
-  max(linked.row.sum.cents - payments.sum(cash), 0)
+  if linked.is_promise() { max(linked.row.sum.cents - paid_on(all, linked), 0) } else { 0 }
 }
 
 fn owed_if_counted(all: [Linked], linked: Linked, counting: Counting) -> Int {
@@ -140,7 +148,8 @@ fn tier(cents: Int) -> Text? {
   if cents >= 100_000 { "Patrons" } else if cents >= 10_000 { "Friends" } else { none }
 }
 
-fn status(all: [Linked], members: [Who]) -> Text? {
+// Returns the household's list, and the day that it last gave before the appeal.
+fn standing(all: [Linked], members: [Who]) -> (Text, Text)? {
   theirs = all.filter(linked => names(linked.own_rows(), members))
 
   // A match is dated by the giving that it follows, and its cash by the day that it arrived too.
@@ -151,10 +160,11 @@ fn status(all: [Linked], members: [Who]) -> Text? {
     found
   })
 
+  last = [When.last_year, :cutoff, :long_ago].first_where(when => dates.has(when))
   if theirs.any(linked => linked.is_in_appeal()) or dates.any(when => when.is_in_appeal) {
-    if dates.has(:long_ago) or dates.has(:last_year) { "renewed" } else { "new" }
+    if last is some(when) { ("Renewed", when.date) } else { ("New", "never") }
   } else {
-    if dates.has(:last_year) { "lapsed" } else { none }
+    if last is some(when) and when is not :long_ago { ("Lapsed", when.date) } else { none }
   }
 }
 
@@ -206,70 +216,147 @@ fn counting_json(counting: Counting) -> Text {
 
 fn Sample.read_by_program(self, rows: [Linked]) -> Appeal { appeal.read(@files(rows)) }
 
-test "the totals match the model" (sample: Sample) {
-  all = link_up(sample.draws)
-  counting = sample.toward_goal
-  measured = progress.measure(sample.read_by_program(all).commitments, counting)
-  for (line, is_match) in [(measured.donors, false), (measured.matches, true)] {
-    rows = all.filter(linked => linked.is_in_appeal() and linked.is_match() == is_match)
-    counted = rows.sum(linked => cash(linked) + owed_if_counted(all, linked, counting))
-    expect line.totals.received.units == rows.sum(cash)
-    expect line.totals.outstanding.units == rows.sum(linked => owed(all, linked))
-    expect line.toward_goal.units
-      == if is_match and counting.matches is :excluded { 0 } else { counted }
-  }
+fn money(cents: Int) -> Text { "{(cents / 100).with_commas()}.{(cents % 100).zero_pad(2)}" }
+
+fn amounts(cents: [Int]) -> Text { cents.map(money).join("|") }
+
+// Returns the lines below a report's title, with a bar in place of the padding between cells.
+fn body(report: Str) -> List<Text> {
+  report.lines()[3..].filter(line => not line.is_empty()).map(line => {
+    line.split_text("  ").map(cell => cell.trim()).filter(cell => not cell.is_empty()).join("|")
+  })
 }
 
-test "each donor's credit matches the model" (sample: Sample) {
+test "the progress report matches the model" (sample: Sample) {
   all = link_up(sample.draws)
-  actual = sample.read_by_program(all)
-  lines = recognition.donor_credits(actual.commitments, sample.recognition, actual.directory)
-  expected = Who.all.map(who => {
-    own = all.filter(linked => linked.is_in_appeal() and linked.row.donor == who)
-    (
-      Int(who),
+  ours = all.filter(linked => linked.is_in_appeal())
+  var expected: List<Text> = ["Received|Outstanding|Committed|Toward goal"]
+  var raised = 0
+  for (label, rows) in [
+    ("Donors", ours.filter(linked => not linked.is_match())),
+    ("Employer matches", ours.filter(linked => linked.is_match())),
+    ("Total", ours),
+  ] {
+    received = rows.sum(cash)
+    outstanding = rows.sum(linked => owed(all, linked))
+    raised = rows
+      .filter(linked => not (linked.is_match() and sample.toward_goal.matches is :excluded))
+      .sum(linked => cash(linked) + owed_if_counted(all, linked, sample.toward_goal))
+    expected.push("{label}|{amounts([received, outstanding, received + outstanding, raised])}")
+  }
+
+  // The goal is 100,000 cents, and each of the bar's 40 marks is 2.5% of it.
+  percent = raised / 1000
+  expected.push("[{"#".repeat(min(percent * 2 / 5, 40)).pad_end(40, '.')}] {percent}%")
+  expected.push(match (raised - 100_000).sign() {
+    0 => "Goal 1,000.00: reached exactly"
+    1 => "Goal 1,000.00: {money(raised - 100_000)} over"
+    else => "Goal 1,000.00: {money(100_000 - raised)} to go"
+  })
+
+  expect body(reports.progress_report(sample.read_by_program(all))) == expected
+}
+
+test "the promises report matches the model" (sample: Sample) {
+  all = link_up(sample.draws)
+  unpaid =
+    sample.in_file_order(all).filter(linked => linked.is_in_appeal() and owed(all, linked) > 0)
+  var expected: List<Text> = ["Record|Kind|Donor|Promised|Received|Outstanding"]
+  var sums = [0, 0, 0]
+  for promise in unpaid {
+    kind = if promise.is_match() { "match" } else { "pledge" }
+    figures = [promise.row.sum.cents, paid_on(all, promise), owed(all, promise)]
+    expected.push("{promise.ids[0]}|{kind}|{promise.row.donor.title}|{amounts(figures)}")
+    for column, cents in figures { sums[column] += cents }
+  }
+
+  expected.push("Total|{amounts(sums)}")
+  expect body(reports.promises_report(sample.read_by_program(all))) == expected
+}
+
+test "the credit report matches the model" (sample: Sample) {
+  all = link_up(sample.draws)
+  ours = all.filter(linked => linked.is_in_appeal())
+  var expected: List<Text> = ["Id|Donor|Paid|Owes|Recognition"]
+  for who in Who.all.sorted_by(who => rank(who.name)) {
+    own = ours.filter(linked => linked.row.donor == who)
+    figures = [
       own.sum(cash),
       own.sum(linked => owed(all, linked)),
       recognized(all, [who], sample.recognition),
-    )
-  })
+    ]
 
-  expect lines.map(
-    line => (Int(line.donor), line.paid.units, line.owed.units, line.recognition.units)
-  ) == expected.filter(line => line.1 + line.2 + line.3 > 0)
+    if figures.sum() > 0 { expected.push("{who.name}|{who.title}|{amounts(figures)}") }
+  }
+
+  expected.push("Total|{amounts([ours.sum(cash), ours.sum(linked => owed(all, linked))])}")
+  expected.push(
+    "Recognition has no total, since several donors may be recognized for the same money."
+  )
+  expect body(reports.credit_report(sample.read_by_program(all))) == expected
 }
 
-test "the households match the model" (sample: Sample) {
+test "the households report matches the model" (sample: Sample) {
   all = link_up(sample.draws)
-  actual = sample.read_by_program(all)
-  found = households.standings(actual).map(each => {
-    "{actual.directory.parties[each.party].id} {each.status.name} {each.recognition.units}"
-  })
-
-  expect found == sample.parties().filter(party => party.is_household).filter_map(party => {
-    cents = recognized(all, party.members, sample.recognition)
-    "{party.id} {try status(all, party.members)} {cents}"
-  })
-}
-
-test "the roll matches the model" (sample: Sample) {
-  all = link_up(sample.draws)
-  public = all.filter(linked => not linked.chain.any(row => row.is_anonymous))
-  var named = List<Text>(), anonymous = List<Text>()
-  for party in sample.parties() {
-    in_public = recognized(public, party.members, sample.recognition)
-    if tier(in_public) is some(name) { named.push("{party.id} {name}") }
-    if tier(recognized(all, party.members, sample.recognition) - in_public) is some(name) {
-      anonymous.push(name)
+  var expected = List<Text>()
+  for heading in ["New", "Renewed", "Lapsed"] {
+    var lines = List<Text>()
+    for party in sample.parties().filter(party => party.is_household) {
+      if standing(all, party.members) is some((list, last_gave)) and list == heading {
+        cents = recognized(all, party.members, sample.recognition)
+        lines.push("{party.id}|{party.title}|{money(cents)}|{last_gave}")
+      }
     }
+
+    expected.push("{heading} ({lines.size})")
+    if not lines.is_empty() { expected.push("Id|Household|Recognition|Last gave before") }
+    expected.append(lines)
   }
 
-  // The names are the same whether or not the anonymous rows are in the file.
-  for (rows, expected) in [(all, anonymous), (public, List<Text>())] {
-    actual = sample.read_by_program(rows)
-    honored = roll.honor_roll(actual)
-    expect honored.named.map(each => "{actual.directory.parties[each.party].id} {each.tier.name}")
-      == named
-    expect honored.anonymous.map(earned => "{earned.name}") == expected
+  expect body(reports.households_report(sample.read_by_program(all))) == expected
+}
+
+fn public_rows(all: [Linked]) -> List<Linked> {
+  all.filter(linked => not linked.chain.any(row => row.is_anonymous))
+}
+
+// The public sees the roll, so this one compares every byte.
+test "the printed roll matches the model" (sample: Sample) {
+  all = link_up(sample.draws)
+  var sections = List<Text>()
+  for (name, minimum) in [("Patrons", "1,000.00"), ("Friends", "100.00")] {
+    var lines = "", anonymous = 0
+    for party in sample.parties() {
+      in_public = recognized(public_rows(all), party.members, sample.recognition)
+      in_all = recognized(all, party.members, sample.recognition)
+      if tier(in_public) == name { lines.add("  {party.title}\n") }
+      if tier(in_all - in_public) == name { anonymous += 1 }
+    }
+
+    if anonymous == 1 { lines.add("  Anonymous\n") }
+    if anonymous > 1 { lines.add("  Anonymous ({anonymous})\n") }
+    if not lines.is_empty() { sections.push("{name} ({minimum} and up)\n{lines}") }
   }
+
+  if sections.is_empty() { sections.push("Nobody has reached a tier yet.\n") }
+  expect reports.roll_report(sample.read_by_program(all))
+    == "Fund: honor roll\n2026-01-01 to 2026-12-31\n\n{sections.join("\n")}"
+}
+
+// Returns each indented line of a printed roll, with the heading that it's under.
+fn placings(roll: Str) -> List<(Text, Text)> {
+  var found = List<(Text, Text)>(), heading = ""
+  for line in roll.lines() {
+    if line.strip_prefix("  ") is some(name) { found.push((name, heading)) } else { heading = line }
+  }
+
+  found
+}
+
+// This compares the program with itself, so it would catch a mistake that the model shares.
+test "deleting the anonymous rows takes only Anonymous off the printed roll" (sample: Sample) {
+  all = link_up(sample.draws)
+  printed = placings(reports.roll_report(sample.read_by_program(all)))
+  expect placings(reports.roll_report(sample.read_by_program(public_rows(all))))
+    == printed.filter(((name, _)) => not name.starts_with("Anonymous"))
 }
