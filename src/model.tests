@@ -4,53 +4,53 @@ import ./appeal { Appeal, Files }
 import ./policy { Counting }
 import ./reports
 
-table Who | title: Str    | is_person: Bool {
-  ann     | "Ann Zell"    | true
-  bo      | "bo Yates"    | true
-  cy      | "Ćy Dunn"     | true
-  fund    | "Family Fund" | false
-  acme    | "Acme"        | false
+pub table Who | title: Str    | is_person: Bool {
+  ann         | "Ann Zell"    | true
+  bo          | "bo Yates"    | true
+  cy          | "Ćy Dunn"     | true
+  fund        | "Family Fund" | false
+  acme        | "Acme"        | false
 }
 
-table Home | title: Str {
-  lee      | "The Lees"
-  ito      | "Dai and Emi Ito"
+pub table Home | title: Str {
+  lee          | "The Lees"
+  ito          | "Dai and Emi Ito"
 }
 
 // The ids by their titles, ignoring case and accents.
 const alphabetical = ["acme", "ann", "bo", "cy", "ito", "fund", "lee"]
 
-table When  | date: Str    | is_in_appeal: Bool {
-  long_ago  | "2023-12-31" | false
-  cutoff    | "2024-01-01" | false
-  last_year | "2025-12-31" | false
-  first_day | "2026-01-01" | true
-  midyear   | "2026-06-15" | true
-  last_day  | "2026-12-31" | true
-  next_year | "2027-01-01" | false
+pub table When | date: Str    | is_in_appeal: Bool {
+  long_ago     | "2023-12-31" | false
+  cutoff       | "2024-01-01" | false
+  last_year    | "2025-12-31" | false
+  first_day    | "2026-01-01" | true
+  midyear      | "2026-06-15" | true
+  last_day     | "2026-12-31" | true
+  next_year    | "2027-01-01" | false
 }
 
-table Sum | cents: Int | text: Str {
-  cent    | 1          | "0.01"
-  small   | 9_999      | "99.99"
-  medium  | 50_000     | "500"
-  large   | 100_000    | "1000"
+pub table Sum | cents: Int | text: Str {
+  cent        | 1          | "0.01"
+  small       | 9_999      | "99.99"
+  medium      | 50_000     | "500"
+  large       | 100_000    | "1000"
 }
 
-type Kind = gift | pledge | payment | match_pledge | match
-type Sharers = List<Who> where it.size <= 3
-data Row { kind: Kind, when: When, donor: Who, sum: Sum, sharers: Sharers, is_anonymous: Bool }
+pub type Kind = gift | pledge | payment | match_pledge | match
+pub type Sharers = List<Who> where it.size <= 3
+pub data Row { kind: Kind, when: When, donor: Who, sum: Sum, sharers: Sharers, is_anonymous: Bool }
 
 // `chain` has this row and then each row that its links lead to. `ids` has their ids.
-data Linked { row: Row, chain: List<Row>, ids: List<Int> }
+pub data Linked { row: Row, chain: List<Row>, ids: List<Int> }
 
 // `choice` picks one of the earlier rows that this one may link to. The file is in order of
 // `place`.
-data Draw { row: Row, choice: u8, place: u8 }
-type Draws = List<Draw> where it.size <= 14
+pub data Draw { row: Row, choice: u8, place: u8 }
+pub type Draws = List<Draw> where it.size <= 14
 
 // `homes` has each donor's household, so any of them may be in one, even an employer.
-data Sample { draws: Draws, homes: [Home?; 5], toward_goal: Counting, recognition: Counting }
+pub data Sample { draws: Draws, homes: [Home?; 5], toward_goal: Counting, recognition: Counting }
 
 data Party { id: Text, title: Text, members: List<Who>, is_household: Bool }
 
@@ -71,35 +71,41 @@ fn Sample.parties(self) -> List<Party> {
 fn rank(id: Str) -> Int { alphabetical.find(id) else panic("every id is listed") }
 
 // A row that has nothing to link to becomes a pledge.
-fn link_up(draws: [Draw]) -> List<Linked> {
+pub fn link_up(draws: [Draw], allow_double_entry: Bool = false) -> List<Linked> {
   var all = List<Linked>()
   for id, draw in draws {
-    targets = all.filter(target => can_link(all, draw.row, target))
-    if targets.is_empty() {
+    choices = all
+      .filter(target => can_link(draw.row, target))
+      .map(target => {
+        Linked { row: draw.row, chain: [draw.row] + target.chain, ids: [id] + target.ids }
+      })
+      .filter(linked => allow_double_entry or not all.any(other => is_double_entry(linked, other)))
+
+    if choices.is_empty() {
       row = Row { ..draw.row, kind: if draw.row.kind is :gift { :gift } else { :pledge } }
       all.push(Linked { row, chain: [row], ids: [id] })
     } else {
-      target = targets[Int(draw.choice) % targets.size]
-      all.push(Linked { row: draw.row, chain: [draw.row] + target.chain, ids: [id] + target.ids })
+      all.push(choices[Int(draw.choice) % choices.size])
     }
   }
 
   all
 }
 
-fn can_link(all: [Linked], row: Row, target: Linked) -> Bool {
+pub fn can_link(row: Row, target: Linked) -> Bool {
   if row.kind is :gift | :pledge { return false }
   if target.row.kind is :match_pledge { return row.kind is :payment | :match }
   if row.kind is :payment { return target.row.kind is :pledge }
+  not target.is_match()
+}
 
-  // The program refuses a promised match beside another match of the same money.
-  not target.is_match() and not all.any(other => {
-    other.is_match()
-      and not other.pays_a_promise()
-      and other.row.donor == row.donor
-      and (other.row.kind is :match_pledge or row.kind is :match_pledge)
-      and (target.ids.has(other.ids[1]) or other.ids.has(target.ids[0]))
-  })
+// One employer matches the same money twice, and at least once by a promise.
+pub fn is_double_entry(a: Linked, b: Linked) -> Bool {
+  [a, b].all(linked => linked.is_match() and not linked.pays_a_promise())
+    and a.ids[0] != b.ids[0]
+    and a.row.donor == b.row.donor
+    and (a.row.kind is :match_pledge or b.row.kind is :match_pledge)
+    and (a.ids.has(b.ids[1]) or b.ids.has(a.ids[1]))
 }
 
 fn Linked.is_match(self) -> Bool { @chain.any(row => row.kind is :match | :match_pledge) }
@@ -168,7 +174,7 @@ fn standing(all: [Linked], members: [Who]) -> (Text, Text)? {
   }
 }
 
-fn Sample.files(self, rows: [Linked]) -> Files {
+pub fn Sample.files(self, rows: [Linked]) -> Files {
   var households = "id,name\n"
   for home in Home.all { households.add("{home.name},{home.title}\n") }
 
@@ -184,11 +190,11 @@ fn Sample.files(self, rows: [Linked]) -> Files {
   Files { policy: @policy_json(), households, donors, gifts }
 }
 
-fn Sample.in_file_order(self, rows: [Linked]) -> List<Linked> {
+pub fn Sample.in_file_order(self, rows: [Linked]) -> List<Linked> {
   rows.sorted_by(linked => @draws[linked.ids[0]].place)
 }
 
-fn Linked.line(self) -> Text {
+pub fn Linked.line(self) -> Text {
   link = if @ids.size > 1 { "{@ids[1]}" } else { "" }
   sharers = @row.sharers.map(sharer => sharer.name).join(";")
   anonymous = if @row.is_anonymous { "yes" } else { "" }

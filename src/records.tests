@@ -42,6 +42,14 @@ test "a doubt about anonymity is refused, and never read as a no" {
   }
 }
 
+test "a second anonymous column is refused, and never ignored" {
+  twice = "id,date,kind,donor,amount,link,shared_with,anonymous,Anonymous"
+  expect read(twice, helpers.sample_directory()) fails Problem {
+    message: "two columns have the same name",
+    ..,
+  }
+}
+
 test "each kind links only to what it can pay or match" {
   targets = [
     gift,
