@@ -4,6 +4,7 @@ import time
 import ./commitments { Money }
 import ./directory { Directory, DonorId, donors_file }
 import ./policy { Positive }
+import ./rows { is_double_entry, is_well_linked, link_place, linked, pays_a_promise }
 import ./sheet { Problem, Required, Row }
 
 pub const file = "gifts.csv"
@@ -30,9 +31,9 @@ pub data Record {
   is_anonymous: Bool,
 }
 
-// Only `read` makes these, so every link is one that `may_link` allows, and any sum of the amounts
-// fits in Money.
+// Only `read` makes these, so any sum of the amounts fits in Money.
 pub type Records { pub readonly all: List<Record> }
+  claim every record in @all { is_well_linked(@all, record) }
 
 data GiftRow {
   id: Required,
@@ -48,18 +49,25 @@ data GiftRow {
 GiftRow is csv.Csv
 
 pub fn read(text: Str, directory: Directory) -> Records {
+  claim if succeeds {
+    every promise in 0..result.all.size {
+      every other in 0..result.all.size { not is_double_entry(result.all, promise, other) }
+    }
+  }
+
   rows = sheet.read_rows<GiftRow>(file, text)
   positions = sheet.positions_by_id(file, rows, row => row.id)
-  var records = Records { all: rows.map(row => unlinked_record(row, directory)) }
+  var all = rows.map(row => unlinked_record(row, directory))
 
   // A link may name a later row.
   for position, row in rows {
     link = row.cells.link else continue
     target = positions.get(link) else fail problem(row.line, "there's no record {link} to link to")
-    records.all[position].link = RecordId.at(records.all, target)
+    all[position].link = RecordId(target)
   }
 
-  records.check_links()
+  check_links(all)
+  records = Records { all }
   records.check_promised_matches()
   records.check_total()
   records
@@ -78,12 +86,25 @@ pub fn Records.matched_by(self, record: Record) -> RecordId? {
 
 // Returns the record that this one links to, the one that that links to, and so on.
 pub fn Records.sources_of(self, record: Record) -> List<RecordId> {
+  claim if is_well_linked(@all, record) { is_chain(@all, record, result) }
+
   link = record.link else return []
   [link] + @sources_of(@all[link])
 }
 
+spec fn is_chain(all: [Record], record: Record, ids: [RecordId]) -> Bool {
+  ids.size <= 3
+    and ids.get(0) == record.link
+    and ids.get(1) == (if ids.size > 0 { linked(all, record).link } else { none })
+    and ids.get(2) == (if ids.size > 1 { linked(all, linked(all, record)).link } else { none })
+}
+
 // Returns the pledge or gift that a record's links lead back to, which may be itself.
-pub fn Records.origin(self, id: RecordId) -> RecordId { @sources_of(@all[id]).last() else id }
+pub fn Records.origin(self, id: RecordId) -> RecordId {
+  claim Int(result) == link_place(@all, link_place(@all, link_place(@all, Int(id))))
+
+  @sources_of(@all[id]).last() else id
+}
 
 fn problem(line: Int, message: Str) -> Problem { Problem { file, line, message } }
 
@@ -125,11 +146,13 @@ table may_link(kind: Kind, target: Kind?, beyond: Kind?) -> Bool {
   _                       | _                            | _             => false
 }
 
-fn Records.check_links(self) {
-  for record in @all {
-    target = record.link.map(link => @all[link].kind)
+fn check_links(all: [Record]) {
+  claim succeeds == every record in all { is_well_linked(all, record) }
+
+  for record in all {
+    target = record.link.map(link => all[Int(link)].kind)
     beyond = if record.link is some(link) {
-      @all[link].link.map(next => @all[next].kind)
+      all[Int(link)].link.map(next => all[Int(next)].kind)
     } else {
       none
     }
@@ -143,9 +166,29 @@ fn Records.check_links(self) {
 // An employer's promise to match some money, and a separate match of the same money, are probably
 // one match that was entered twice. A pledge and its payments are the same money.
 fn Records.check_promised_matches(self) {
+  claim succeeds == every promise in 0..@all.size {
+    every other in 0..@all.size { not is_double_entry(@all, promise, other) }
+  }
+
   var promises_on = Map<(DonorId, RecordId), RecordId>()
   var promises_under = Map<(DonorId, RecordId), RecordId>()
   for id: RecordId, record in @all {
+    invariant every (donor, target), promise in promises_on {
+      is_match_pledge(@all, Int(promise), donor) and @all[promise].link == target
+    }
+
+    invariant every (donor, origin), promise in promises_under {
+      is_match_pledge(@all, Int(promise), donor)
+        and link_place(@all, link_place(@all, Int(promise))) == Int(origin)
+    }
+
+    invariant every at in 0..Int(id) {
+      if @all[at].kind is :match_pledge and @all[at].link is some(target) {
+        promises_on.has((@all[at].donor, target))
+          and promises_under.has((@all[at].donor, @all[target].link else target))
+      }
+    }
+
     if record.kind is :match_pledge and record.link is some(target) {
       promises_on[(record.donor, target)] = id
       promises_under[(record.donor, @origin(target))] = id
@@ -153,6 +196,16 @@ fn Records.check_promised_matches(self) {
   }
 
   for id: RecordId, record in @all {
+    invariant every at in 0..Int(id) {
+      if @all[at].kind is :match | :match_pledge
+          and not pays_a_promise(@all, @all[at])
+          and @all[at].link is some(target) {
+        is_none_or(promises_on.get((@all[at].donor, target)), at)
+          and is_none_or(promises_on.get((@all[at].donor, @all[target].link else target)), at)
+          and is_none_or(promises_under.get((@all[at].donor, target)), at)
+      }
+    }
+
     target = @matched_by(record) else continue
     overlapping = [
       promises_on.get((record.donor, target)),
@@ -178,6 +231,14 @@ fn Records.check_promised_matches(self) {
       }
     }
   }
+}
+
+spec fn is_match_pledge(all: [Record], at: Int, donor: DonorId) -> Bool {
+  0 <= at < all.size and all[at].kind is :match_pledge and all[at].donor == donor
+}
+
+spec fn is_none_or(found: RecordId?, at: Int) -> Bool {
+  if found is some(id) { Int(id) == at } else { true }
 }
 
 fn Records.check_total(self) {

@@ -1,0 +1,59 @@
+// What the rows of gifts.csv mean, in the words that claims use. Nothing here runs, and the program
+// calls none of it, so a slip in the code can't change what's claimed.
+import ./records { Record }
+
+// The row that this one links to, or itself if it has no link.
+pub spec fn linked(all: [Record], row: Record) -> Record {
+  if row.link is some(link) and Int(link) < all.size { all[Int(link)] } else { row }
+}
+
+pub spec fn is_well_linked(all: [Record], row: Record) -> Bool {
+  link = row.link else return row.kind is :gift | :pledge
+  target = linked(all, row)
+  is_matchable = target.kind is :gift | :pledge
+    or (target.kind is :payment and linked(all, target).kind is :pledge)
+
+  Int(link) < all.size and match row.kind {
+    :gift | :pledge => false
+    :payment => target.kind is :pledge | :match_pledge
+    :match_pledge => is_matchable
+    :match => is_matchable or target.kind is :match_pledge
+  }
+}
+
+// The gift or pledge that began it all. The longest chain has three links: from a match to its
+// promise, to the payment that it matches, and to that payment's pledge.
+pub spec fn first_act(all: [Record], row: Record) -> Record {
+  claim if is_well_linked(all, row) and every other in all { is_well_linked(all, other) } {
+    result.kind is :gift | :pledge
+  }
+
+  linked(all, linked(all, linked(all, row)))
+}
+
+pub spec fn is_promise(row: Record) -> Bool { row.kind is :pledge | :match_pledge }
+
+pub spec fn pays_a_promise(all: [Record], row: Record) -> Bool {
+  row.kind is :payment or (row.kind is :match and linked(all, row).kind is :match_pledge)
+}
+
+// The same as `linked`, by position.
+pub spec fn link_place(all: [Record], at: Int) -> Int {
+  if 0 <= at < all.size and all[at].link is some(link) { Int(link) } else { at }
+}
+
+// Whether the row at `promise` is an employer's promise to match some money, and the row at `other`
+// is another match of that money by that employer. A pledge and its payments are the same money.
+pub spec fn is_double_entry(all: [Record], promise: Int, other: Int) -> Bool {
+  a = link_place(all, promise)
+  b = link_place(all, other)
+
+  0 <= promise < all.size
+    and 0 <= other < all.size
+    and promise != other
+    and all[promise].kind is :match_pledge
+    and all[other].kind is :match | :match_pledge
+    and not pays_a_promise(all, all[other])
+    and all[promise].donor == all[other].donor
+    and (a == b or link_place(all, a) == b or a == link_place(all, b))
+}
