@@ -1,5 +1,6 @@
 // What the rows of gifts.csv mean, in the words that claims use. Nothing here runs, and the program
 // calls none of it, so a slip in the code can't change what's claimed.
+import ./directory { DonorId }
 import ./records { Record }
 
 // The row that this one links to, or itself if it has no link.
@@ -56,4 +57,38 @@ pub spec fn is_double_entry(all: [Record], promise: Int, other: Int) -> Bool {
     and not pays_a_promise(all, all[other])
     and all[promise].donor == all[other].donor
     and (a == b or link_place(all, a) == b or a == link_place(all, b))
+}
+
+// Whether the row is anonymous, or its links lead to one that is.
+pub spec fn is_hidden(all: [Record], row: Record) -> Bool {
+  row.is_anonymous
+    or linked(all, row).is_anonymous
+    or linked(all, linked(all, row)).is_anonymous
+    or first_act(all, row).is_anonymous
+}
+
+pub spec fn named_on(row: Record) -> [DonorId] { [row.donor] + row.shared_with }
+
+// Those who are named on the giving that a match is a match of.
+pub spec fn named_on_matched(all: [Record], row: Record) -> [DonorId] {
+  if row.link is none { return [] }
+  target = linked(all, row)
+  named_on(target) + if target.link is none { [] } else { named_on(linked(all, target)) }
+}
+
+pub spec fn pays_toward(all: [Record], row: Record, promise: Int) -> Bool {
+  pays_a_promise(all, row) and row.link is some(link) and Int(link) == promise
+}
+
+// Every row opens a commitment, unless it pays toward another's.
+pub spec fn opens(all: [Record], at: Int) -> Bool {
+  0 <= at < all.size and not pays_a_promise(all, all[at])
+}
+
+pub spec fn openers(all: [Record]) -> [Int] { range_list(0, all.size).filter(at => opens(all, at)) }
+
+// The rows of cash in the commitment that the row at `at` opens.
+pub spec fn cash_rows(all: [Record], at: Int) -> [Record] {
+  if not opens(all, at) { return [] }
+  if is_promise(all[at]) { all.filter(row => pays_toward(all, row, at)) } else { [all[at]] }
 }
