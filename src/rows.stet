@@ -1,6 +1,7 @@
 // What the rows of gifts.csv mean, in the words that claims use. Nothing here runs, and the program
 // calls none of it, so a slip in the code can't change what's claimed.
 import ./directory { DonorId }
+import ./policy { Policy }
 import ./records { Record }
 
 // The row that this one links to, or itself if it has no link.
@@ -91,4 +92,39 @@ pub spec fn openers(all: [Record]) -> [Int] { range_list(0, all.size).filter(at 
 pub spec fn cash_rows(all: [Record], at: Int) -> [Record] {
   if not opens(all, at) { return [] }
   if is_promise(all[at]) { all.filter(row => pays_toward(all, row, at)) } else { [all[at]] }
+}
+
+pub spec fn is_in_appeal(all: [Record], row: Record, policy: Policy) -> Bool {
+  policy.starts <= first_act(all, row).date <= policy.ends
+}
+
+pub spec fn opens_in(all: [Record], at: Int, policy: Policy) -> Bool {
+  opens(all, at) and is_in_appeal(all, all[at], policy)
+}
+
+pub spec fn openers_in(all: [Record], policy: Policy) -> [Int] {
+  openers(all).filter(at => opens_in(all, at, policy))
+}
+
+pub spec fn openers_outside(all: [Record], policy: Policy) -> [Int] {
+  openers(all).filter(at => not opens_in(all, at, policy))
+}
+
+// The row's amount, if it's cash that belongs to the appeal.
+pub spec fn cents_received(all: [Record], row: Record, policy: Policy) -> Int {
+  if not is_promise(row) and is_in_appeal(all, row, policy) { row.amount.units } else { 0 }
+}
+
+// What's still owed on the row at `at`, if it's a promise that belongs to the appeal.
+pub spec fn cents_owed(all: [Record], at: Int, policy: Policy) -> Int {
+  if not (opens_in(all, at, policy) and is_promise(all[at])) { return 0 }
+  max(all[at].amount.units - cash_rows(all, at).sum(row => row.amount.units), 0)
+}
+
+pub spec fn total_received(all: [Record], policy: Policy) -> Int {
+  all.sum(row => cents_received(all, row, policy))
+}
+
+pub spec fn total_owed(all: [Record], policy: Policy) -> Int {
+  range_list(0, all.size).sum(at => cents_owed(all, at, policy))
 }
