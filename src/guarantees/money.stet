@@ -1,13 +1,15 @@
 // The rules about money, from the rows that a user gives to the totals that are reported.
 import ../appeal { Appeal }
 import ../commitments { Commitment, cents_committed, cents_paid }
+import ../linking { is_commitment_of }
 import ../policy { Policy }
-import ../progress { measure }
+import ../progress { measure, sharing_raises_no_money }
 import ../records { Record, Records }
 import ../rows {
-  cash_rows, cents_owed, cents_received, is_promise, openers, openers_in, opens, opens_in,
+  cash_rows, cents_owed, cents_received, is_promise, linked, openers, openers_in, opens, opens_in,
   pays_toward, pays_a_promise, link_place, total_owed, total_received,
 }
+import ./insertion { cash_is_kept, is_added, links_are_kept, moved, sum_gains_one }
 
 // No money is counted twice or lost.
 pub proof fn totals_follow_the_rows(appeal: Appeal, records: Records) {
@@ -18,6 +20,175 @@ pub proof fn totals_follow_the_rows(appeal: Appeal, records: Records) {
   claim sums.outstanding.units == total_owed(records.all, appeal.policy)
 
   commitments_follow_the_rows(appeal, records)
+}
+
+// One more row of cash toward a promise, anywhere in the file, raises the committed total only by
+// what it pays beyond that promise. If the promise is another appeal's, it raises nothing.
+pub proof fn a_payment_row_adds_only_its_excess(
+  before: Appeal,
+  after: Appeal,
+  was: Records,
+  now: Records,
+  at: Size,
+  promise: Size,
+) {
+  require before.is_made_from(was.all), after.is_made_from(now.all)
+  require identical(before.policy, after.policy), is_added(was.all, now.all, at)
+  require promise < was.all.size, pays_toward(now.all, now.all[at], moved(promise, at))
+
+  spec policy = before.policy
+  spec excess = max(now.all[at].amount.units - cents_owed(was.all, promise, policy), 0)
+  claim measure(after.commitments, policy.toward_goal).total().totals.committed().units
+    == measure(before.commitments, policy.toward_goal).total().totals.committed().units
+      + if opens_in(was.all, promise, policy) { excess } else { 0 }
+
+  commitments_follow_the_rows(before, was)
+  commitments_follow_the_rows(after, now)
+  a_payment_is_received(was, now, at, promise, policy)
+  a_payment_is_no_longer_owed(was, now, at, promise, policy)
+  sum_of_two(
+    before.commitments,
+    each => cents_committed(each),
+    each => cents_paid(each),
+    each => cents_committed(each) - cents_paid(each),
+  )
+  sum_of_two(
+    after.commitments,
+    each => cents_committed(each),
+    each => cents_paid(each),
+    each => cents_committed(each) - cents_paid(each),
+  )
+}
+
+// Who is named on each row, and which rows are anonymous, makes no difference to any total.
+pub proof fn shared_rows_raise_no_money(a: Appeal, b: Appeal, rows_a: Records, rows_b: Records) {
+  require a.is_made_from(rows_a.all), b.is_made_from(rows_b.all)
+  require identical(a.policy, b.policy), have_the_same_money(rows_a.all, rows_b.all)
+  claim measure(a.commitments, a.policy.toward_goal).total()
+    == measure(b.commitments, a.policy.toward_goal).total()
+
+  the_same_rows_open(rows_a, rows_b, a.policy)
+  prove every i, at in openers_in(rows_a.all, a.policy) {
+    a.commitments[i].source == b.commitments[i].source
+      and a.commitments[i].promised == b.commitments[i].promised
+      and cents_paid(a.commitments[i]) == cents_paid(b.commitments[i])
+  } by {
+    the_same_commitment(a.commitments[i], b.commitments[i], rows_a, rows_b, at)
+  }
+
+  sharing_raises_no_money(a.commitments, b.commitments, a.policy.toward_goal)
+}
+
+spec fn have_the_same_money(a: [Record], b: [Record]) -> Bool {
+  a.size == b.size and every i in 0..a.size { is_the_same_money(a[i], b[i]) }
+}
+
+spec fn is_the_same_money(a: Record, b: Record) -> Bool {
+  a.date == b.date and a.kind == b.kind and a.amount == b.amount and a.link == b.link
+}
+
+proof fn the_same_rows_open(a: Records, b: Records, policy: Policy) {
+  require have_the_same_money(a.all, b.all)
+  claim openers_in(a.all, policy) == openers_in(b.all, policy)
+
+  prove every at in 0..a.all.size {
+    opens(a.all, at) == opens(b.all, at)
+      and opens_in(a.all, at, policy) == opens_in(b.all, at, policy)
+  } by {
+    prove is_the_same_money(linked(a.all, a.all[at]), linked(b.all, b.all[at]))
+    prove is_the_same_money(
+      linked(a.all, linked(a.all, a.all[at])),
+      linked(b.all, linked(b.all, b.all[at])),
+    )
+  }
+
+  filter_same(range_list(0, a.all.size), at => opens(a.all, at), at => opens(b.all, at))
+  filter_same(openers(a.all), at => opens_in(a.all, at, policy), at => opens_in(b.all, at, policy))
+}
+
+proof fn the_same_commitment(x: Commitment, y: Commitment, a: Records, b: Records, at: Int) {
+  require have_the_same_money(a.all, b.all),
+    is_commitment_of(x, a.all, at),
+    is_commitment_of(y, b.all, at)
+  claim x.source == y.source and x.promised == y.promised and cents_paid(x) == cents_paid(y)
+
+  prove cents_paid(x) == cash_rows(a.all, at).sum(row => row.amount.units)
+  prove cents_paid(y) == cash_rows(b.all, at).sum(row => row.amount.units)
+  prove every i in 0..a.all.size {
+    pays_toward(a.all, a.all[i], at) == pays_toward(b.all, b.all[i], at)
+  }
+
+  prove a.all.sum(row => if pays_toward(a.all, row, at) { row.amount.units } else { 0 })
+    == b.all.sum(row => if pays_toward(b.all, row, at) { row.amount.units } else { 0 })
+
+  filter_sum(a.all, row => pays_toward(a.all, row, at), row => row.amount.units)
+  filter_sum(b.all, row => pays_toward(b.all, row, at), row => row.amount.units)
+}
+
+proof fn a_payment_is_received(was: Records, now: Records, at: Int, promise: Int, policy: Policy) {
+  require is_added(was.all, now.all, at)
+  require 0 <= promise < was.all.size, pays_toward(now.all, now.all[at], moved(promise, at))
+  claim total_received(now.all, policy)
+    == total_received(was.all, policy)
+      + if opens_in(was.all, promise, policy) { now.all[at].amount.units } else { 0 }
+
+  prove every i in 0..was.all.size {
+    cents_received(was.all, was.all[i], policy)
+      == cents_received(now.all, now.all[moved(i, at)], policy)
+  } by {
+    links_are_kept(was, now, at, i)
+  }
+
+  sum_gains_one(
+    was.all,
+    now.all,
+    at,
+    row => cents_received(was.all, row, policy),
+    row => cents_received(now.all, row, policy),
+  )
+  links_are_kept(was, now, at, promise)
+}
+
+proof fn a_payment_is_no_longer_owed(
+  was: Records,
+  now: Records,
+  at: Int,
+  promise: Int,
+  policy: Policy,
+) {
+  require is_added(was.all, now.all, at)
+  require 0 <= promise < was.all.size, pays_toward(now.all, now.all[at], moved(promise, at))
+  claim total_owed(now.all, policy)
+    == total_owed(was.all, policy)
+      - min(now.all[at].amount.units, cents_owed(was.all, promise, policy))
+
+  spec places = range_list(0, was.all.size)
+  prove every i in 0..was.all.size {
+    cents_owed(now.all, moved(i, at), policy)
+      == cents_owed(was.all, i, policy)
+        - if i == promise {
+          min(now.all[at].amount.units, cents_owed(was.all, i, policy))
+        } else {
+          0
+        }
+  } by {
+    links_are_kept(was, now, at, i)
+    cash_is_kept(was, now, at, i, row => row.amount.units)
+  }
+
+  sum_gains_one(
+    places,
+    range_list(0, now.all.size),
+    at,
+    i => cents_owed(now.all, moved(i, at), policy),
+    i => cents_owed(now.all, i, policy),
+  )
+  sum_differs_at(
+    places,
+    promise,
+    i => cents_owed(now.all, moved(i, at), policy),
+    i => cents_owed(was.all, i, policy),
+  )
 }
 
 pub proof fn commitments_follow_the_rows(appeal: Appeal, records: Records) {

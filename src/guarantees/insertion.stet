@@ -1,0 +1,111 @@
+// What it means to add one row to the file, anywhere, and what that leaves as it was.
+import ../records { Record, Records }
+import ../rows {
+  cash_rows, first_act, is_hidden, is_promise, linked, named_on_matched, opens, pays_a_promise,
+  pays_toward,
+}
+
+// Where the row at `place` is, once another has been added at `at`.
+pub spec fn moved(place: Int, at: Int) -> Int {
+  if place < at { place } else { place + 1 }
+}
+
+// `after` has a new row at `at`. The others read as they did, and link to the same rows.
+pub spec fn is_added(before: [Record], after: [Record], at: Int) -> Bool {
+  0 <= at <= before.size
+    and after.size == before.size + 1
+    and every place in 0..before.size { is_kept(before[place], after[moved(place, at)], at) }
+}
+
+pub spec fn is_kept(was: Record, now: Record, at: Int) -> Bool {
+  reads_the_same(was, now)
+    and if was.link is some(link) {
+      now.link is some(new_link) and Int(new_link) == moved(Int(link), at)
+    } else {
+      now.link is none
+    }
+}
+
+pub spec fn reads_the_same(a: Record, b: Record) -> Bool {
+  a.date == b.date
+    and a.kind == b.kind
+    and a.donor == b.donor
+    and a.amount == b.amount
+    and a.shared_with == b.shared_with
+    and a.is_anonymous == b.is_anonymous
+}
+
+pub proof fn links_are_kept(before: Records, after: Records, at: Int, place: Int) {
+  require is_added(before.all, after.all, at), 0 <= place < before.all.size
+
+  spec was = before.all[place]
+  spec now = after.all[moved(place, at)]
+  claim first_act(before.all, was).date == first_act(after.all, now).date
+  claim pays_a_promise(before.all, was) == pays_a_promise(after.all, now)
+  claim is_hidden(before.all, was) == is_hidden(after.all, now)
+  claim named_on_matched(before.all, was) == named_on_matched(after.all, now)
+
+  prove is_kept(was, now, at)
+  prove is_kept(linked(before.all, was), linked(after.all, now), at)
+  prove is_kept(
+    linked(before.all, linked(before.all, was)),
+    linked(after.all, linked(after.all, now)),
+    at,
+  )
+  prove is_kept(first_act(before.all, was), first_act(after.all, now), at)
+}
+
+// A commitment has the cash that it had, and the new row if that pays toward it.
+pub proof fn cash_is_kept(
+  before: Records,
+  after: Records,
+  at: Int,
+  place: Int,
+  weight: fn(Record) -> Int,
+) {
+  require is_added(before.all, after.all, at), 0 <= place < before.all.size
+  require every i in 0..before.all.size { weight(before.all[i]) == weight(after.all[moved(i, at)]) }
+  claim cash_rows(after.all, moved(place, at)).sum(weight)
+    == cash_rows(before.all, place).sum(weight)
+      + if pays_toward(after.all, after.all[at], moved(place, at)) {
+        weight(after.all[at])
+      } else {
+        0
+      }
+
+  links_are_kept(before, after, at, place)
+  prove every i in 0..before.all.size {
+    pays_toward(before.all, before.all[i], place)
+      == pays_toward(after.all, after.all[moved(i, at)], moved(place, at))
+  } by {
+    links_are_kept(before, after, at, i)
+  }
+
+  sum_gains_one(
+    before.all,
+    after.all,
+    at,
+    row => if pays_toward(before.all, row, place) { weight(row) } else { 0 },
+    row => if pays_toward(after.all, row, moved(place, at)) { weight(row) } else { 0 },
+  )
+  filter_sum(before.all, row => pays_toward(before.all, row, place), weight)
+  filter_sum(after.all, row => pays_toward(after.all, row, moved(place, at)), weight)
+  prove if pays_toward(after.all, after.all[at], moved(place, at)) {
+    opens(after.all, moved(place, at)) and is_promise(after.all[moved(place, at)])
+  }
+}
+
+pub proof fn sum_gains_one<T: Exact>(
+  before: [T],
+  after: [T],
+  at: Int,
+  f: fn(T) -> Int,
+  g: fn(T) -> Int,
+) {
+  require 0 <= at <= before.size, after.size == before.size + 1
+  require every i in 0..before.size { f(before[i]) == g(after[moved(i, at)]) }
+  claim after.sum(g) == before.sum(f) + g(after[at])
+
+  sum_without(after, at, g)
+  prove after.without(at).sum(g) == before.sum(f)
+}
