@@ -31,6 +31,8 @@ pub type Tiers = List<Tier>
   where are_distinct(it), "can't have two with the same name or the same minimum"
 
 fn are_distinct(tiers: [Tier]) -> Bool {
+  claim if result { tiers.all_distinct(tier => tier.minimum) }
+
   Set.of(tiers.map(tier => tier.minimum)).size == tiers.size
     and Set.of(tiers.map(tier => tier.name)).size == tiers.size
 }

@@ -113,7 +113,7 @@ spec fn shares_all<K: Key + Plain>(
     or (names(commitment.matched, groups, group) and not is_excluded)
 }
 
-spec fn cents_naming<K: Key + Plain>(payments: [Payment], groups: [K], group: K) -> Int {
+pub spec fn cents_naming<K: Key + Plain>(payments: [Payment], groups: [K], group: K) -> Int {
   payments.sum(payment => if names(payment.credited, groups, group) {
     payment.amount.units
   } else {
@@ -121,7 +121,7 @@ spec fn cents_naming<K: Key + Plain>(payments: [Payment], groups: [K], group: K)
   })
 }
 
-spec fn names<K: Key + Plain>(donors: [DonorId], groups: [K], group: K) -> Bool {
+pub spec fn names<K: Key + Plain>(donors: [DonorId], groups: [K], group: K) -> Bool {
   donors.any(donor => Int(donor) < groups.size and groups[Int(donor)] == group)
 }
 

@@ -2,8 +2,8 @@
 import ./appeal { Appeal }
 import ./commitments { Commitment, Money, Payment }
 import ./directory { Directory, PartyId }
-import ./policy { Tier }
-import ./recognition { Tally }
+import ./policy { Counting, Tier }
+import ./recognition { Tally, cents_due }
 
 pub data Listing { party: PartyId, tier: Tier }
 
@@ -12,8 +12,25 @@ pub data Roll { named: List<Listing>, anonymous: List<Tier> }
 
 pub fn honor_roll(appeal: Appeal) -> Roll {
   claim result.named == named_listings(appeal)
+  claim places_every_name(result.named, appeal)
 
   Roll { named: named_listings(appeal), anonymous: anonymous_tiers(appeal) }
+}
+
+// A party is listed once if its named giving earns a tier, in that tier, and otherwise not at all.
+pub spec fn places_every_name(named: [Listing], appeal: Appeal) -> Bool {
+  tiers = appeal.policy.tiers
+  (every listing in named {
+    Int(listing.party) < appeal.directory.parties.size
+      and is_tier_for(listing.tier, cents_in_public(appeal, listing.party), tiers)
+  })
+    and (every party: PartyId {
+      if Int(party) < appeal.directory.parties.size
+          and any tier in tiers { tier.minimum.units <= cents_in_public(appeal, party) } {
+        named.any(listing => listing.party == party)
+      }
+    })
+    and every i in 1..named.size { named[i - 1].party < named[i].party }
 }
 
 fn named_listings(appeal: Appeal) -> List<Listing> {
@@ -33,10 +50,70 @@ fn anonymous_tiers(appeal: Appeal) -> List<Tier> {
 }
 
 fn named_recognition(appeal: Appeal) -> Tally<PartyId> {
-  recognition.by_party(
-    without_anonymous(appeal.commitments),
-    appeal.policy.recognition,
-    appeal.directory,
+  claim every party: PartyId { result.of(party).units == cents_in_public(appeal, party) }
+
+  public = without_anonymous(appeal.commitments)
+  spec parties = appeal.directory.donors.map(donor => donor.party)
+  prove every party: PartyId {
+    public.sum(each => cents_due(each, appeal.policy.recognition, parties, party))
+      == cents_in_public(appeal, party)
+  } by {
+    public_sum(appeal.commitments, public, appeal.policy.recognition, parties, party)
+  }
+
+  recognition.by_party(public, appeal.policy.recognition, appeal.directory)
+}
+
+pub spec fn cents_in_public(appeal: Appeal, party: PartyId) -> Int {
+  parties = appeal.directory.donors.map(donor => donor.party)
+  appeal.commitments.sum(
+    each => cents_due_in_public(each, appeal.policy.recognition, parties, party)
+  )
+}
+
+pub spec fn cents_due_in_public(
+  commitment: Commitment,
+  counting: Counting,
+  parties: [PartyId],
+  party: PartyId,
+) -> Int {
+  if commitment.is_anonymous { return 0 }
+  cents_due(named_part(commitment), counting, parties, party)
+}
+
+spec fn named_part(commitment: Commitment) -> Commitment {
+  Commitment {
+    ..commitment,
+    payments: commitment.payments.filter(payment => not payment.is_anonymous),
+  }
+}
+
+proof fn public_sum(
+  all: [Commitment],
+  public: [Commitment],
+  counting: Counting,
+  parties: [PartyId],
+  party: PartyId,
+) {
+  spec named = all.filter(each => not each.is_anonymous)
+
+  require public.size == named.size,
+    every i in 0..named.size { identical(public[i], named_part(named[i])) }
+
+  claim public.sum(each => cents_due(each, counting, parties, party))
+    == all.sum(each => cents_due_in_public(each, counting, parties, party))
+
+  prove every i in 0..named.size {
+    cents_due(public[i], counting, parties, party)
+      == cents_due_in_public(named[i], counting, parties, party)
+  }
+
+  prove public.sum(each => cents_due(each, counting, parties, party))
+    == named.sum(each => cents_due_in_public(each, counting, parties, party))
+  filter_sum(
+    all,
+    each => not each.is_anonymous,
+    each => cents_due_in_public(each, counting, parties, party),
   )
 }
 
@@ -60,6 +137,9 @@ fn listings(recognized: Tally<PartyId>, tiers: [Tier], directory: Directory) -> 
     tier_for(recognized.of(listing.party), tiers) == listing.tier
   }
 
+  claim every listing in result { Int(listing.party) < directory.parties.size }
+  claim every i in 1..result.size { result[i - 1].party < result[i].party }
+
   claim every party: PartyId {
     if Int(party) < directory.parties.size and tier_for(recognized.of(party), tiers) is not none {
       result.any(listing => listing.party == party)
@@ -72,6 +152,12 @@ fn listings(recognized: Tally<PartyId>, tiers: [Tier], directory: Directory) -> 
   }
 
   found
+}
+
+pub spec fn is_tier_for(earned: Tier, cents: Int, tiers: [Tier]) -> Bool {
+  tiers.has(earned)
+    and earned.minimum.units <= cents
+    and every tier in tiers { tier.minimum <= earned.minimum or cents < tier.minimum.units }
 }
 
 fn tier_for(amount: Money, tiers: [Tier]) -> Tier? {

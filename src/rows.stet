@@ -1,6 +1,6 @@
 // What the rows of gifts.csv mean, in the words that claims use. Nothing here runs, and the program
 // calls none of it, so a slip in the code can't change what's claimed.
-import ./directory { DonorId }
+import ./directory { Directory, DonorId, PartyId }
 import ./policy { Policy }
 import ./records { Record }
 
@@ -127,4 +127,60 @@ pub spec fn total_received(all: [Record], policy: Policy) -> Int {
 
 pub spec fn total_owed(all: [Record], policy: Policy) -> Int {
   range_list(0, all.size).sum(at => cents_owed(all, at, policy))
+}
+
+pub spec fn has_member(donors: [DonorId], directory: Directory, party: PartyId) -> Bool {
+  donors.any(
+    donor => Int(donor) < directory.donors.size and directory.donors[Int(donor)].party == party
+  )
+}
+
+// The staff see all the giving, and the public sees only what isn't anonymous.
+pub spec type Audience = staff | public
+
+// What a party is recognized for, of the commitment that the row at `at` opens. It only matters
+// whether a member is named, and not how many are.
+pub spec fn cents_recognized(
+  all: [Record],
+  at: Int,
+  policy: Policy,
+  directory: Directory,
+  party: PartyId,
+  audience: Audience,
+) -> Int {
+  if not opens_in(all, at, policy) or (audience is :public and is_hidden(all, all[at])) { return 0 }
+  row = all[at]
+  shares_all = has_member(named_on(row), directory, party)
+    or (has_member(named_on_matched(all, row), directory, party)
+      and policy.recognition.matches is not :excluded)
+  counts_promise = (row.kind is :pledge and policy.recognition.pledges is :promised)
+    or (row.kind is :match_pledge and policy.recognition.matches is :promised)
+
+  cash = cash_rows(all, at).sum(each => cents_shared(each, shares_all, directory, party, audience))
+  if shares_all and counts_promise { max(row.amount.units, cash) } else { cash }
+}
+
+pub spec fn cents_shared(
+  cash: Record,
+  shares_all: Bool,
+  directory: Directory,
+  party: PartyId,
+  audience: Audience,
+) -> Int {
+  is_seen = audience is :staff or not cash.is_anonymous
+  if is_seen and (shares_all or has_member(named_on(cash), directory, party)) {
+    cash.amount.units
+  } else {
+    0
+  }
+}
+
+pub spec fn total_recognized(
+  all: [Record],
+  policy: Policy,
+  directory: Directory,
+  party: PartyId,
+  audience: Audience,
+) -> Int {
+  range_list(0, all.size).sum(at => cents_recognized(all, at, policy, directory, party, audience))
 }
