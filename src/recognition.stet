@@ -134,25 +134,86 @@ pub fn donor_credits(
   counting: Counting,
   directory: Directory,
 ) -> List<DonorCredit> {
-  var paid = Tally<DonorId>.new(), owed = Tally<DonorId>.new()
-  for commitment in commitments {
-    owed.add(commitment.donor, commitment.outstanding())
-    for payment in commitment.payments { paid.add(payment.payer, payment.amount) }
+  claim result.sum(line => line.paid.units) == commitments.sum(each => cents_paid(each))
+  claim result.sum(line => line.owed.units)
+    == commitments.sum(each => cents_committed(each) - cents_paid(each))
+
+  // Each donor has at most one line, with their own money on it.
+  claim every i in 1..result.size { result[i - 1].donor < result[i].donor }
+  claim every line in result {
+    line.paid.units == commitments.sum(each => cents_paid_by(each.payments, Int(line.donor)))
+      and line.owed.units == commitments.sum(each => cents_owed_by(each, Int(line.donor)))
   }
 
+  paid = paid_by_donor(commitments, directory.donors.size)
+  owed = owed_by_donor(commitments, directory.donors.size)
   everyone = List.filled_by(directory.donors.size, at => DonorId.at(directory.donors, at))
   recognized = tally(commitments, counting, everyone)
   var lines = List<DonorCredit>()
-  for donor in everyone {
-    line = DonorCredit {
-      donor,
-      paid: paid.of(donor),
-      owed: owed.of(donor),
-      recognition: recognized.of(donor),
+  for at, donor in everyone {
+    invariant lines.sum(line => line.paid.units) == paid[..at].sum(amount => amount.units)
+    invariant lines.sum(line => line.owed.units) == owed[..at].sum(amount => amount.units)
+    invariant every line in lines {
+      Int(line.donor) < at
+        and line.paid == paid[Int(line.donor)]
+        and line.owed == owed[Int(line.donor)]
     }
 
+    line = DonorCredit { donor, paid: paid[at], owed: owed[at], recognition: recognized.of(donor) }
     if line.paid > 0 or line.owed > 0 or line.recognition > 0 { lines.push(line) }
   }
 
   lines
+}
+
+// Returns the cash from each donor, in the directory's order.
+fn paid_by_donor(commitments: [Commitment], donor_count: Size) -> List<Amount> {
+  claim result.size == donor_count
+  claim result.sum(amount => amount.units) == commitments.sum(each => cents_paid(each))
+  claim every donor, amount in result {
+    amount.units == commitments.sum(each => cents_paid_by(each.payments, donor))
+  }
+
+  var paid = List<Amount>.filled(donor_count, 0)
+  for commitment in commitments { add_payments(edit paid, commitment.payments) }
+
+  paid
+}
+
+fn add_payments(edit paid: List<Amount>, payments: [Payment]) {
+  claim paid.size == old paid.size
+  claim paid.sum(amount => amount.units)
+    == (old paid).sum(amount => amount.units) + payments.sum(payment => payment.amount.units)
+  claim every donor, amount in paid {
+    amount.units == (old paid)[donor].units + cents_paid_by(payments, donor)
+  }
+
+  for payment in payments { paid[Int(payment.payer)] += payment.amount }
+}
+
+// Returns what each donor still owes, in the directory's order.
+fn owed_by_donor(commitments: [Commitment], donor_count: Size) -> List<Amount> {
+  claim result.size == donor_count
+  claim result.sum(amount => amount.units)
+    == commitments.sum(each => cents_committed(each) - cents_paid(each))
+  claim every donor, amount in result {
+    amount.units == commitments.sum(each => cents_owed_by(each, donor))
+  }
+
+  var owed = List<Amount>.filled(donor_count, 0)
+  for commitment in commitments { owed[Int(commitment.donor)] += commitment.outstanding() }
+
+  owed
+}
+
+spec fn cents_paid_by(payments: [Payment], donor: Int) -> Int {
+  payments.sum(payment => if Int(payment.payer) == donor { payment.amount.units } else { 0 })
+}
+
+spec fn cents_owed_by(commitment: Commitment, donor: Int) -> Int {
+  if Int(commitment.donor) == donor {
+    cents_committed(commitment) - cents_paid(commitment)
+  } else {
+    0
+  }
 }

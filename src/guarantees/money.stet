@@ -4,6 +4,7 @@ import ../commitments { Commitment, cents_committed, cents_paid }
 import ../linking { is_commitment_of }
 import ../policy { Policy }
 import ../progress { measure, sharing_raises_no_money }
+import ../recognition { donor_credits }
 import ../records { Record, Records }
 import ../rows {
   cash_rows, cents_owed, cents_received, is_promise, linked, openers, openers_in, opens, opens_in,
@@ -18,6 +19,19 @@ pub proof fn totals_follow_the_rows(appeal: Appeal, records: Records) {
   spec sums = measure(appeal.commitments, appeal.policy.toward_goal).total().totals
   claim sums.received.units == total_received(records.all, appeal.policy)
   claim sums.outstanding.units == total_owed(records.all, appeal.policy)
+
+  commitments_follow_the_rows(appeal, records)
+}
+
+// The credit report's Paid and Owes columns add up to the same totals.
+pub proof fn credit_adds_up(appeal: Appeal, records: Records) {
+  require appeal.is_made_from(records.all)
+  claim if donor_credits(
+    appeal.commitments, appeal.policy.recognition, appeal.directory,
+  ) returns lines {
+    lines.sum(line => line.paid.units) == total_received(records.all, appeal.policy)
+      and lines.sum(line => line.owed.units) == total_owed(records.all, appeal.policy)
+  }
 
   commitments_follow_the_rows(appeal, records)
 }
