@@ -3,8 +3,9 @@
 import time
 import ./appeal { Appeal }
 import ./commitments { Amount, Commitment }
-import ./directory { Directory, PartyId }
+import ./directory { DonorId, PartyId }
 import ./recognition
+import ./rows { Period, has_member, is_in_period }
 
 pub table Status | heading: Str {
   new            | "New"
@@ -22,28 +23,22 @@ pub data Standing {
 
 // Leaves out the households that have no status.
 pub fn standings(appeal: Appeal) -> List<Standing> {
-  var gave_now = Set<PartyId>(), last_gave_before = Map<PartyId, time.Date>()
-  for commitment in appeal.commitments {
-    for giving in givings(commitment, appeal.directory) { gave_now.add(giving.party) }
+  // Each household that has a status is listed once, with that status, and nobody else is.
+  claim every standing in result { status_due(appeal, standing.party) == standing.status }
+  claim every party: PartyId {
+    if status_due(appeal, party) is not none { result.any(standing => standing.party == party) }
   }
 
-  for commitment in appeal.other_commitments {
-    for giving in givings(commitment, appeal.directory) {
-      if appeal.policy.covers(giving.date) {
-        gave_now.add(giving.party)  // They're still paying another appeal's pledge.
-      } else if giving.date < appeal.policy.starts {
-        edit latest = last_gave_before.get_or_insert(giving.party, giving.date)
-        if giving.date > latest { latest = giving.date }
-      }
-    }
-  }
+  claim every i in 1..result.size { result[i - 1].party < result[i].party }
 
+  history = History.of(appeal)
   recognized = recognition.by_party(appeal.commitments, appeal.policy.recognition, appeal.directory)
   var found = List<Standing>()
   for party: PartyId, details in appeal.directory.parties {
     if not details.is_household { continue }
-    before = last_gave_before.get(party)
-    status = status_of(gave_now.has(party), before, appeal.policy.lapsed_since) else continue
+    before = history.last_gave_before.get(party)
+    status =
+      status_of(history.gave_now.has(party), before, appeal.policy.lapsed_since) else continue
     found.push(Standing {
       party,
       status,
@@ -55,21 +50,183 @@ pub fn standings(appeal: Appeal) -> List<Standing> {
   found
 }
 
-data Giving { party: PartyId, date: time.Date }
+pub spec fn status_due(appeal: Appeal, party: PartyId) -> Status? {
+  parties = appeal.directory.parties
+  if Int(party) >= parties.size or not parties[Int(party)].is_household { return none }
 
-// An employer's match isn't a new act of the employee's, so this leaves out `commitment.matched`.
-fn givings(commitment: Commitment, directory: Directory) -> List<Giving> {
-  var found = commitment.credited.map(donor => {
-    Giving { party: directory.donors[donor].party, date: commitment.act_date }
-  })
+  others = appeal.other_commitments
+  if any_gave(appeal.commitments, appeal, party, :ever)
+      or any_gave(others, appeal, party, :during) {
+    if any_gave(others, appeal, party, :earlier(none)) { :renewed } else { :new }
+  } else {
+    if any_gave(others, appeal, party, :earlier(appeal.policy.lapsed_since)) {
+      :lapsed
+    } else {
+      none
+    }
+  }
+}
 
-  for payment in commitment.payments {
-    for donor in payment.credited + copy commitment.credited {
-      found.push(Giving { party: directory.donors[donor].party, date: payment.date })
+pub spec fn any_gave(
+  commitments: [Commitment],
+  appeal: Appeal,
+  party: PartyId,
+  period: Period,
+) -> Bool {
+  commitments.any(commitment => gave(commitment, appeal, party, period))
+}
+
+pub spec fn gave(commitment: Commitment, appeal: Appeal, party: PartyId, period: Period) -> Bool {
+  is_theirs = has_member(commitment.credited, appeal.directory, party)
+  (is_theirs and is_in_period(commitment.act_date, period, appeal.policy))
+    or commitment.payments.any(payment => {
+      (is_theirs or has_member(payment.credited, appeal.directory, party))
+        and is_in_period(payment.date, period, appeal.policy)
+    })
+}
+
+data History { gave_now: Set<PartyId>, last_gave_before: Map<PartyId, time.Date> }
+
+fn History.of(appeal: Appeal) -> History {
+  claim every party: PartyId {
+    result.gave_now.has(party)
+      == (any_gave(appeal.commitments, appeal, party, :ever)
+        or any_gave(appeal.other_commitments, appeal, party, :during))
+  }
+
+  claim every party: PartyId {
+    every since: time.Date? {
+      result.gave_since(party, since)
+        == any_gave(appeal.other_commitments, appeal, party, :earlier(since))
     }
   }
 
+  var history = History { gave_now: Set(), last_gave_before: Map() }
+  for at, commitment in appeal.commitments {
+    invariant history.last_gave_before.is_empty()
+    invariant every party: PartyId {
+      history.gave_now.has(party) == any_gave(appeal.commitments[..at], appeal, party, :ever)
+    }
+
+    history.add_own(commitment, appeal)
+  }
+
+  for at, commitment in appeal.other_commitments {
+    invariant every party: PartyId {
+      history.gave_now.has(party)
+        == (any_gave(appeal.commitments, appeal, party, :ever)
+          or any_gave(appeal.other_commitments[..at], appeal, party, :during))
+    }
+
+    invariant every party: PartyId {
+      every since: time.Date? {
+        history.gave_since(party, since)
+          == any_gave(appeal.other_commitments[..at], appeal, party, :earlier(since))
+      }
+    }
+
+    history.add_other(commitment, appeal)
+  }
+
+  history
+}
+
+fn History.add_own(edit self, commitment: Commitment, appeal: Appeal) {
+  claim every party: PartyId {
+    @gave_now.has(party) == ((old @gave_now).has(party) or gave(commitment, appeal, party, :ever))
+  }
+
+  for giving in givings(commitment, appeal) { @gave_now.add(giving.party) }
+}
+
+fn History.add_other(edit self, commitment: Commitment, appeal: Appeal) {
+  claim every party: PartyId {
+    @gave_now.has(party) == ((old @gave_now).has(party) or gave(commitment, appeal, party, :during))
+  }
+
+  claim every party: PartyId {
+    every since: time.Date? {
+      @gave_since(party, since)
+        == ((old self).gave_since(party, since) or gave(commitment, appeal, party, :earlier(since)))
+    }
+  }
+
+  all = givings(commitment, appeal)
+  for at, giving in all {
+    invariant every party: PartyId {
+      @gave_now.has(party)
+        == ((old @gave_now).has(party) or has_giving(all[..at], appeal, party, :during))
+    }
+
+    invariant every party: PartyId {
+      every since: time.Date? {
+        @gave_since(party, since)
+          == ((old self).gave_since(party, since)
+            or has_giving(all[..at], appeal, party, :earlier(since)))
+      }
+    }
+
+    if appeal.policy.covers(giving.date) {
+      @gave_now.add(giving.party)  // They're still paying another appeal's pledge.
+    } else if giving.date < appeal.policy.starts {
+      edit latest = @last_gave_before.get_or_insert(giving.party, giving.date)
+      if giving.date > latest { latest = giving.date }
+    }
+  }
+}
+
+spec fn History.gave_since(self, party: PartyId, since: time.Date?) -> Bool {
+  @last_gave_before.get(party) is some(last) and not (since is some(first) and last < first)
+}
+
+spec fn has_giving(givings: [Giving], appeal: Appeal, party: PartyId, period: Period) -> Bool {
+  givings.any(giving => giving.party == party and is_in_period(giving.date, period, appeal.policy))
+}
+
+data Giving { party: PartyId, date: time.Date }
+
+// An employer's match isn't a new act of the employee's, so this leaves out `commitment.matched`.
+fn givings(commitment: Commitment, appeal: Appeal) -> List<Giving> {
+  claim every party: PartyId {
+    every period: Period {
+      has_giving(result, appeal, party, period) == gave(commitment, appeal, party, period)
+    }
+  }
+
+  var found = List<Giving>()
+  add_givings(edit found, commitment.credited, commitment.act_date, appeal)
+  for at, payment in commitment.payments {
+    invariant every party: PartyId {
+      every period: Period {
+        has_giving(found, appeal, party, period) == gave(
+          Commitment { ..commitment, payments: commitment.payments[..at] },
+          appeal,
+          party,
+          period,
+        )
+      }
+    }
+
+    add_givings(edit found, payment.credited, payment.date, appeal)
+    add_givings(edit found, commitment.credited, payment.date, appeal)
+  }
+
   found
+}
+
+fn add_givings(edit found: List<Giving>, donors: [DonorId], date: time.Date, appeal: Appeal) {
+  claim every party: PartyId {
+    every period: Period {
+      has_giving(found, appeal, party, period)
+        == (has_giving(old found, appeal, party, period)
+          or (has_member(donors, appeal.directory, party)
+            and is_in_period(date, period, appeal.policy)))
+    }
+  }
+
+  for donor in donors {
+    found.push(Giving { party: appeal.directory.donors[donor].party, date })
+  }
 }
 
 fn status_of(gave_now: Bool, last_gave_before: time.Date?, lapsed_since: time.Date?) -> Status? {

@@ -1,5 +1,6 @@
 // What the rows of gifts.csv mean, in the words that claims use. Nothing here runs, and the program
 // calls none of it, so a slip in the code can't change what's claimed.
+import time
 import ./directory { Directory, DonorId, PartyId }
 import ./policy { Policy }
 import ./records { Record }
@@ -183,4 +184,15 @@ pub spec fn total_recognized(
   audience: Audience,
 ) -> Int {
   range_list(0, all.size).sum(at => cents_recognized(all, at, policy, directory, party, audience))
+}
+
+// `earlier` is before the appeal, and no further back than its date, if it has one.
+pub spec type Period = ever | during | earlier(time.Date?)
+
+pub spec fn is_in_period(date: time.Date, period: Period, policy: Policy) -> Bool {
+  match period {
+    :ever => true
+    :during => policy.starts <= date <= policy.ends
+    :earlier(since) => date < policy.starts and not (since is some(first) and date < first)
+  }
 }
