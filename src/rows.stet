@@ -196,3 +196,23 @@ pub spec fn is_in_period(date: time.Date, period: Period, policy: Policy) -> Boo
     :earlier(since) => date < policy.starts and not (since is some(first) and date < first)
   }
 }
+
+// Whether the row is giving by one of the party's members in that period. A payment is giving by
+// those who are named on its promise too, but a match isn't giving by the employee. A match is
+// dated by the giving that it follows, and its cash by the day that it arrived as well.
+pub spec fn is_giving(
+  all: [Record],
+  row: Record,
+  policy: Policy,
+  directory: Directory,
+  party: PartyId,
+  period: Period,
+) -> Bool {
+  is_payment = pays_a_promise(all, row)
+  is_theirs = has_member(named_on(row), directory, party)
+    or (is_payment and has_member(named_on(linked(all, row)), directory, party))
+  is_then = (not is_payment and is_in_period(first_act(all, row).date, period, policy))
+    or (not is_promise(row) and is_in_period(row.date, period, policy))
+
+  is_theirs and is_then
+}

@@ -1,0 +1,201 @@
+// The rules about new, renewed and lapsed households, from the rows that a user gives.
+import ../appeal { Appeal }
+import ../commitments { Commitment }
+import ../directory { PartyId }
+import ../households { any_gave, gave, standings, status_due }
+import ../linking { are_commitments_of, is_commitment_of }
+import ../records { Record, Records }
+import ../rows {
+  Period, cash_rows, has_member, is_giving, is_in_appeal, is_promise, link_place, named_on, openers,
+  openers_in, openers_outside, opens, opens_in, pays_a_promise, pays_toward,
+}
+
+// A household that's named on a row of this appeal, or on cash that arrived during it, is listed as
+// new or renewed, and never as lapsed.
+pub proof fn a_giver_is_never_lapsed(appeal: Appeal, records: Records, at: Size, party: PartyId) {
+  require appeal.is_made_from(records.all), at < records.all.size
+
+  spec row = records.all[at]
+  spec policy = appeal.policy
+  spec parties = appeal.directory.parties
+
+  require Int(party) < parties.size and parties[Int(party)].is_household
+  require has_member(named_on(row), appeal.directory, party)
+  require is_in_appeal(records.all, row, policy)
+    or (not is_promise(row) and policy.starts <= row.date <= policy.ends)
+
+  claim if standings(appeal) returns found {
+    found.any(standing => standing.party == party)
+      and not found.any(standing => standing.party == party and standing.status is :lapsed)
+  }
+
+  giving_follows_the_rows(appeal, records, party, :ever)
+  giving_follows_the_rows(appeal, records, party, :during)
+  prove is_giving(records.all, row, policy, appeal.directory, party, :ever)
+  prove is_in_appeal(records.all, row, policy)
+    or is_giving(records.all, row, policy, appeal.directory, party, :during)
+  prove status_due(appeal, party) == :new or status_due(appeal, party) == :renewed
+}
+
+// A household that's named on another appeal's pledge or cash, dated before this one, is never new.
+pub proof fn a_past_giver_is_never_new(appeal: Appeal, records: Records, at: Size, party: PartyId) {
+  require appeal.is_made_from(records.all), at < records.all.size
+
+  spec row = records.all[at]
+
+  require has_member(named_on(row), appeal.directory, party), row.kind is not :match_pledge
+  require row.date < appeal.policy.starts, not is_in_appeal(records.all, row, appeal.policy)
+
+  claim if standings(appeal) returns found {
+    not found.any(standing => standing.party == party and standing.status is :new)
+  }
+
+  giving_follows_the_rows(appeal, records, party, :earlier(none))
+  prove is_giving(records.all, row, appeal.policy, appeal.directory, party, :earlier(none))
+  prove status_due(appeal, party) != :new
+}
+
+// A status goes by these questions, and each has the answer that the rows give.
+pub proof fn giving_follows_the_rows(
+  appeal: Appeal,
+  records: Records,
+  party: PartyId,
+  period: Period,
+) {
+  require appeal.is_made_from(records.all)
+  claim any_gave(appeal.commitments, appeal, party, period)
+    == any_row_gave(records.all, appeal, party, period, true)
+  claim any_gave(appeal.other_commitments, appeal, party, period)
+    == any_row_gave(records.all, appeal, party, period, false)
+
+  spec all = records.all
+  filter_is(range_list(0, all.size), at => opens(all, at))
+  filter_is(openers(all), at => opens_in(all, at, appeal.policy))
+  filter_is(openers(all), at => not opens_in(all, at, appeal.policy))
+  prove every at in 0..all.size {
+    range_list(0, all.size)[at] == at and range_list(0, all.size).has(at)
+  }
+
+  one_list_follows_the_rows(
+    appeal.commitments,
+    openers_in(all, appeal.policy),
+    true,
+    records,
+    appeal,
+    party,
+    period,
+  )
+  one_list_follows_the_rows(
+    appeal.other_commitments,
+    openers_outside(all, appeal.policy),
+    false,
+    records,
+    appeal,
+    party,
+    period,
+  )
+}
+
+// Asks of the rows that belong to this appeal, or else of those that don't.
+spec fn any_row_gave(
+  all: [Record],
+  appeal: Appeal,
+  party: PartyId,
+  period: Period,
+  is_ours: Bool,
+) -> Bool {
+  all.any(row => {
+    is_in_appeal(all, row, appeal.policy) == is_ours
+      and is_giving(all, row, appeal.policy, appeal.directory, party, period)
+  })
+}
+
+proof fn one_list_follows_the_rows(
+  commitments: [Commitment],
+  places: [Int],
+  is_ours: Bool,
+  records: Records,
+  appeal: Appeal,
+  party: PartyId,
+  period: Period,
+) {
+  spec all = records.all
+
+  require are_commitments_of(commitments, all, places)
+  require every at in places { opens_in(all, at, appeal.policy) == is_ours }
+  require every at in 0..all.size {
+    if opens(all, at) and opens_in(all, at, appeal.policy) == is_ours { places.has(at) }
+  }
+
+  claim any_gave(commitments, appeal, party, period)
+    == any_row_gave(all, appeal, party, period, is_ours)
+
+  prove every i in 0..places.size {
+    if gave(commitments[i], appeal, party, period) {
+      any_row_gave(all, appeal, party, period, is_ours)
+    }
+  } by {
+    some_row_shows_it(commitments[i], places[i], records, appeal, party, period)
+  }
+
+  prove every at in 0..all.size {
+    if is_in_appeal(all, all[at], appeal.policy) == is_ours
+        and is_giving(all, all[at], appeal.policy, appeal.directory, party, period) {
+      any_gave(commitments, appeal, party, period)
+    }
+  } by {
+    spec opener = if pays_a_promise(all, all[at]) { link_place(all, at) } else { at }
+    prove opens(all, opener) and opens_in(all, opener, appeal.policy) == is_ours
+    prove places.has(opener)
+    if places.find(opener) is some(i) {
+      its_commitment_shows_it(commitments[i], opener, at, records, appeal, party, period)
+    }
+  }
+}
+
+proof fn some_row_shows_it(
+  commitment: Commitment,
+  at: Int,
+  records: Records,
+  appeal: Appeal,
+  party: PartyId,
+  period: Period,
+) {
+  spec all = records.all
+
+  require is_commitment_of(commitment, all, at), gave(commitment, appeal, party, period)
+
+  claim any_row_gave(all, appeal, party, period, opens_in(all, at, appeal.policy))
+
+  filter_is(all, row => pays_toward(all, row, at))
+  if not is_giving(all, all[at], appeal.policy, appeal.directory, party, period) {
+    prove is_promise(all[at])
+    prove every row in cash_rows(all, at) {
+      all.has(row) and is_in_appeal(all, row, appeal.policy) == opens_in(all, at, appeal.policy)
+    }
+
+    prove cash_rows(all, at)
+      .any(row => is_giving(all, row, appeal.policy, appeal.directory, party, period))
+  }
+}
+
+proof fn its_commitment_shows_it(
+  commitment: Commitment,
+  opener: Int,
+  at: Int,
+  records: Records,
+  appeal: Appeal,
+  party: PartyId,
+  period: Period,
+) {
+  spec all = records.all
+
+  require is_commitment_of(commitment, all, opener), 0 <= at < all.size
+  require at == opener or pays_toward(all, all[at], opener)
+  require is_giving(all, all[at], appeal.policy, appeal.directory, party, period)
+
+  claim gave(commitment, appeal, party, period)
+
+  filter_is(all, row => pays_toward(all, row, opener))
+  prove is_promise(all[at]) or cash_rows(all, opener).has(all[at])
+}
