@@ -166,9 +166,10 @@ test "a name can't add lines to a report, or control the terminal" with scenario
 }
 
 test "a mistake in the records prints no report, and exits with 1" with scenarios {
+  report = each("progress", "promises", "credit", "households", "roll")
   with_example(() => {
     write_file("example/gifts.csv", "{gifts_csv}20,2026-05-05,payment,eva,10,99,,,\n")
-    expect run_command("progress example") == CommandResult {
+    expect run_command("{report} example") == CommandResult {
       exit_code: 1,
       stderr: "appeal: gifts.csv, line 21: there's no record 99 to link to\n",
     }
