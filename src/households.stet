@@ -103,7 +103,6 @@ fn History.of(appeal: Appeal) -> History {
 
   var history = History { gave_now: Set(), last_gave_before: Map() }
   for at, commitment in appeal.commitments {
-    invariant history.last_gave_before.is_empty()
     invariant every party: PartyId {
       history.gave_now.has(party) == any_gave(appeal.commitments[..at], appeal, party, :ever)
     }

@@ -14,8 +14,8 @@ pub fn gather(records: Records) -> List<Commitment> {
   var paid = payments_by_promise(records)
   var gathered = List<Commitment>()
   for id: RecordId, record in records.all {
-    invariant paid.size == records.all.size
-    invariant every at in Int(id)..paid.size {
+    // Only the rows that are done have had their payments taken.
+    invariant paid.size == records.all.size and every at in Int(id)..paid.size {
       are_payments_of(paid[at], records.all.filter(row => pays_toward(records.all, row, at)))
     }
 
@@ -42,7 +42,6 @@ fn payments_by_promise(records: Records) -> List<List<Payment>> {
 
   var paid = List.filled(records.all.size, List<Payment>())
   for done, record in records.all {
-    invariant paid.size == records.all.size
     invariant every at in 0..paid.size {
       are_payments_of(
         paid[at],

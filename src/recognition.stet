@@ -151,8 +151,6 @@ pub fn donor_credits(
   recognized = tally(commitments, counting, everyone)
   var lines = List<DonorCredit>()
   for at, donor in everyone {
-    invariant lines.sum(line => line.paid.units) == paid[..at].sum(amount => amount.units)
-    invariant lines.sum(line => line.owed.units) == owed[..at].sum(amount => amount.units)
     invariant every line in lines {
       Int(line.donor) < at
         and line.paid == paid[Int(line.donor)]

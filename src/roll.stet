@@ -57,8 +57,6 @@ fn named_recognition(appeal: Appeal) -> Tally<PartyId> {
   prove every party: PartyId {
     public.sum(each => cents_due(each, appeal.policy.recognition, parties, party))
       == cents_in_public(appeal, party)
-  } by {
-    public_sum(appeal.commitments, public, appeal.policy.recognition, parties, party)
   }
 
   recognition.by_party(public, appeal.policy.recognition, appeal.directory)
@@ -86,35 +84,6 @@ spec fn named_part(commitment: Commitment) -> Commitment {
     ..commitment,
     payments: commitment.payments.filter(payment => not payment.is_anonymous),
   }
-}
-
-proof fn public_sum(
-  all: [Commitment],
-  public: [Commitment],
-  counting: Counting,
-  parties: [PartyId],
-  party: PartyId,
-) {
-  spec named = all.filter(each => not each.is_anonymous)
-
-  require public.size == named.size,
-    every i in 0..named.size { identical(public[i], named_part(named[i])) }
-
-  claim public.sum(each => cents_due(each, counting, parties, party))
-    == all.sum(each => cents_due_in_public(each, counting, parties, party))
-
-  prove every i in 0..named.size {
-    cents_due(public[i], counting, parties, party)
-      == cents_due_in_public(named[i], counting, parties, party)
-  }
-
-  prove public.sum(each => cents_due(each, counting, parties, party))
-    == named.sum(each => cents_due_in_public(each, counting, parties, party))
-  filter_sum(
-    all,
-    each => not each.is_anonymous,
-    each => cents_due_in_public(each, counting, parties, party),
-  )
 }
 
 // An anonymous payment is taken out before what's owed is worked out. If it were only hidden

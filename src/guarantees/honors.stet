@@ -85,6 +85,7 @@ pub proof fn an_anonymous_row_moves_nobody(
   prove every party: PartyId {
     cents_in_public(before, party) == cents_in_public(after, party)
   } by {
+    // Each roll goes by its own rows, and those come to the same amount.
     the_roll_follows_the_rows(before, was, party)
     the_roll_follows_the_rows(after, now, party)
     public_total_is_kept(was, now, at, before.policy, before.directory, party)
@@ -109,16 +110,7 @@ proof fn stays_listed(a: Appeal, b: Appeal, in_a: [Listing], in_b: [Listing]) {
   require places_every_name(in_a, a), places_every_name(in_b, b)
   claim every listing in in_a { in_b.has(listing) }
 
-  no_tiers_tie(a.policy)
   prove every listing in in_a { in_b.any(other => other.party == listing.party) }
-}
-
-proof fn no_tiers_tie(policy: Policy) {
-  claim every a in policy.tiers {
-    every b in policy.tiers {
-      if a.minimum == b.minimum { a == b }
-    }
-  }
 }
 
 proof fn public_total_is_kept(

@@ -45,7 +45,6 @@ pub proof fn links_are_kept(before: Records, after: Records, at: Int, place: Int
   claim is_hidden(before.all, was) == is_hidden(after.all, now)
   claim named_on_matched(before.all, was) == named_on_matched(after.all, now)
 
-  prove is_kept(was, now, at)
   prove is_kept(linked(before.all, was), linked(after.all, now), at)
   prove is_kept(
     linked(before.all, linked(before.all, was)),
@@ -106,6 +105,5 @@ pub proof fn sum_gains_one<T: Exact>(
   require every i in 0..before.size { f(before[i]) == g(after[moved(i, at)]) }
   claim after.sum(g) == before.sum(f) + g(after[at])
 
-  sum_without(after, at, g)
   prove after.without(at).sum(g) == before.sum(f)
 }

@@ -60,6 +60,8 @@ pub proof fn a_payment_row_adds_only_its_excess(
   commitments_follow_the_rows(after, now)
   a_payment_is_received(was, now, at, promise, policy)
   a_payment_is_no_longer_owed(was, now, at, promise, policy)
+
+  // Both before and after, what's committed is the cash plus what's owed.
   sum_of_two(
     before.commitments,
     each => cents_committed(each),
@@ -108,12 +110,6 @@ proof fn the_same_rows_open(a: Records, b: Records, policy: Policy) {
   prove every at in 0..a.all.size {
     opens(a.all, at) == opens(b.all, at)
       and opens_in(a.all, at, policy) == opens_in(b.all, at, policy)
-  } by {
-    prove is_the_same_money(linked(a.all, a.all[at]), linked(b.all, b.all[at]))
-    prove is_the_same_money(
-      linked(a.all, linked(a.all, a.all[at])),
-      linked(b.all, linked(b.all, b.all[at])),
-    )
   }
 
   filter_same(range_list(0, a.all.size), at => opens(a.all, at), at => opens(b.all, at))
@@ -196,12 +192,6 @@ proof fn a_payment_is_no_longer_owed(
     at,
     i => cents_owed(now.all, moved(i, at), policy),
     i => cents_owed(now.all, i, policy),
-  )
-  sum_differs_at(
-    places,
-    promise,
-    i => cents_owed(now.all, moved(i, at), policy),
-    i => cents_owed(was.all, i, policy),
   )
 }
 
@@ -289,13 +279,6 @@ pub proof fn cash_lands_once(records: Records, weight: fn(Record) -> Int) {
       prove every row in all { not pays_toward(all, row, at) }
     }
   }
-
-  sum_of_two(
-    places,
-    at => cash_rows(all, at).sum(weight),
-    at => all.sum(row => if pays_toward(all, row, at) { weight(row) } else { 0 }),
-    at => if opens(all, at) and not is_promise(all[at]) { weight(all[at]) } else { 0 },
-  )
 
   prove places.sum(at => if opens(all, at) and not is_promise(all[at]) {
     weight(all[at])

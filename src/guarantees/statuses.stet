@@ -32,9 +32,6 @@ pub proof fn a_giver_is_never_lapsed(appeal: Appeal, records: Records, at: Size,
   giving_follows_the_rows(appeal, records, party, :ever)
   giving_follows_the_rows(appeal, records, party, :during)
   prove is_giving(records.all, row, policy, appeal.directory, party, :ever)
-  prove is_in_appeal(records.all, row, policy)
-    or is_giving(records.all, row, policy, appeal.directory, party, :during)
-  prove status_due(appeal, party) == :new or status_due(appeal, party) == :renewed
 }
 
 // A household that's named on another appeal's pledge or cash, dated before this one, is never new.
@@ -52,7 +49,6 @@ pub proof fn a_past_giver_is_never_new(appeal: Appeal, records: Records, at: Siz
 
   giving_follows_the_rows(appeal, records, party, :earlier(none))
   prove is_giving(records.all, row, appeal.policy, appeal.directory, party, :earlier(none))
-  prove status_due(appeal, party) != :new
 }
 
 // A status goes by these questions, and each has the answer that the rows give.
@@ -72,9 +68,6 @@ pub proof fn giving_follows_the_rows(
   filter_is(range_list(0, all.size), at => opens(all, at))
   filter_is(openers(all), at => opens_in(all, at, appeal.policy))
   filter_is(openers(all), at => not opens_in(all, at, appeal.policy))
-  prove every at in 0..all.size {
-    range_list(0, all.size)[at] == at and range_list(0, all.size).has(at)
-  }
 
   one_list_follows_the_rows(
     appeal.commitments,
@@ -145,8 +138,6 @@ proof fn one_list_follows_the_rows(
     }
   } by {
     spec opener = if pays_a_promise(all, all[at]) { link_place(all, at) } else { at }
-    prove opens(all, opener) and opens_in(all, opener, appeal.policy) == is_ours
-    prove places.has(opener)
     if places.find(opener) is some(i) {
       its_commitment_shows_it(commitments[i], opener, at, records, appeal, party, period)
     }
@@ -195,7 +186,4 @@ proof fn its_commitment_shows_it(
   require is_giving(all, all[at], appeal.policy, appeal.directory, party, period)
 
   claim gave(commitment, appeal, party, period)
-
-  filter_is(all, row => pays_toward(all, row, opener))
-  prove is_promise(all[at]) or cash_rows(all, opener).has(all[at])
 }
