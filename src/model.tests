@@ -38,8 +38,16 @@ pub table Sum | cents: Int | text: Str {
 }
 
 pub type Kind = gift | pledge | payment | match_pledge | match
-pub type Sharers = List<Who> where it.size <= 3
-pub data Row { kind: Kind, when: When, donor: Who, sum: Sum, sharers: Sharers, is_anonymous: Bool }
+
+// A drawn list inside a list is nearly always short, so a row has three places for sharers.
+pub data Row {
+  kind: Kind,
+  when: When,
+  donor: Who,
+  sum: Sum,
+  shared_with: [Who?; 3],
+  is_anonymous: Bool,
+}
 
 // `chain` has this row and then each row that its links lead to. `ids` has their ids.
 pub data Linked { row: Row, chain: List<Row>, ids: List<Int> }
@@ -121,8 +129,10 @@ fn Linked.own_rows(self) -> [Row] {
   @chain[..if @pays_a_promise() { 2 } else { 1 }]
 }
 
+fn Row.sharers(self) -> List<Who> { @shared_with.filter_map(place => place) }
+
 fn names(rows: [Row], group: [Who]) -> Bool {
-  rows.any(row => group.has(row.donor) or row.sharers.any(sharer => group.has(sharer)))
+  rows.any(row => group.has(row.donor) or row.sharers().any(sharer => group.has(sharer)))
 }
 
 fn cash(linked: Linked) -> Int {
@@ -196,7 +206,7 @@ pub fn Sample.in_file_order(self, rows: [Linked]) -> List<Linked> {
 
 pub fn Linked.line(self) -> Text {
   link = if @ids.size > 1 { "{@ids[1]}" } else { "" }
-  sharers = @row.sharers.map(sharer => sharer.name).join(";")
+  sharers = @row.sharers().map(sharer => sharer.name).join(";")
   anonymous = if @row.is_anonymous { "yes" } else { "" }
   "{@ids[0]},{@row.when.date},{@row.kind.name},{@row.donor.name},{@row.sum.text},{link},{sharers},{anonymous}"
 }
