@@ -49,6 +49,7 @@ fn report_error(exit_code: u8, message: Str) -> u8 {
 fn main() -> u8 {
   // No report is printed unless all four files were read and accepted.
   claim before io.with_stdout(_) { appeal.read returned _ }
+  claim never uses Stdout except [io.with_stdout, cli.read, cli.report]
 
   command = cli.read<Command>("appeal") catch e { return cli.report(e) }
   output = run(command) catch e {
