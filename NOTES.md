@@ -6,6 +6,8 @@
 - **Does an employer's match pay down the employee's pledge?** Decided: no, it's extra money. If the pledge was meant to include it, record the employer's check as a `payment`.
 - **Is a household lapsed while it's paying off an earlier appeal's pledge?** Decided: no, it's renewed, though those payments add nothing to this appeal.
 - **Is the match of an anonymous gift anonymous?** Decided: yes, for the employer too, whose tier could otherwise give the gift away.
+- **Are two `match` rows from one employer for the same gift a double entry?** Decided: no, both count, since a match may arrive in installments. A repeat is only refused when one of the two is a `match_pledge`, or they have the same id.
+- **When did a household give, if one of its members pays or shares a match?** Decided: on the date of the gift or pledge that began it, and also on the day that the cash arrived. So a family business whose first check matches last year's gift makes its household renewed, and not new.
 - **Refunds and written-off pledges** aren't in the spec, and have no kind of record. Correct the amount of the original row.
 
 ## Rules that must always hold

@@ -45,3 +45,8 @@ test "paying this appeal's pledge is giving to this appeal, whenever it's paid" 
   expect statuses(["P,2026-06-01,pledge,ann,90,,,", "A,{date},payment,cy,10,P,,"])
     == "lee new, cy new"
 }
+
+test "a household that pays a late match gave on both dates" {
+  expect statuses(["G,2025-12-20,gift,ann,10,,,", "M,2026-02-01,match,cy,10,G,,"])
+    == "lee lapsed, cy renewed"
+}

@@ -30,3 +30,13 @@ test "a match is extra money, which is dated by the pledge that began it" {
   expect totals(gathered) == Totals { received: 300, outstanding: 400 }
   expect gathered.all(commitment => commitment.act_date == day("2026-12-01"))
 }
+
+test "a match that arrives in two installments counts both" {
+  gathered = gather(read_records([
+    "G,2026-02-01,gift,ann,100,,,",
+    "M1,2026-03-01,match,acme,50,G,,",
+    "M2,2026-04-01,match,acme,50,G,,",
+  ]))
+
+  expect totals(gathered) == Totals { received: 200, outstanding: 0 }
+}
