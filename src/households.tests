@@ -50,3 +50,9 @@ test "a household that pays a late match gave on both dates" {
   expect statuses(["G,2025-12-20,gift,ann,10,,,", "M,2026-02-01,match,cy,10,G,,"])
     == "lee lapsed, cy renewed"
 }
+
+test "so did one that pays or shares the check for a promised match" {
+  promised = ["G,2025-12-20,gift,ann,10,,,", "MP,2025-12-22,match_pledge,acme,10,G,,"]
+  check = each("M,2026-02-01,match,acme,10,MP,cy,", "M,2026-02-01,payment,cy,10,MP,,")
+  expect statuses(promised + [check]) == "lee lapsed, cy renewed"
+}
