@@ -171,7 +171,10 @@ fn standing(all: [Linked], members: [Who]) -> (Text, Text)? {
   // A match is dated by the giving that it follows, and its cash by the day that it arrived too.
   dates = theirs.filter(linked => not linked.is_in_appeal()).flat_map(linked => {
     var found = List<When>()
-    if not linked.pays_a_promise() { found.push(linked.chain[linked.chain.size - 1].when) }
+    if linked.is_match() or not linked.pays_a_promise() {
+      found.push(linked.chain[linked.chain.size - 1].when)
+    }
+
     if not linked.is_promise() { found.push(linked.row.when) }
     found
   })

@@ -40,6 +40,11 @@ pub spec fn pays_a_promise(all: [Record], row: Record) -> Bool {
   row.kind is :payment or (row.kind is :match and linked(all, row).kind is :match_pledge)
 }
 
+// Whether the row is an employer's promise to match, or a match's cash, promised or not.
+pub spec fn is_of_a_match(all: [Record], row: Record) -> Bool {
+  row.kind is :match | :match_pledge or linked(all, row).kind is :match_pledge
+}
+
 // The same as `linked`, by position.
 pub spec fn link_place(all: [Record], at: Int) -> Int {
   if 0 <= at < all.size and all[at].link is some(link) { Int(link) } else { at }
@@ -211,7 +216,8 @@ pub spec fn is_giving(
   is_payment = pays_a_promise(all, row)
   is_theirs = has_member(named_on(row), directory, party)
     or (is_payment and has_member(named_on(linked(all, row)), directory, party))
-  is_then = (not is_payment and is_in_period(first_act(all, row).date, period, policy))
+  is_first_act_then = is_in_period(first_act(all, row).date, period, policy)
+  is_then = ((not is_payment or is_of_a_match(all, row)) and is_first_act_then)
     or (not is_promise(row) and is_in_period(row.date, period, policy))
 
   is_theirs and is_then

@@ -6,8 +6,9 @@ import ../households { any_gave, gave, standings, status_due }
 import ../linking { are_commitments_of, is_commitment_of }
 import ../records { Record, Records }
 import ../rows {
-  Period, cash_rows, has_member, is_giving, is_in_appeal, is_promise, link_place, named_on, openers,
-  openers_in, openers_outside, opens, opens_in, pays_a_promise, pays_toward,
+  Period, cash_rows, first_act, has_member, is_giving, is_in_appeal, is_of_a_match, is_promise,
+  link_place, named_on, openers, openers_in, openers_outside, opens, opens_in, pays_a_promise,
+  pays_toward,
 }
 
 // A household that's named on a row of this appeal, or on cash that arrived during it, is listed as
@@ -42,6 +43,29 @@ pub proof fn a_past_giver_is_never_new(appeal: Appeal, records: Records, at: Siz
 
   require has_member(named_on(row), appeal.directory, party), row.kind is not :match_pledge
   require row.date < appeal.policy.starts, not is_in_appeal(records.all, row, appeal.policy)
+
+  claim if standings(appeal) returns found {
+    not found.any(standing => standing.party == party and standing.status is :new)
+  }
+
+  giving_follows_the_rows(appeal, records, party, :earlier(none))
+  prove is_giving(records.all, row, appeal.policy, appeal.directory, party, :earlier(none))
+}
+
+// Nor is one that's named on a match of giving from before this appeal, however late the match was
+// promised or paid.
+pub proof fn a_past_matcher_is_never_new(
+  appeal: Appeal,
+  records: Records,
+  at: Size,
+  party: PartyId,
+) {
+  require appeal.is_made_from(records.all), at < records.all.size
+
+  spec row = records.all[at]
+
+  require has_member(named_on(row), appeal.directory, party), is_of_a_match(records.all, row)
+  require first_act(records.all, row).date < appeal.policy.starts
 
   claim if standings(appeal) returns found {
     not found.any(standing => standing.party == party and standing.status is :new)
