@@ -78,11 +78,12 @@ pub spec fn any_gave(
 
 pub spec fn gave(commitment: Commitment, appeal: Appeal, party: PartyId, period: Period) -> Bool {
   is_theirs = has_member(commitment.credited, appeal.directory, party)
-  (is_theirs and is_in_period(commitment.act_date, period, appeal.policy))
-    or commitment.payments.any(payment => {
-      (is_theirs or has_member(payment.credited, appeal.directory, party))
-        and is_in_period(payment.date, period, appeal.policy)
-    })
+  began_then = is_in_period(commitment.act_date, period, appeal.policy)
+  (is_theirs and began_then) or commitment.payments.any(payment => {
+    (is_theirs or has_member(payment.credited, appeal.directory, party))
+      and (is_in_period(payment.date, period, appeal.policy)
+        or (commitment.source is :employer_match and began_then))
+  })
 }
 
 data History { gave_now: Set<PartyId>, last_gave_before: Map<PartyId, time.Date> }
@@ -208,6 +209,11 @@ fn givings(commitment: Commitment, appeal: Appeal) -> List<Giving> {
 
     add_givings(edit found, payment.credited, payment.date, appeal)
     add_givings(edit found, commitment.credited, payment.date, appeal)
+
+    // A match's cash is dated the same way whether or not the match was promised first.
+    if commitment.source is :employer_match {
+      add_givings(edit found, payment.credited, commitment.act_date, appeal)
+    }
   }
 
   found
