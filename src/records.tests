@@ -105,3 +105,11 @@ test "the advice to move a match doesn't expose the anonymous payment that it ma
     "M,2026-04-01,match,acme,1,A,,",
   ]).ends_with("link this match to MP, and mark it anonymous")
 }
+
+test "nor does the advice to merge two promised matches" {
+  giving = [pledge, "A,2026-03-01,payment,ann,1,P,,yes"]
+  named = "MP,2026-03-01,match_pledge,acme,1,P,,"
+  hidden = "MA,2026-04-01,match_pledge,acme,1,A,,"
+  expect refusal(giving + if each(true, false) { [named, hidden] } else { [hidden, named] })
+    .ends_with("merge the two, and mark the result anonymous")
+}
