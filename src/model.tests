@@ -118,6 +118,7 @@ pub fn is_double_entry(a: Linked, b: Linked) -> Bool {
 
 fn Linked.is_match(self) -> Bool { @chain.any(row => row.kind is :match | :match_pledge) }
 fn Linked.is_promise(self) -> Bool { @row.kind is :pledge | :match_pledge }
+pub fn Linked.is_hidden(self) -> Bool { @chain.any(row => row.is_anonymous) }
 fn Linked.is_in_appeal(self) -> Bool { @chain[@chain.size - 1].when.is_in_appeal }
 
 fn Linked.pays_a_promise(self) -> Bool {
@@ -335,9 +336,7 @@ test "the households report matches the model" (sample: Sample) {
   expect body(reports.households_report(sample.read_by_program(all))) == expected
 }
 
-fn public_rows(all: [Linked]) -> List<Linked> {
-  all.filter(linked => not linked.chain.any(row => row.is_anonymous))
-}
+fn public_rows(all: [Linked]) -> List<Linked> { all.filter(linked => not linked.is_hidden()) }
 
 // The public sees the roll, so this one compares every byte.
 test "the printed roll matches the model" (sample: Sample) {

@@ -11,8 +11,15 @@ fn refusal(files: Files) -> Problem? {
 // The headings are on line 1.
 const first_line = 2
 
+// Whether making one match of the two would put anonymous money on a named row. A match would be
+// linked to the promise, and two promises would be merged into either of them.
+fn would_expose(reported: Linked, promise: Linked) -> Bool {
+  if reported.row.kind is :match_pledge { return reported.is_hidden() != promise.is_hidden() }
+  reported.is_hidden() and not reported.row.is_anonymous and not promise.is_hidden()
+}
+
 // The rows are refused just when two of them are one match. The message is at one of those, and
-// names the other.
+// names the other. Following its advice exposes nothing.
 fn expect_only_double_entry_refused(sample: Sample, rows: [Linked]) {
   answer = refusal(sample.files(rows))
   expect (answer is not none) == rows.any(a => rows.any(b => is_double_entry(a, b)))
@@ -24,6 +31,7 @@ fn expect_only_double_entry_refused(sample: Sample, rows: [Linked]) {
     promise.row.kind is :match_pledge
       and is_double_entry(reported, promise)
       and problem.message.starts_with("this employer already promised a match in {promise.ids[0]},")
+      and (problem.message.ends_with(" anonymous") or not would_expose(reported, promise))
   })
 }
 
