@@ -214,23 +214,26 @@ fn Records.check_promised_matches(self) {
     ]
 
     for found in overlapping {
-      if found is some(other) and other != id {
-        promise = @all[other].id
-        advice = if record.kind is not :match {
-          "merge the two"
-        } else if @all[target].is_anonymous {
-          "link this match to {promise}, and mark it anonymous"
-        } else {
-          "link this match to {promise}"
-        }
-
-        fail problem(
-          record.line,
-          "this employer already promised a match in {promise}, so {advice}",
-        )
-      }
+      if found is some(other) and other != id { fail @double_entry(record, @all[other]) }
     }
   }
+}
+
+// Making one match of the two mustn't put anonymous money on a named row.
+fn Records.double_entry(self, record: Record, promise: Record) -> Problem {
+  advice = if record.kind is :match {
+    needs_mark = @follows_anonymous(record)
+    "link this match to {promise.id}{if needs_mark { ", and mark it anonymous" } else { "" }}"
+  } else {
+    needs_mark = [record, promise].any(each => each.is_anonymous or @follows_anonymous(each))
+    "merge the two{if needs_mark { ", and mark the result anonymous" } else { "" }}"
+  }
+
+  problem(record.line, "this employer already promised a match in {promise.id}, so {advice}")
+}
+
+fn Records.follows_anonymous(self, record: Record) -> Bool {
+  @sources_of(record).any(source => @all[source].is_anonymous)
 }
 
 spec fn is_match_pledge(all: [Record], at: Int, donor: DonorId) -> Bool {
