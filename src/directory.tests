@@ -33,6 +33,15 @@ test "names sort without their case or accents, or as sort_as says" {
   expect name("Zoe Abel", "Abel, Zoe").sort_key < name("Al Best", "Best, Al").sort_key
 }
 
+test "a stroke, a ligature or a curly apostrophe doesn't move a name either" {
+  names = [
+    "Adams", "Æbelø", "Đặng", "Dunn", "Łukasiewicz", "Lyons", "O’Brien", "O'Connor", "Østergaard",
+    "Owen", "Yılmaz", "Yin", "Zhang",
+  ]
+
+  expect names.sorted_by(each => name(each, none).sort_key) == names
+}
+
 test "a mistake in a membership is refused" {
   expect refusal("ann,Ann,person,li")
     == "donors.csv, line 2: there's no household li in households.csv"
