@@ -1,5 +1,6 @@
 // Who the donors are, and which household each belongs to.
 import csv
+import text_search
 import unicode
 import ./sheet { Problem, Required }
 
@@ -71,12 +72,7 @@ pub fn read(households_text: Str, donors_text: Str) -> Directory {
   directory
 }
 
-// The key leaves out case and accents, so that Évora comes before Ewing.
+// The key leaves out case and accents, so that Évora comes before Ewing, and Łoś before Lyons.
 fn name(text: Str, sort_as: Str?) -> Name {
-  var sort_key = ""
-  for c in unicode.nfd(unicode.name_key(sort_as else text)).chars {
-    if unicode.category(c) is not :nonspacing_mark { sort_key.push_char(c) }
-  }
-
-  Name { text, sort_key }
+  Name { text, sort_key: text_search.fold(unicode.trim(sort_as else text)) }
 }
