@@ -165,6 +165,13 @@ test "a name can't add lines to a report, or control the terminal" with scenario
   })
 }
 
+test "a name that was pasted with a direction mark is spelled right on the roll" with scenarios {
+  with_example(() => {
+    write_file("example/households.csv", households_csv.replace("Ann and Bo Lee", "כהן\u{200f}"))
+    expect run_command("roll example").stdout.contains("\n  כהן\n")
+  })
+}
+
 test "a mistake in the records prints no report, and exits with 1" with scenarios {
   report = each("progress", "promises", "credit", "households", "roll")
   with_example(() => {
