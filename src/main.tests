@@ -172,6 +172,29 @@ test "a name that was pasted with a direction mark is spelled right on the roll"
   })
 }
 
+test "the roll shows each unprintable character just as the staff's tables do" {
+  for code in u32(0)..0x3000 {
+    c = Char.of(code) else continue
+    if not c.is_unsafe_to_print() { continue }
+
+    name = "Acme{c}Tools"
+    escaped = "Acme" + `\u` + Int(c).hex(4) + "Tools"
+    sample = appeal.read(Files {
+      policy: policy_json.replace("Riverside", escaped).replace("Patrons", escaped),
+      households: households_csv,
+      donors: donors_csv.replace("Acme Tools", "\"{name}\""),
+      gifts: gifts_csv,
+    })
+
+    row = reports.credit_report(sample).lines().first_where(line => line.starts_with("acme"))
+      else panic("Acme has a line")
+    in_table = row.words().get(1) else panic("a line has a name")
+
+    // It's in the title, a tier's heading and that tier's names.
+    expect reports.roll_report(sample).count(in_table) == 3
+  }
+}
+
 test "a mistake in the records prints no report, and exits with 1" with scenarios {
   report = each("progress", "promises", "credit", "households", "roll")
   with_example(() => {
