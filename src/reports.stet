@@ -1,5 +1,4 @@
 // Lays out each report as text.
-import printf
 import unicode
 import ./appeal { Appeal }
 import ./commitments { Money, totals }
@@ -140,8 +139,8 @@ pub fn roll_report(appeal: Appeal) -> Text {
 
     if lines.is_empty() { continue }
 
-    var section = "{printf.replace_control_chars(tier.name)} ({money(tier.minimum)} and up)\n"
-    for line in lines { section.add("  {printf.replace_control_chars(line)}\n") }
+    var section = "{printable(tier.name)} ({money(tier.minimum)} and up)\n"
+    for line in lines { section.add("  {printable(line)}\n") }
     sections.push(section)
   }
 
@@ -150,8 +149,12 @@ pub fn roll_report(appeal: Appeal) -> Text {
 }
 
 fn title(appeal: Appeal, subject: Str) -> Text {
-  name = printf.replace_control_chars(appeal.policy.name)
+  name = printable(appeal.policy.name)
   "{name}: {subject}\n{appeal.policy.starts} to {appeal.policy.ends}\n\n"
 }
+
+// A name outside a table is cleaned as one inside is: invisible direction marks are left out, and
+// whatever could add a line or control the terminal is replaced.
+fn printable(name: Str) -> Text { unicode.format_table([[name]], []).trim_suffix("\n") }
 
 fn money(amount: Money) -> Text { amount.text().with_commas() }
