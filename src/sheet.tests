@@ -27,3 +27,9 @@ test "a mistake is refused with its file and line" {
   expect refusal("id,legs\nrex,4\nrex,2")
     == "pets.csv, line 3: the id rex is already used on line 2"
 }
+
+test "other columns are ignored, even if two have one heading" {
+  second = each("phone", "Phone")
+  expect read_pets("id,phone,legs,{second}\nrex,555,4,556\n")
+    == [Row { line: 2, cells: Pet { id: "rex", legs: 4, note: none } }]
+}
