@@ -33,3 +33,34 @@ test "other columns are ignored, even if two have one heading" {
   expect read_pets("id,phone,legs,{second}\nrex,555,4,556\n")
     == [Row { line: 2, cells: Pet { id: "rex", legs: 4, note: none } }]
 }
+
+table Heading | text: Str {
+  blank       | ""
+  phone       | "phone"
+  loud_phone  | " PHONE"
+  two_lines   | "\"home\nphone\""
+  number      | "1"
+  note        | "note"
+  loud_note   | "Note"
+  second_id   | "id"
+}
+
+test "a heading is refused just when it repeats one that's read" (
+  before: List<Heading>,
+  after: List<Heading>,
+  has_blank_first_line: Bool,
+) {
+  headings = before.map(each => each.text) + ["id", "legs"] + after.map(each => each.text)
+  cells = before.map(_ => "x") + ["rex", "4"] + after.map(_ => "x")
+  top = "\u{feff}{if has_blank_first_line { "\n" } else { "" }}{headings.join(",")}\n"
+  text = top + cells.join(",")
+
+  others = before + after
+  notes = others.count(each => each is :note | :loud_note)
+  if notes > 1 or others.has(:second_id) {
+    expect read_pets(text) fails Problem { message: "two columns have the same name", .. }
+  } else {
+    pet = Pet { id: "rex", legs: 4, note: if notes == 1 { "x" } else { none } }
+    expect read_pets(text) == [Row { line: top.count("\n") + 1, cells: pet }]
+  }
+}
