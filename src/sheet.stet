@@ -37,7 +37,8 @@ pub fn read_rows<T: csv.Csv + Owned>(
 }
 
 fn decode_rows<T: csv.Csv + Owned>(file: Str, text: Str, optional_columns: [Str]) -> List<Row<T>> {
-  var reader = csv.named_reader(text, ',')
+  renamed = with_unused_repeats_renamed(text, csv.column_names<T>())
+  var reader = csv.named_reader(if renamed is some(changed) { changed[..] } else { text }, ',')
   reader.rename_columns(name => unicode.name_key(name))
   for column in csv.column_names<T>() {
     if not reader.names.has(column) and not optional_columns.has(column) {
@@ -53,6 +54,25 @@ fn decode_rows<T: csv.Csv + Owned>(file: Str, text: Str, optional_columns: [Str]
   }
 
   rows
+}
+
+// The reader refuses any heading that's there twice, so this numbers the repeats of those that
+// aren't in `columns`. It returns none if there are none, to save copying a large file.
+fn with_unused_repeats_renamed(text: Str, columns: [Text]) -> Text? {
+  var header = csv.reader(text, ',')
+  if not header.next() { return none }
+
+  var seen = Set<Text>(), changes = List<csv.Change>()
+  for position, heading in header.row {
+    key = unicode.name_key(heading)
+    if key.is_empty() or columns.has(key) or seen.add(key) { continue }
+    changes.push(:set(header.row_number, position, "{heading} (column {position + 1})"))
+  }
+
+  if changes.is_empty() { return none }
+  csv.with_changes(text, csv.Writer.for_programs(','), changes) catch csv.MissingRow(_) {
+    panic("the header was just read")
+  }
 }
 
 pub type Required = Text where not it.is_empty(), "can't be blank"
