@@ -57,17 +57,18 @@ Start from a copy of [example/](example). The files are UTF-8, dates are like 20
 The proofs start from the rows of the files, once their cells have been read and their ids looked up. They stop at each report's figures, before those are sorted and printed. In between, for any rows that the program accepts:
 
 **Money**
-- Each row of cash is counted exactly once. The cash received is the sum of the appeal's rows of cash, and the promises outstanding are what's unpaid on each of its promises. A row belongs to the appeal by the date of the gift or pledge that its links lead to.
+- Each row of cash is counted exactly once, so a check that's entered under two ids counts twice. The cash received is the sum of the appeal's rows of cash, and the promises outstanding are what's unpaid on each of its promises. A row belongs to the appeal by the date of the gift or pledge that its links lead to.
 - The goal gets just what the policy counts, and never more than is committed. The percentage is 100 or more just when the goal is reached.
 - One more payment on a promise, anywhere in the file, raises the committed total only by what it pays beyond that promise.
 - Who gives or shares a row, and whether it's anonymous, makes no difference to the totals.
 - The credit report's Paid and Owes columns add up to the cash received and the promises outstanding. A donor has at most one line, with their own money in those columns.
 
 **Recognition**
-- A household is recognized for just the giving that names a member, as far as the policy counts it. It gets each amount once, however many members share it, and never more than the committed total.
+- A household is recognized for just the rows that name a member, and their payments and matches, as far as the policy counts it. It gets each amount once, however many members share it, and never more than the committed total.
 - A household or an organization is named on the roll once, in the highest tier that its named giving reaches, or not at all if that reaches none. Named giving leaves out each row that's anonymous or whose links lead to one that is.
 - Adding such a row, anywhere in the file, changes no name and no tier on the roll.
-- Each household is on the one list that its rows call for, if any. One that's named on a row of this appeal, or on cash that arrived during it, is new or renewed. One that's named on another appeal's pledge or cash, dated before this one, is never new.
+- Each household is on the one list that its rows call for, if any. One that's named on a row of this appeal, or on cash that arrived during it, is new or renewed.
+- A household is never new if it's named on a pledge or cash that's dated before this appeal and belongs to another, or on a match of giving from before this appeal.
 
 **Refusals**
 - Each accepted row links only to what it can pay or match, and no promised match is beside another match of the same money by that employer. Those two checks refuse nothing else.
@@ -76,10 +77,11 @@ The proofs start from the rows of the files, once their cells have been read and
 [src/rows.stet](src/rows.stet) defines the terms that these claims use, and [src/guarantees/](src/guarantees) carries the claims on each function from the rows to the reports.
 
 These are only tested:
-- Reading the cells, which includes amounts, dates, `anonymous`, and which donor, household or record an id names. Also the other refusals, and each refusal's line and message.
+- Reading the policy, and the rows and cells of the other files. That includes amounts, dates, `anonymous`, and which donor, household or record an id names.
+- That good files are accepted, the other refusals, and each refusal's line, message and advice.
 - That each report asks for the right figures, and then sorts, totals and prints them. That includes the names on the printed roll.
 - The count of "Anonymous" in each tier, the promises report, the split of progress between donors and matches, and the Recognition and Last gave before columns of the staff's reports.
 
-All five printed reports are compared with a slow model on generated files, the roll byte for byte. Those files have any mix of households, sharers, links and policies, with their rows in any order. Generated files with mistakes in them have to be refused at the right line. Column widths and mistakes in the other three files are tested by examples.
+All five printed reports are compared with a slow model on generated files, the roll byte for byte. Those files have any mix of households, sharers, links and policies, with their rows in any order. Generated files with mistakes in them have to be refused at the right line. Repeated headings are tested on generated files too. Column widths, unusual letters in names and other mistakes in the other three files are tested by examples.
 
 The proofs are about runs that finish. Overflow and lookups by id are checked at run time, and records whose amounts add up to more than about 92 quadrillion are refused. A report on 3.5 million records took about 6 seconds and 1.9 GB of memory.
