@@ -151,6 +151,7 @@ pub fn donor_credits(
   recognized = tally(commitments, counting, everyone)
   var lines = List<DonorCredit>()
   for at, donor in everyone {
+    // Each line so far is an earlier donor's, with their own money on it.
     invariant every line in lines {
       Int(line.donor) < at
         and line.paid == paid[Int(line.donor)]

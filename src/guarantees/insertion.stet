@@ -46,6 +46,8 @@ pub proof fn links_are_kept(before: Records, after: Records, at: Int, place: Int
   claim named_on_matched(before.all, was) == named_on_matched(after.all, now)
 
   prove is_kept(linked(before.all, was), linked(after.all, now), at)
+
+  // The rest of the chain is kept too, one link at a time.
   prove is_kept(
     linked(before.all, linked(before.all, was)),
     linked(after.all, linked(after.all, now)),

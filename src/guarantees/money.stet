@@ -280,6 +280,7 @@ pub proof fn cash_lands_once(records: Records, weight: fn(Record) -> Int) {
     }
   }
 
+  // Cash that pays no promise is in the commitment that it opens.
   prove places.sum(at => if opens(all, at) and not is_promise(all[at]) {
     weight(all[at])
   } else {

@@ -72,7 +72,6 @@ pub proof fn a_past_matcher_is_never_new(
   }
 
   giving_follows_the_rows(appeal, records, party, :earlier(none))
-  prove is_giving(records.all, row, appeal.policy, appeal.directory, party, :earlier(none))
 }
 
 // A status goes by these questions, and each has the answer that the rows give.
