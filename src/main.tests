@@ -206,6 +206,68 @@ test "a mistake in the records prints no report, and exits with 1" with scenario
   })
 }
 
+const columns = "id,date,kind,donor,amount,link,shared_with,anonymous"
+
+// Runs a report on these gifts, for a small appeal that lasts one year.
+fn expect_of_gifts(report: Str, gifts: Str, expected: CommandResult, year: Int = 2026) {
+  policy_text = """
+    \{
+      "name": "Fund",
+      "starts": "{year}-01-01",
+      "ends": "{year}-12-31",
+      "goal": 5000,
+      "toward_goal": \{"pledges": "promised", "matches": "received"},
+      "recognition": \{"pledges": "promised", "matches": "received"},
+      "tiers": [\{"name": "Patrons", "minimum": 1000}, \{"name": "Friends", "minimum": 50}]
+    }
+    """
+
+  donors = """
+    id,name,kind,household
+    ann,Ann,person,
+    bo,Bo,person,
+    cy,Cy,person,
+    dee,Dee,person,
+    acme,Acme,organization,
+    """
+
+  with_example(() => {
+    write_file("example/policy.json", policy_text)
+    write_file("example/households.csv", "id,name\n")
+    write_file("example/donors.csv", donors)
+    write_file("example/gifts.csv", "{gifts}\n")
+    expect run_command("{report} example") == expected
+  })
+}
+
+fn refused(line: Int, message: Str) -> CommandResult {
+  CommandResult { exit_code: 1, stderr: "appeal: gifts.csv, line {line}: {message}\n" }
+}
+
+const swallowed =
+  "a stray quote may have swallowed rows, since a cell has a line break and 8 or more commas"
+
+test "two ditto marks don't lose a gift" with scenarios {
+  gifts = """
+    {columns},notes
+    g1,2026-02-01,gift,ann,100,,,,gala
+    g2,2026-02-01,gift,bo,200,,,,"
+    g3,2026-02-01,gift,cy,4000,,,,"
+    """
+
+  expect_of_gifts("progress", gifts, refused(3, swallowed))
+}
+
+test "nor do an unclosed quote and an inch mark" with scenarios {
+  gifts = """
+    {columns},notes
+    g1,2026-02-01,gift,ann,100,,,,"in memory of Al
+    g2,2026-02-01,gift,bo,2000,,,,wants a plaque of 12"
+    """
+
+  expect_of_gifts("roll", gifts, refused(2, swallowed))
+}
+
 test "a missing file or a wrong command line exits with 2" with scenarios {
   with_example(() => {
     expect run_command("progress x") == CommandResult {
