@@ -53,3 +53,13 @@ test "a mistake in a membership is refused" {
     == "donors.csv, line 2: kind: must be one of the allowed values (person, organization)"
   expect read("id,name\nh,A\nh,B", "id,name,kind,household") fails Problem { line: 3, .. }
 }
+
+test "a cell may have several lines and any number of commas" {
+  address = "\"1 High St, Flat 2,\nRiverside, CA, USA\""
+  directory = read(
+    "id,name,address\nlee,The Lees,{address}",
+    "id,name,kind,household,address\nann,Ann,person,lee,{address}",
+  )
+
+  expect party_of(directory, "ann") == ("The Lees", true)
+}

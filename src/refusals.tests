@@ -1,6 +1,8 @@
 // Generates files with mistakes in them, and has the model say which have to be refused, and where.
 import ./appeal { Files }
+import ./directory
 import ./model { Draw, Linked, Row, Sample, can_link, is_double_entry, link_up }
+import ./records
 import ./sheet { Problem }
 
 fn refusal(files: Files) -> Problem? {
@@ -107,6 +109,115 @@ test "a row that's there twice is refused" (sample: Sample) {
       file: "gifts.csv",
       line: last_line,
       message: "the id {row.ids[0]} is already used on line {first_line + position}",
+    }
+  }
+}
+
+// A file with columns that aren't read, some before the others and the rest after.
+data Layout { before: Few, after: Few }
+type Few = Int where 0 <= it <= 2
+
+fn Layout.unread(self) -> Int { @before + @after }
+
+// `note` gives the cell for a position among the lines, headings included, and an unread column.
+fn Layout.add_notes(self, files: Files, ending: Str, note: fn(Int, Int) -> Text) -> Files {
+  var gifts = ""
+  for position, line in files.gifts.lines() {
+    var cells = List.filled_by(@unread(), column => note(position, column))
+    cells.insert(@before, line)
+    gifts.add(cells.join(",") + ending)
+  }
+
+  Files { ..files, gifts }
+}
+
+fn ids_read(files: Files) -> List<Text> {
+  known = directory.read(files.households, files.donors)
+  records.read(files.gifts, known).all.map(record => record.id)
+}
+
+table Note | text: Str {
+  blank    | ""
+  plain    | "gala"
+  ditto    | `"`
+  unclosed | `"in memory of Al`
+  inches   | `a plaque of 12"`
+}
+
+// Four stray quotes in three columns can get past the owner's rule. See NOTES.md.
+test "every row is read or the file is refused, wherever stray quotes are in two columns" (
+  sample: Sample,
+  before: Few,
+  notes: List<(u8, Bool, Note)>,
+  is_crlf: Bool,
+) {
+  rows = sample.in_file_order(link_up(sample.draws))
+  layout = Layout { before, after: 2 - before }
+  files = layout.add_notes(
+    sample.files(rows),
+    if is_crlf { "\r\n" } else { "\n" },
+    (at, column) => {
+      drawn = notes.first_where(((place, is_second, _)) => {
+        at == 1 + Int(place) % max(rows.size, 1) and is_second == (column == 1)
+      })
+
+      drawn?.2.text else ""
+    },
+  )
+
+  expect refusal(files) is not none or ids_read(files) == rows.map(row => "{row.ids[0]}")
+}
+
+const swallowed = "a stray quote may have swallowed rows"
+
+test "a quote that runs on to a later row is refused at the line where it opens" (
+  sample: Sample,
+  layout: Layout,
+  place: u8,
+) {
+  valid = sample.files(link_up(sample.draws))
+  lines = valid.gifts.lines().size
+  opens = Int(place) % lines
+  for closes in opens + 1..lines {
+    for first in 0..layout.unread() {
+      for second in first..layout.unread() {
+        files = layout.add_notes(valid, "\n", (at, column) => {
+          if (at, column) == (opens, first) or (at, column) == (closes, second) { `"` } else { "" }
+        })
+
+        expect refusal(files) is some(problem)
+          and problem.line == opens + 1
+          and problem.message.starts_with(swallowed)
+      }
+    }
+  }
+}
+
+test "a quoted cell is refused just when it has a line break and a row's commas" (
+  sample: Sample,
+  layout: Layout,
+  place: u8,
+) {
+  rows = sample.in_file_order(link_up(sample.draws))
+  position = Int(place) % (rows.size + 1)
+  separators = 7 + layout.unread()
+  for noted in 0..layout.unread() {
+    for line_break in ["", "\n", "\r\n", "\r"] {
+      for commas in separators - 1..=separators + 1 {
+        // The other notes' commas don't count toward this one's.
+        files = layout.add_notes(sample.files(rows), "\n", (at, column) => {
+          is_noted = (at, column) == (position, noted)
+          if is_noted { "\"a,{line_break}{"b,".repeat(commas - 1)}\"" } else { `"c, d"` }
+        })
+
+        if line_break.is_empty() or commas < separators {
+          expect ids_read(files) == rows.map(row => "{row.ids[0]}")
+        } else {
+          expect refusal(files) is some(problem)
+            and problem.line == position + 1
+            and problem.message.starts_with(swallowed)
+        }
+      }
     }
   }
 }
