@@ -1,6 +1,7 @@
 # Notes
 
 ## Open questions about the spec
+- **Should the check for stray quotes count the commas in a whole row's cells?** It counts them one cell at a time, as the owner asked, and that can still lose a row. In a file with three notes columns, a row that ends `a,",b` swallows a next row that ends `",","`. The long cell is one comma under the limit, and the last two ditto marks make up the count of cells. A swallowed row that's short of a cell can get past too. Adding up the commas in all of a row's cells would catch the first case, but would also refuse some real notes of several lines.
 - **Which appeal does a late payment or match belong to?** Decided: the appeal in which its pledge or gift is dated, so that no two appeals count the same money. That includes anything paid beyond the pledge.
 - **Is shared recognition divided?** Decided: no. Everyone named gets the whole amount, and a household gets it once.
 - **Does an employer's match pay down the employee's pledge?** Decided: no, it's extra money. If the pledge was meant to include it, record the employer's check as a `payment`.
@@ -24,6 +25,7 @@
 5. Anonymous gifts never affect a named donor's tier on the public roll, and never put a name on it.
 6. A household that gave to this appeal is never called lapsed, and one that gave before, to another appeal, is never called new.
 7. Records that don't make sense are refused, with their file and line. No total is printed from part of them.
+8. No row of gifts.csv is lost inside another row's cell: it's read, or the file is refused. The first open question has what gets past the check.
 
 ## Other rules
 - Every row counts as having happened, even one dated in the future. Don't list scheduled installments as payments.

@@ -41,6 +41,8 @@ Start from a copy of [example/](example). The files are UTF-8, dates are like 20
 
 `shared_with` lists other donors to recognize, as in `bo;cy`. `anonymous` is `yes`, `no` or blank.
 
+Two stray quotes, such as ditto marks, can make one cell of the rows between them. So gifts.csv is refused if any cell, even a note or a heading, has both a line break and as many commas as separate a row's cells, or more: eight, in a file of nine columns. If it's a real note, put it on one line or use fewer commas.
+
 **policy.json** has the appeal's `name`, its first and last days (`starts` and `ends`), its `goal`, and its `tiers`, each with a `name` and a `minimum`. The optional `lapsed_since` leaves households that last gave before that date off the lapsed list. `toward_goal` and `recognition` each say what counts:
 - `"pledges"`: `"promised"` counts a pledge in full, and `"received"` only what's been paid.
 - `"matches"`: `"promised"`, `"received"` or `"excluded"`.

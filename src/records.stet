@@ -55,7 +55,7 @@ pub fn read(text: Str, directory: Directory) -> Records {
     }
   }
 
-  rows = sheet.read_rows<GiftRow>(file, text)
+  rows = sheet.read_rows<GiftRow>(file, text, refuse_swallowed_rows: true)
   positions = sheet.positions_by_id(file, rows, row => row.id)
   var all = rows.map(row => unlinked_record(row, directory))
 

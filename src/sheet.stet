@@ -19,8 +19,9 @@ pub fn read_rows<T: csv.Csv + Owned>(
   file: Str,
   text: Str,
   optional_columns: [Str] = [],
+  refuse_swallowed_rows: Bool = false,
 ) -> List<Row<T>> {
-  decode_rows<T>(file, text, optional_columns) catch e {
+  decode_rows<T>(file, text, optional_columns, refuse_swallowed_rows) catch e {
     fail match e {
       Problem(problem) => problem
       csv.ParseError(syntax) => Problem {
@@ -36,9 +37,15 @@ pub fn read_rows<T: csv.Csv + Owned>(
   }
 }
 
-fn decode_rows<T: csv.Csv + Owned>(file: Str, text: Str, optional_columns: [Str]) -> List<Row<T>> {
+fn decode_rows<T: csv.Csv + Owned>(
+  file: Str,
+  text: Str,
+  optional_columns: [Str],
+  refuse_swallowed_rows: Bool,
+) -> List<Row<T>> {
   renamed = with_unused_repeats_renamed(text, csv.column_names<T>())
   var reader = csv.named_reader(if renamed is some(changed) { changed[..] } else { text }, ',')
+  if refuse_swallowed_rows { check_no_rows_swallowed(file, reader, reader.names) }
   reader.rename_columns(name => unicode.name_key(name))
   for column in csv.column_names<T>() {
     if not reader.names.has(column) and not optional_columns.has(column) {
@@ -48,12 +55,32 @@ fn decode_rows<T: csv.Csv + Owned>(file: Str, text: Str, optional_columns: [Str]
 
   options = csv.RecordOptions { allow_missing: optional_columns, trim_cells: true }
   var rows = List<Row<T>>()
-  while reader.next() {
+  loop {
+    // A stray quote can also leave its row with too few cells, and it's the better thing to report.
+    has_row = reader.next() catch e {
+      if refuse_swallowed_rows { check_no_rows_swallowed(file, reader, reader.row) }
+      fail e
+    }
+
+    if not has_row { break }
+    if refuse_swallowed_rows { check_no_rows_swallowed(file, reader, reader.row) }
     if reader.row.all(cell => cell.is_blank()) { continue }
     rows.push(Row { line: reader.line, cells: reader.decode<T>(options) })
   }
 
   rows
+}
+
+const line_breaks = ascii_set("\r\n")
+
+// Two stray quotes in one column are valid CSV, and make one cell of everything between them.
+fn check_no_rows_swallowed(file: Str, reader: csv.Reader, cells: [Text]) {
+  commas = reader.names.size - 1
+  if cells.any(cell => cell.bytes.find_in(line_breaks) is not none and cell.count(",") >= commas) {
+    reason = "a cell has a line break and {commas} or more commas"
+    message = "a stray quote may have swallowed rows, since {reason}"
+    fail Problem { file, line: reader.line, message }
+  }
 }
 
 // The reader refuses any heading that's there twice, so this numbers the repeats of those that
