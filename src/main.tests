@@ -268,6 +268,78 @@ test "nor do an unclosed quote and an inch mark" with scenarios {
   expect_of_gifts("roll", gifts, refused(2, swallowed))
 }
 
+fn households_in(year: Int, lists: Str) -> CommandResult {
+  title = "Fund: households (confidential: includes anonymous gifts)"
+  CommandResult { stdout: "{title}\n{year}-01-01 to {year}-12-31\n\n{lists}\n" }
+}
+
+test "a pledge and its payment in different years make a household new once" with scenarios {
+  gifts = """
+    {columns}
+    p1,2025-12-10,pledge,ann,500,,,
+    c1,2026-01-15,payment,bo,500,p1,,
+    c2,2025-12-28,payment,cy,200,p2,,
+    p2,2026-01-03,pledge,cy,200,,,
+    p3,2026-03-01,pledge,dee,300,,,
+    c3,2026-04-01,payment,dee,100,p3,,
+    """
+
+  first_year = """
+    New (3)
+    Id   Household  Recognition  Last gave before
+    ann  Ann             500.00  never
+    bo   Bo              500.00  never
+    cy   Cy                0.00  never
+
+    Renewed (0)
+
+    Lapsed (0)
+    """
+
+  second_year = """
+    New (1)
+    Id   Household  Recognition  Last gave before
+    dee  Dee             300.00  never
+
+    Renewed (3)
+    Id   Household  Recognition  Last gave before
+    ann  Ann               0.00  2025-12-10
+    bo   Bo                0.00  2025-12-10
+    cy   Cy              200.00  2025-12-28
+
+    Lapsed (0)
+    """
+
+  (year, lists) = each((2025, first_year), (2026, second_year))
+  expect_of_gifts("households", gifts, households_in(year, lists), year)
+}
+
+test "whoever pays or shares a payment gave on the day of its pledge too" with scenarios {
+  gifts = """
+    {columns}
+    p1,2025-06-01,pledge,ann,900,,,
+    c1,2027-02-01,payment,bo,300,p1,,
+    c2,2026-05-01,payment,acme,100,p1,cy,
+    g1,2024-03-03,gift,cy,60,,,
+    g2,2027-01-01,gift,dee,80,,,
+    """
+
+  lists = """
+    New (0)
+
+    Renewed (2)
+    Id   Household  Recognition  Last gave before
+    ann  Ann               0.00  2025-06-01
+    cy   Cy                0.00  2025-06-01
+
+    Lapsed (1)
+    Id  Household  Recognition  Last gave before
+    bo  Bo                0.00  2025-06-01
+    """
+
+  expect_of_gifts("households", gifts, households_in(2026, lists))
+}
+
 test "a missing file or a wrong command line exits with 2" with scenarios {
   with_example(() => {
     expect run_command("progress x") == CommandResult {
