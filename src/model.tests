@@ -169,19 +169,12 @@ fn tier(cents: Int) -> Text? {
 fn standing(all: [Linked], members: [Who]) -> (Text, Text)? {
   theirs = all.filter(linked => names(linked.own_rows(), members))
 
-  // A match is dated by the giving that it follows, and its cash by the day that it arrived too.
-  dates = theirs.filter(linked => not linked.is_in_appeal()).flat_map(linked => {
-    var found = List<When>()
-    if linked.is_match() or not linked.pays_a_promise() {
-      found.push(linked.chain[linked.chain.size - 1].when)
-    }
-
-    if not linked.is_promise() { found.push(linked.row.when) }
-    found
-  })
+  // A row counts on the date of the gift or pledge that it leads to, and cash on its own date too.
+  dates = theirs.map(linked => linked.chain[linked.chain.size - 1].when)
+    + theirs.filter(linked => not linked.is_promise()).map(linked => linked.row.when)
 
   last = [When.last_year, :cutoff, :long_ago].first_where(when => dates.has(when))
-  if theirs.any(linked => linked.is_in_appeal()) or dates.any(when => when.is_in_appeal) {
+  if dates.any(when => when.is_in_appeal) {
     if last is some(when) { ("Renewed", when.date) } else { ("New", "never") }
   } else {
     if last is some(when) and when is not :long_ago { ("Lapsed", when.date) } else { none }
@@ -334,6 +327,25 @@ test "the households report matches the model" (sample: Sample) {
   }
 
   expect body(reports.households_report(sample.read_by_program(all))) == expected
+}
+
+// Returns the ids on the printed list of new households, for an appeal that lasts that year.
+fn new_in(year: Int, files: Files) -> List<Text> {
+  moved = files.policy.replace(`"lapsed_since": "2024-01-01",`, "").replace("2026", "{year}")
+  lines = body(reports.households_report(appeal.read(Files { ..files, policy: moved })))
+  end = lines.find_where(line => line.starts_with("Renewed (")) else panic("every list is printed")
+  lines[1..end].map(line => "{line.cut('|').0}").filter(id => id != "Id")
+}
+
+// This compares the program with itself, so it would catch a mistake that the model shares.
+test "over all the years, each household that gave is new just once" (sample: Sample) {
+  all = link_up(sample.draws)
+  welcomed = [2023, 2024, 2025, 2026, 2027].flat_map(year => new_in(year, sample.files(all)))
+  givers = sample.parties().filter(party => {
+    party.is_household and names(all.map(linked => linked.row), party.members)
+  })
+
+  expect welcomed.sorted() == givers.map(party => party.id).sorted()
 }
 
 fn public_rows(all: [Linked]) -> List<Linked> { all.filter(linked => not linked.is_hidden()) }

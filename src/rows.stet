@@ -40,11 +40,6 @@ pub spec fn pays_a_promise(all: [Record], row: Record) -> Bool {
   row.kind is :payment or (row.kind is :match and linked(all, row).kind is :match_pledge)
 }
 
-// Whether the row is an employer's promise to match, or a match's cash, promised or not.
-pub spec fn is_of_a_match(all: [Record], row: Record) -> Bool {
-  row.kind is :match | :match_pledge or linked(all, row).kind is :match_pledge
-}
-
 // The same as `linked`, by position.
 pub spec fn link_place(all: [Record], at: Int) -> Int {
   if 0 <= at < all.size and all[at].link is some(link) { Int(link) } else { at }
@@ -203,8 +198,8 @@ pub spec fn is_in_period(date: time.Date, period: Period, policy: Policy) -> Boo
 }
 
 // Whether the row is giving by one of the party's members in that period. A payment is giving by
-// those who are named on its promise too, but a match isn't giving by the employee. A match is
-// dated by the giving that it follows, and its cash by the day that it arrived as well.
+// those who are named on its promise too, but a match isn't giving by the employee. A row is
+// dated by the gift or pledge that its links lead to, and cash by the day that it arrived as well.
 pub spec fn is_giving(
   all: [Record],
   row: Record,
@@ -213,11 +208,9 @@ pub spec fn is_giving(
   party: PartyId,
   period: Period,
 ) -> Bool {
-  is_payment = pays_a_promise(all, row)
   is_theirs = has_member(named_on(row), directory, party)
-    or (is_payment and has_member(named_on(linked(all, row)), directory, party))
-  is_first_act_then = is_in_period(first_act(all, row).date, period, policy)
-  is_then = ((not is_payment or is_of_a_match(all, row)) and is_first_act_then)
+    or (pays_a_promise(all, row) and has_member(named_on(linked(all, row)), directory, party))
+  is_then = is_in_period(first_act(all, row).date, period, policy)
     or (not is_promise(row) and is_in_period(row.date, period, policy))
 
   is_theirs and is_then

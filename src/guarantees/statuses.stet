@@ -2,13 +2,12 @@
 import ../appeal { Appeal }
 import ../commitments { Commitment }
 import ../directory { PartyId }
-import ../households { any_gave, gave, standings, status_due }
+import ../households { Standing, any_gave, gave, standings, status_due }
 import ../linking { are_commitments_of, is_commitment_of }
 import ../records { Record, Records }
 import ../rows {
-  Period, cash_rows, first_act, has_member, is_giving, is_in_appeal, is_of_a_match, is_promise,
-  link_place, named_on, openers, openers_in, openers_outside, opens, opens_in, pays_a_promise,
-  pays_toward,
+  Period, cash_rows, first_act, has_member, is_giving, is_in_appeal, is_promise, link_place,
+  named_on, openers, openers_in, openers_outside, opens, opens_in, pays_a_promise, pays_toward,
 }
 
 // A household that's named on a row of this appeal, or on cash that arrived during it, is listed as
@@ -35,43 +34,39 @@ pub proof fn a_giver_is_never_lapsed(appeal: Appeal, records: Records, at: Size,
   prove is_giving(records.all, row, policy, appeal.directory, party, :ever)
 }
 
-// A household that's named on another appeal's pledge or cash, dated before this one, is never new.
+// A household is never new if it's named on a pledge or cash from before this appeal, or on any row
+// whose links lead to a gift or pledge from then, whichever appeal the row belongs to.
 pub proof fn a_past_giver_is_never_new(appeal: Appeal, records: Records, at: Size, party: PartyId) {
   require appeal.is_made_from(records.all), at < records.all.size
 
   spec row = records.all[at]
 
-  require has_member(named_on(row), appeal.directory, party), row.kind is not :match_pledge
-  require row.date < appeal.policy.starts, not is_in_appeal(records.all, row, appeal.policy)
+  require has_member(named_on(row), appeal.directory, party)
+  require (row.kind is not :match_pledge and row.date < appeal.policy.starts)
+    or first_act(records.all, row).date < appeal.policy.starts
 
-  claim if standings(appeal) returns found {
-    not found.any(standing => standing.party == party and standing.status is :new)
-  }
+  claim if standings(appeal) returns found { not is_listed_as_new(found, party) }
 
   giving_follows_the_rows(appeal, records, party, :earlier(none))
   prove is_giving(records.all, row, appeal.policy, appeal.directory, party, :earlier(none))
 }
 
-// Nor is one that's named on a match of giving from before this appeal, however late the match was
-// promised or paid.
-pub proof fn a_past_matcher_is_never_new(
-  appeal: Appeal,
-  records: Records,
-  at: Size,
-  party: PartyId,
-) {
-  require appeal.is_made_from(records.all), at < records.all.size
+// On the same records, no household is new in two appeals whose dates don't overlap.
+pub proof fn nobody_is_new_twice(first: Appeal, second: Appeal, records: Records, party: PartyId) {
+  require first.is_made_from(records.all), second.is_made_from(records.all)
+  require identical(first.directory, second.directory), first.policy.ends < second.policy.starts
 
-  spec row = records.all[at]
-
-  require has_member(named_on(row), appeal.directory, party), is_of_a_match(records.all, row)
-  require first_act(records.all, row).date < appeal.policy.starts
-
-  claim if standings(appeal) returns found {
-    not found.any(standing => standing.party == party and standing.status is :new)
+  claim if standings(first) returns earlier and standings(second) returns later {
+    not (is_listed_as_new(earlier, party) and is_listed_as_new(later, party))
   }
 
-  giving_follows_the_rows(appeal, records, party, :earlier(none))
+  giving_follows_the_rows(first, records, party, :ever)
+  giving_follows_the_rows(first, records, party, :during)
+  giving_follows_the_rows(second, records, party, :earlier(none))
+}
+
+spec fn is_listed_as_new(found: [Standing], party: PartyId) -> Bool {
+  found.any(standing => standing.party == party and standing.status is :new)
 }
 
 // A status goes by these questions, and each has the answer that the rows give.
