@@ -10,8 +10,6 @@
 - **Are two `match` rows from one employer for the same gift a double entry?** Decided: no, both count, since a match may arrive in installments. That's so even if one links to a pledge and the other to its payment. A repeat is only refused when one of the two is a `match_pledge`, or they have the same id.
 - **Is a match from someone else the one that an employer promised?** Decided: only if it links to the `match_pledge`. If the employer's foundation or agent sends the check, and it's linked to the gift, both the cash and the open promise count. The alternative is to refuse it, which would also refuse a second employer's match.
 - **Can donors match their own gifts?** Decided: yes, it's accepted as an employer's match, since the files don't say who employs whom. The alternative is to refuse it as a slip in the `donor` column.
-- **When did a household give, if one of its members pays or shares a match?** Decided: on the date of the gift or pledge that began it, and also on the day that the cash arrived. So a family business whose first check matches last year's gift makes its household renewed, and not new.
-- **Can a household be new in two appeals?** Decided: yes, if its first cash arrives during one appeal and pays another appeal's pledge. Someone whose first check, in January, pays a friend's December pledge is new in both years, and so is someone who pays in December and signs the pledge in January. The alternative is to date such cash by its pledge too, as a match is, and call them renewed in the second year.
 - **Does an anonymous payment hide its pledge?** Decided: no. If the policy recognizes promises, a named pledge puts its donor on the roll though every payment is anonymous, and a match that's linked to the pledge is named too. Mark the pledge to hide it all.
 - **Does "Anonymous (2)" mean two donors who asked for that?** Decided: no, it counts everyone who's recognized for anonymous money. One anonymous match of a named gift counts the employer and the employee. The alternative is to count only those who gave it.
 - **Is `1.500` an amount?** Decided: yes, it's 1.50, since some exports pad with zeros. Someone who means 1,500 gets no warning. The alternative is to refuse a third decimal place.
@@ -23,7 +21,7 @@
 3. Recognition shared among several people never adds to the money raised.
 4. A household is recognized once for a gift, however many of its members share it.
 5. Anonymous gifts never affect a named donor's tier on the public roll, and never put a name on it.
-6. A household that gave to this appeal is never called lapsed, and one that gave before, to another appeal, is never called new.
+6. A household that gave to this appeal is never called lapsed, and one that gave before is never called new. On the same records, no household is new in two appeals whose dates don't overlap.
 7. Records that don't make sense are refused, with their file and line. No total is printed from part of them.
 8. No row of gifts.csv is lost inside another row's cell: it's read, or the file is refused. The first open question has what gets past the check.
 
@@ -36,7 +34,8 @@
 - Whoever pays another's pledge is recognized for that payment and its matches, and not for the rest of the pledge.
 - An employer is recognized for the matches that it paid, even if the policy excludes matches from the employee's recognition.
 - An organization that belongs to a household, such as a family foundation, gives as a member of it. Any other has its own line on the roll, and is on no list of households.
-- An unpaid pledge, a shared gift and an anonymous gift all count as a household's giving, whatever the policy recognizes. An employer's match doesn't count as the employee giving again, and a gift after the appeal makes no difference.
+- An unpaid pledge, a shared gift and an anonymous gift all count as a household's giving, whatever the policy recognizes. So does any payment on its pledge, whoever pays. An employer's match doesn't count as the employee giving again.
+- A gift after the appeal makes no difference to it, but a later payment or match does, since it's also dated by what it follows. Someone whose only check pays an older pledge, after this appeal, is lapsed in this one.
 - A household whose last gift was before `lapsed_since` is renewed if it gives again.
 - A household can be on the roll twice: by name for its named giving, and as "Anonymous" for the rest of its recognition. An anonymous gift that two households share counts as two.
 - The roll shows no donor's amount. Its tiers run from the highest down, and empty ones are left out. Lists of names are alphabetical, ignoring case and accents.

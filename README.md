@@ -51,6 +51,7 @@ Two stray quotes, such as ditto marks, can make one cell of the rows between the
 - A pledge or a gift belongs to the appeal that it's dated in, and so does everything that's linked to it. A promise is worth the larger of its amount and what's been paid on it.
 - The donor of a record, and each person who shares it, is recognized for all of it, and for the payments and matches that are linked to it, as far as the policy counts them. A household is recognized once.
 - A household is **new** if it gave to this appeal and never before, **renewed** if it gave to this one and before, and **lapsed** if it gave before and not to this one.
+- Those lists and "Last gave before" go by dates. A household's giving counts on the date of the gift or pledge that its links lead to and, if it's cash, also on its own date, whichever appeal it belongs to. So someone whose first check, in January, pays a December pledge is new in the first year and renewed in the second.
 - Whatever is linked to an anonymous record is anonymous too. The roll places names as if none of those records existed, and lists anonymous giving apart, as "Anonymous".
 
 [NOTES.md](NOTES.md) has the finer rules, and what was decided where the spec is silent.
@@ -70,7 +71,8 @@ The proofs start from the rows of the files, once their cells have been read and
 - A household or an organization is named on the roll once, in the highest tier that its named giving reaches, or not at all if that reaches none. Named giving leaves out each row that's anonymous or whose links lead to one that is.
 - Adding such a row, anywhere in the file, changes no name and no tier on the roll.
 - Each household is on the one list that its rows call for, if any. One that's named on a row of this appeal, or on cash that arrived during it, is new or renewed.
-- A household is never new if it's named on a pledge or cash that's dated before this appeal and belongs to another, or on a match of giving from before this appeal.
+- A household is never new if it's named on a pledge or cash that's dated before this appeal, or on a row whose links lead to a gift or pledge from before it.
+- With the same rows and memberships, no household is new in two appeals whose dates don't overlap.
 
 **Refusals**
 - Each accepted row links only to what it can pay or match, and no promised match is beside another match of the same money by that employer. Those two checks refuse nothing else.

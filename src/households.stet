@@ -54,17 +54,17 @@ pub spec fn status_due(appeal: Appeal, party: PartyId) -> Status? {
   parties = appeal.directory.parties
   if Int(party) >= parties.size or not parties[Int(party)].is_household { return none }
 
-  others = appeal.other_commitments
-  if any_gave(appeal.commitments, appeal, party, :ever)
-      or any_gave(others, appeal, party, :during) {
-    if any_gave(others, appeal, party, :earlier(none)) { :renewed } else { :new }
+  if has_given(appeal, party, :during) {
+    if has_given(appeal, party, :earlier(none)) { :renewed } else { :new }
   } else {
-    if any_gave(others, appeal, party, :earlier(appeal.policy.lapsed_since)) {
-      :lapsed
-    } else {
-      none
-    }
+    if has_given(appeal, party, :earlier(appeal.policy.lapsed_since)) { :lapsed } else { none }
   }
+}
+
+// Only the dates matter, and not which appeal the giving belongs to.
+pub spec fn has_given(appeal: Appeal, party: PartyId, period: Period) -> Bool {
+  any_gave(appeal.commitments, appeal, party, period)
+    or any_gave(appeal.other_commitments, appeal, party, period)
 }
 
 pub spec fn any_gave(
@@ -81,8 +81,7 @@ pub spec fn gave(commitment: Commitment, appeal: Appeal, party: PartyId, period:
   began_then = is_in_period(commitment.act_date, period, appeal.policy)
   (is_theirs and began_then) or commitment.payments.any(payment => {
     (is_theirs or has_member(payment.credited, appeal.directory, party))
-      and (is_in_period(payment.date, period, appeal.policy)
-        or (commitment.source is :employer_match and began_then))
+      and (began_then or is_in_period(payment.date, period, appeal.policy))
   })
 }
 
@@ -90,56 +89,54 @@ data History { gave_now: Set<PartyId>, last_gave_before: Map<PartyId, time.Date>
 
 fn History.of(appeal: Appeal) -> History {
   claim every party: PartyId {
-    result.gave_now.has(party)
-      == (any_gave(appeal.commitments, appeal, party, :ever)
-        or any_gave(appeal.other_commitments, appeal, party, :during))
+    result.gave_now.has(party) == has_given(appeal, party, :during)
   }
 
   claim every party: PartyId {
     every since: time.Date? {
-      result.gave_since(party, since)
-        == any_gave(appeal.other_commitments, appeal, party, :earlier(since))
+      result.gave_since(party, since) == has_given(appeal, party, :earlier(since))
     }
   }
 
   var history = History { gave_now: Set(), last_gave_before: Map() }
-  for at, commitment in appeal.commitments {
-    invariant every party: PartyId {
-      history.gave_now.has(party) == any_gave(appeal.commitments[..at], appeal, party, :ever)
-    }
+  history.add_all(appeal.commitments, appeal)
+  history.add_all(appeal.other_commitments, appeal)
+  history
+}
 
-    history.add_own(commitment, appeal)
+fn History.add_all(edit self, commitments: [Commitment], appeal: Appeal) {
+  claim every party: PartyId {
+    @gave_now.has(party)
+      == ((old @gave_now).has(party) or any_gave(commitments, appeal, party, :during))
   }
 
-  for at, commitment in appeal.other_commitments {
+  claim every party: PartyId {
+    every since: time.Date? {
+      @gave_since(party, since)
+        == ((old self).gave_since(party, since)
+          or any_gave(commitments, appeal, party, :earlier(since)))
+    }
+  }
+
+  for at, commitment in commitments {
     invariant every party: PartyId {
-      history.gave_now.has(party)
-        == (any_gave(appeal.commitments, appeal, party, :ever)
-          or any_gave(appeal.other_commitments[..at], appeal, party, :during))
+      @gave_now.has(party)
+        == ((old @gave_now).has(party) or any_gave(commitments[..at], appeal, party, :during))
     }
 
     invariant every party: PartyId {
       every since: time.Date? {
-        history.gave_since(party, since)
-          == any_gave(appeal.other_commitments[..at], appeal, party, :earlier(since))
+        @gave_since(party, since)
+          == ((old self).gave_since(party, since)
+            or any_gave(commitments[..at], appeal, party, :earlier(since)))
       }
     }
 
-    history.add_other(commitment, appeal)
+    @add(commitment, appeal)
   }
-
-  history
 }
 
-fn History.add_own(edit self, commitment: Commitment, appeal: Appeal) {
-  claim every party: PartyId {
-    @gave_now.has(party) == ((old @gave_now).has(party) or gave(commitment, appeal, party, :ever))
-  }
-
-  for giving in givings(commitment, appeal) { @gave_now.add(giving.party) }
-}
-
-fn History.add_other(edit self, commitment: Commitment, appeal: Appeal) {
+fn History.add(edit self, commitment: Commitment, appeal: Appeal) {
   claim every party: PartyId {
     @gave_now.has(party) == ((old @gave_now).has(party) or gave(commitment, appeal, party, :during))
   }
@@ -167,7 +164,7 @@ fn History.add_other(edit self, commitment: Commitment, appeal: Appeal) {
     }
 
     if appeal.policy.covers(giving.date) {
-      @gave_now.add(giving.party)  // They're still paying another appeal's pledge.
+      @gave_now.add(giving.party)
     } else if giving.date < appeal.policy.starts {
       edit latest = @last_gave_before.get_or_insert(giving.party, giving.date)
       if giving.date > latest { latest = giving.date }
@@ -185,6 +182,7 @@ spec fn has_giving(givings: [Giving], appeal: Appeal, party: PartyId, period: Pe
 
 data Giving { party: PartyId, date: time.Date }
 
+// All giving counts on the date of the gift or pledge that began it, and cash on its own date too.
 // An employer's match isn't a new act of the employee's, so this leaves out `commitment.matched`.
 fn givings(commitment: Commitment, appeal: Appeal) -> List<Giving> {
   claim every party: PartyId {
@@ -207,13 +205,9 @@ fn givings(commitment: Commitment, appeal: Appeal) -> List<Giving> {
       }
     }
 
+    add_givings(edit found, payment.credited, commitment.act_date, appeal)
     add_givings(edit found, payment.credited, payment.date, appeal)
     add_givings(edit found, commitment.credited, payment.date, appeal)
-
-    // A match's cash is dated the same way whether or not the match was promised first.
-    if commitment.source is :employer_match {
-      add_givings(edit found, payment.credited, commitment.act_date, appeal)
-    }
   }
 
   found

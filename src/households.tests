@@ -40,10 +40,10 @@ test "a late match of an earlier gift doesn't renew the employee" {
   expect statuses(["G,2025-12-20,gift,ann,10,,,", "M,2026-02-01,match,acme,10,G,,"]) == "lee lapsed"
 }
 
-test "paying this appeal's pledge is giving to this appeal, whenever it's paid" {
-  date = each("2025-12-31", "2027-01-01")
+test "paying this appeal's pledge is giving to this appeal, and on the day that it's paid" {
+  (date, status) = each(("2025-12-31", "renewed"), ("2027-01-01", "new"))
   expect statuses(["P,2026-06-01,pledge,ann,90,,,", "A,{date},payment,cy,10,P,,"])
-    == "lee new, cy new"
+    == "lee {status}, cy {status}"
 }
 
 test "a household that pays a late match gave on both dates" {

@@ -187,11 +187,10 @@ pub spec fn total_recognized(
 }
 
 // `earlier` is before the appeal, and no further back than its date, if it has one.
-pub spec type Period = ever | during | earlier(time.Date?)
+pub spec type Period = during | earlier(time.Date?)
 
 pub spec fn is_in_period(date: time.Date, period: Period, policy: Policy) -> Bool {
   match period {
-    :ever => true
     :during => policy.starts <= date <= policy.ends
     :earlier(since) => date < policy.starts and not (since is some(first) and date < first)
   }

@@ -29,9 +29,8 @@ pub proof fn a_giver_is_never_lapsed(appeal: Appeal, records: Records, at: Size,
       and not found.any(standing => standing.party == party and standing.status is :lapsed)
   }
 
-  giving_follows_the_rows(appeal, records, party, :ever)
   giving_follows_the_rows(appeal, records, party, :during)
-  prove is_giving(records.all, row, policy, appeal.directory, party, :ever)
+  prove is_giving(records.all, row, policy, appeal.directory, party, :during)
 }
 
 // A household is never new if it's named on a pledge or cash from before this appeal, or on any row
@@ -60,7 +59,6 @@ pub proof fn nobody_is_new_twice(first: Appeal, second: Appeal, records: Records
     not (is_listed_as_new(earlier, party) and is_listed_as_new(later, party))
   }
 
-  giving_follows_the_rows(first, records, party, :ever)
   giving_follows_the_rows(first, records, party, :during)
   giving_follows_the_rows(second, records, party, :earlier(none))
 }
