@@ -340,6 +340,17 @@ test "whoever pays or shares a payment gave on the day of its pledge too" with s
   expect_of_gifts("households", gifts, households_in(2026, lists))
 }
 
+test "1.500 isn't read as 1.50" with scenarios {
+  gifts = """
+    {columns}
+    g1,2026-02-01,gift,bo,25.00,,,
+    g2,2026-02-01,gift,ann,1.500,,,
+    """
+
+  advice = "can't have three digits after the point, so write it like 1500 or 1.50"
+  expect_of_gifts("progress", gifts, refused(3, "amount: {advice}"))
+}
+
 test "a missing file or a wrong command line exits with 2" with scenarios {
   with_example(() => {
     expect run_command("progress x") == CommandResult {
