@@ -25,6 +25,10 @@ test "a policy is read" {
   expect policy.tiers[1] == Tier { name: "Patrons", minimum: 1000 }
 }
 
+test "an amount in the policy may be padded to three decimal places" {
+  expect read(sample.replace("2500.50", "2500.500")).goal == 2500.50
+}
+
 test "the appeal includes its first and last days" {
   days = ["2025-12-31", "2026-01-01", "2026-12-31", "2027-01-01"]
   covered = days.map(text => read(sample).covers(day(text)))

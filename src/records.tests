@@ -28,6 +28,34 @@ test "an amount is more than 0, in whole cents" {
   expect refusal(["G,2026-02-01,gift,ann,{amount},,,"]).starts_with("2: amount: ")
 }
 
+test "an amount is read to the cent, unless it has three digits after the point" (
+  whole: u16,
+  cents: u8,
+) {
+  hundredths = Int(cents) % 100
+  units = Int(whole) + 1
+  for places in 0..=6 {
+    digits = "{hundredths.zero_pad(2)}0000".first_bytes(places)
+    meant = units * 100 + [0, hundredths / 10 * 10, hundredths][min(places, 2)]
+    amount = if places == 0 { "{units}" } else { "{units}.{digits}" }
+    for written in [amount, " {amount}\t", "+{amount}", "\"{amount} \""] {
+      rows = [pledge, "G,2026-02-01,gift,ann,{written},,,"]
+      if places == 3 {
+        expect refusal(rows).starts_with("3: amount: can't have three digits after the point, so ")
+      } else {
+        expect read_records(rows).all[1].amount.units == meant
+      }
+    }
+  }
+}
+
+test "points between the thousands never make an amount smaller" (thousands: u16, rest: u16) {
+  amount = Int(thousands) * 1000 + Int(rest) % 100 * 10
+  rows = ["G,2026-02-01,gift,ann,{amount.with_commas().replace(",", ".")},,,"]
+  expect refusal(rows).starts_with("2: amount: ")
+    or read_records(rows).all[0].amount.units == amount * 100
+}
+
 test "amounts whose sum doesn't fit are refused" {
   expect refusal(["H,2026-02-01,gift,ann,92233720368547758.07,,,", gift])
     == "3: the amounts are too large to add up"
