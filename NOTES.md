@@ -12,7 +12,6 @@
 - **Can donors match their own gifts?** Decided: yes, it's accepted as an employer's match, since the files don't say who employs whom. The alternative is to refuse it as a slip in the `donor` column.
 - **Does an anonymous payment hide its pledge?** Decided: no. If the policy recognizes promises, a named pledge puts its donor on the roll though every payment is anonymous, and a match that's linked to the pledge is named too. Mark the pledge to hide it all.
 - **Does "Anonymous (2)" mean two donors who asked for that?** Decided: no, it counts everyone who's recognized for anonymous money. One anonymous match of a named gift counts the employer and the employee. The alternative is to count only those who gave it.
-- **Is `1.500` an amount?** Decided: yes, it's 1.50, since some exports pad with zeros. Someone who means 1,500 gets no warning. The alternative is to refuse a third decimal place.
 - **Refunds and written-off pledges** aren't in the spec, and have no kind of record. Correct the amount of the original row.
 
 ## Rules that must always hold

@@ -39,7 +39,7 @@ Start from a copy of [example/](example). The files are UTF-8, dates are like 20
 | `match_pledge` | an employer's promise to match | the gift, pledge or payment that it matches |
 | `match` | an employer's cash | its match_pledge, or if there's none, what it matches |
 
-`shared_with` lists other donors to recognize, as in `bo;cy`. `anonymous` is `yes`, `no` or blank.
+`shared_with` lists other donors to recognize, as in `bo;cy`. `anonymous` is `yes`, `no` or blank. An `amount` with exactly three digits after the point is refused, since 1.500 may mean 1500 or 1.50. Other padding, as in 1.5000, is fine.
 
 Two stray quotes, such as ditto marks, can make one cell of the rows between them. So gifts.csv is refused if any cell, even a note or a heading, has both a line break and as many commas as separate a row's cells, or more: eight, in a file of nine columns. If it's a real note, put it on one line or use fewer commas.
 

@@ -55,7 +55,7 @@ pub fn read(text: Str, directory: Directory) -> Records {
     }
   }
 
-  rows = sheet.read_rows<GiftRow>(file, text, refuse_swallowed_rows: true)
+  rows = sheet.read_rows<GiftRow>(file, text, refuse_swallowed_rows: true, check_row: check_amount)
   positions = sheet.positions_by_id(file, rows, row => row.id)
   var all = rows.map(row => unlinked_record(row, directory))
 
@@ -107,6 +107,17 @@ pub fn Records.origin(self, id: RecordId) -> RecordId {
 }
 
 fn problem(line: Int, message: Str) -> Problem { Problem { file, line, message } }
+
+// Someone who writes 1.500 may mean 1,500. Once it's a number, it can't be told from 1.50.
+fn check_amount(row: csv.Reader) {
+  amount = row.get("amount") else panic("the file has every column")
+  if amount.trim().cut('.').1 is some(places)
+      and places.size == 3
+      and places.bytes.all(byte => byte.is_digit()) {
+    advice = "so write it like 1500 or 1.50"
+    fail problem(row.line, "amount: can't have three digits after the point, {advice}")
+  }
+}
 
 fn unlinked_record(row: Row<GiftRow>, directory: Directory) -> Record {
   cells = row.cells

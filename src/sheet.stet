@@ -15,13 +15,15 @@ pub data Row<T> { line: Int, cells: T }
 
 // Every column of T has to be there, unless it's in `optional_columns`. Otherwise a misspelled
 // heading such as "annonymous" would read as a column of blanks. Other columns are ignored.
+// `check_row` sees each row as it's written, before its cells are converted.
 pub fn read_rows<T: csv.Csv + Owned>(
   file: Str,
   text: Str,
   optional_columns: [Str] = [],
   refuse_swallowed_rows: Bool = false,
+  check_row: fn(csv.Reader) fails Problem = accept,
 ) -> List<Row<T>> {
-  decode_rows<T>(file, text, optional_columns, refuse_swallowed_rows) catch e {
+  decode_rows<T>(file, text, optional_columns, refuse_swallowed_rows, check_row) catch e {
     fail match e {
       Problem(problem) => problem
       csv.ParseError(syntax) => Problem {
@@ -37,11 +39,14 @@ pub fn read_rows<T: csv.Csv + Owned>(
   }
 }
 
+pub fn accept(_row: csv.Reader) {}
+
 fn decode_rows<T: csv.Csv + Owned>(
   file: Str,
   text: Str,
   optional_columns: [Str],
   refuse_swallowed_rows: Bool,
+  check_row: fn(csv.Reader) fails Problem,
 ) -> List<Row<T>> {
   renamed = with_unused_repeats_renamed(text, csv.column_names<T>())
   var reader = csv.named_reader(if renamed is some(changed) { changed[..] } else { text }, ',')
@@ -65,6 +70,7 @@ fn decode_rows<T: csv.Csv + Owned>(
     if not has_row { break }
     if refuse_swallowed_rows { check_no_rows_swallowed(file, reader, reader.row) }
     if reader.row.all(cell => cell.is_blank()) { continue }
+    check_row(reader)
     rows.push(Row { line: reader.line, cells: reader.decode<T>(options) })
   }
 
