@@ -351,6 +351,44 @@ test "1.500 isn't read as 1.50" with scenarios {
   expect_of_gifts("progress", gifts, refused(3, "amount: {advice}"))
 }
 
+test "Ann can't match her own gift" with scenarios {
+  gifts = """
+    {columns}
+    g1,2026-02-01,gift,ann,100,,,
+    m1,2026-03-01,match,ann,100,g1,,
+    """
+
+  message = "a person can't match their own giving, so the donor should be the employer"
+  expect_of_gifts("credit", gifts, refused(3, message))
+}
+
+test "long notes, padded amounts, an agent's two checks and any payer are accepted" with scenarios {
+  gifts = [
+    "{columns},notes",
+    `g1,2026-02-01,gift,ann,100.0000,,,,"tables 1, 2, 3, 4, 5, 6, 7`,
+    `and 8, by the door"`,
+    `g2,2026-02-01,gift,acme,200.5,,bo,,""""`,
+    `m1,2026-03-01,match,acme,200.50,g2,,,"a, b, c, d, e, f, g, h, i, j"`,
+    "m2,2026-03-01,match_pledge,acme,100,g1,,,",
+    "c1,2026-04-01,payment,ann,40,m2,,,",
+  ]
+
+  report = """
+    Fund: progress
+    2026-01-01 to 2026-12-31
+
+                      Received  Outstanding  Committed  Toward goal
+    Donors              300.50         0.00     300.50       300.50
+    Employer matches    240.50        60.00     300.50       240.50
+    Total               541.00        60.00     601.00       541.00
+
+    [####....................................] 10%
+    Goal 5,000.00: 4,459.00 to go
+    """
+
+  expect_of_gifts("progress", gifts.join("\n"), CommandResult { stdout: "{report}\n" })
+}
+
 test "a missing file or a wrong command line exits with 2" with scenarios {
   with_example(() => {
     expect run_command("progress x") == CommandResult {
