@@ -14,7 +14,7 @@ pub type PartyId = index of Directory.parties
 pub data Name { text: Text, sort_key: Text }
 
 // A person or an organization.
-pub data Donor { id: Text, name: Name, party: PartyId }
+pub data Donor { id: Text, name: Name, party: PartyId, is_person: Bool }
 
 // Those who are recognized together: a household, or an organization that belongs to none. A person
 // who belongs to none is a household of one.
@@ -54,19 +54,20 @@ pub fn read(households_text: Str, donors_text: Str) -> Directory {
   for row in donors {
     donor = row.cells
     donor_name = name(donor.name, donor.sort_as)
+    is_person = donor.kind is :person
     position = if donor.household is some(household) {
       household_positions.get(household) else {
         message = "there's no household {household} in {households_file}"
         fail Problem { file: donors_file, line: row.line, message }
       }
     } else {
-      alone = Party { id: donor.id, name: donor_name, is_household: donor.kind is :person }
+      alone = Party { id: donor.id, name: donor_name, is_household: is_person }
       directory.parties.push(alone)
       directory.parties.size - 1
     }
 
     party = PartyId.at(directory.parties, position)
-    directory.donors.push(Donor { id: donor.id, name: donor_name, party })
+    directory.donors.push(Donor { id: donor.id, name: donor_name, party, is_person })
   }
 
   directory

@@ -79,7 +79,11 @@ fn Sample.parties(self) -> List<Party> {
 fn rank(id: Str) -> Int { alphabetical.find(id) else panic("every id is listed") }
 
 // A row that has nothing to link to becomes a pledge.
-pub fn link_up(draws: [Draw], allow_double_entry: Bool = false) -> List<Linked> {
+pub fn link_up(
+  draws: [Draw],
+  allow_double_entry: Bool = false,
+  allow_own_match: Bool = false,
+) -> List<Linked> {
   var all = List<Linked>()
   for id, draw in draws {
     choices = all
@@ -88,6 +92,7 @@ pub fn link_up(draws: [Draw], allow_double_entry: Bool = false) -> List<Linked> 
         Linked { row: draw.row, chain: [draw.row] + target.chain, ids: [id] + target.ids }
       })
       .filter(linked => allow_double_entry or not all.any(other => is_double_entry(linked, other)))
+      .filter(linked => allow_own_match or not linked.is_own_match())
 
     if choices.is_empty() {
       row = Row { ..draw.row, kind: if draw.row.kind is :gift { :gift } else { :pledge } }
@@ -114,6 +119,13 @@ pub fn is_double_entry(a: Linked, b: Linked) -> Bool {
     and a.row.donor == b.row.donor
     and (a.row.kind is :match_pledge or b.row.kind is :match_pledge)
     and (a.ids.has(b.ids[1]) or b.ids.has(a.ids[1]))
+}
+
+pub fn Linked.is_own_match(self) -> Bool {
+  @row.kind is :match | :match_pledge
+    and not @pays_a_promise()
+    and @row.donor.is_person
+    and @row.donor == @chain[1].donor
 }
 
 fn Linked.is_match(self) -> Bool { @chain.any(row => row.kind is :match | :match_pledge) }

@@ -4,7 +4,7 @@ import time
 import ./commitments { Money }
 import ./directory { Directory, DonorId, donors_file }
 import ./policy { Positive }
-import ./rows { is_double_entry, is_well_linked, link_place, linked, pays_a_promise }
+import ./rows { is_double_entry, is_own_match, is_well_linked, link_place, linked, pays_a_promise }
 import ./sheet { Problem, Required, Row }
 
 pub const file = "gifts.csv"
@@ -53,6 +53,10 @@ pub fn read(text: Str, directory: Directory) -> Records {
     every promise in 0..result.all.size {
       every other in 0..result.all.size { not is_double_entry(result.all, promise, other) }
     }
+  }
+
+  claim if succeeds {
+    every record in result.all { not is_own_match(result.all, record, directory) }
   }
 
   rows = sheet.read_rows<GiftRow>(file, text, refuse_swallowed_rows: true, check_row: check_amount)

@@ -1,7 +1,7 @@
 // Generates files with mistakes in them, and has the model say which have to be refused, and where.
 import ./appeal { Files }
 import ./directory
-import ./model { Draw, Linked, Row, Sample, can_link, is_double_entry, link_up }
+import ./model { Draw, Linked, Row, Sample, Who, can_link, is_double_entry, link_up }
 import ./records
 import ./sheet { Problem }
 
@@ -45,6 +45,23 @@ test "rows are refused just when a promised match is entered twice" (sample: Sam
 test "the same holds when one employer makes every match" (sample: Sample) {
   draws = sample.draws.map(draw => Draw { ..draw, row: Row { ..draw.row, donor: :acme } })
   expect_only_double_entry_refused(sample, link_up(draws, allow_double_entry: true))
+}
+
+// Drawn rows seldom have the same donor, so this also tries each donor on all of them.
+test "rows are refused just when a person matches their own giving" (sample: Sample) {
+  with_one_donor = Who.all.map(donor => {
+    sample.draws.map(draw => Draw { ..draw, row: Row { ..draw.row, donor } })
+  })
+
+  for draws in with_one_donor + [copy sample.draws[..]] {
+    rows = link_up(draws, allow_own_match: true)
+    expected = sample.in_file_order(rows).find_where(row => row.is_own_match()).map(position => {
+      message = "a person can't match their own giving, so the donor should be the employer"
+      Problem { file: "gifts.csv", line: first_line + position, message }
+    })
+
+    expect refusal(sample.files(rows)) == expected
+  }
 }
 
 // Returns the files with one more row, which is `line` of gifts.csv.

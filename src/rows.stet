@@ -61,6 +61,15 @@ pub spec fn is_double_entry(all: [Record], promise: Int, other: Int) -> Bool {
     and (a == b or link_place(all, a) == b or a == link_place(all, b))
 }
 
+// Whether the row is a person's match, or promise to match, of a row that they gave themselves.
+pub spec fn is_own_match(all: [Record], row: Record, directory: Directory) -> Bool {
+  row.kind is :match | :match_pledge
+    and linked(all, row).kind is :gift | :pledge | :payment
+    and linked(all, row).donor == row.donor
+    and directory.donors.get(Int(row.donor)) is some(donor)
+    and donor.is_person
+}
+
 // Whether the row is anonymous, or its links lead to one that is.
 pub spec fn is_hidden(all: [Record], row: Record) -> Bool {
   row.is_anonymous
