@@ -9,7 +9,6 @@
 - **Is the match of an anonymous gift anonymous?** Decided: yes, for the employer too, whose tier could otherwise give the gift away.
 - **Are two `match` rows from one employer for the same gift a double entry?** Decided: no, both count, since a match may arrive in installments. That's so even if one links to a pledge and the other to its payment. A repeat is only refused when one of the two is a `match_pledge`, or they have the same id.
 - **Is a match from someone else the one that an employer promised?** Decided: only if it links to the `match_pledge`. If the employer's foundation or agent sends the check, and it's linked to the gift, both the cash and the open promise count. The alternative is to refuse it, which would also refuse a second employer's match.
-- **Can donors match their own gifts?** Decided: yes, it's accepted as an employer's match, since the files don't say who employs whom. The alternative is to refuse it as a slip in the `donor` column.
 - **Does an anonymous payment hide its pledge?** Decided: no. If the policy recognizes promises, a named pledge puts its donor on the roll though every payment is anonymous, and a match that's linked to the pledge is named too. Mark the pledge to hide it all.
 - **Does "Anonymous (2)" mean two donors who asked for that?** Decided: no, it counts everyone who's recognized for anonymous money. One anonymous match of a named gift counts the employer and the employee. The alternative is to count only those who gave it.
 - **Refunds and written-off pledges** aren't in the spec, and have no kind of record. Correct the amount of the original row.
@@ -30,6 +29,7 @@
 - Overpaying one promise doesn't settle another. Only its link makes cash pay a pledge, so a `gift` from someone with an open pledge is new money.
 - A `match_pledge` is refused beside any other match by that employer of the same money, unless the other links to it. A pledge and its payments are the same money, but two payments aren't. A match can't be matched.
 - That refusal says how to make one match of the two, and to mark it anonymous if it would otherwise expose anonymous money.
+- A person's match is only compared with the donor of the row that it links to. So a person may match a row that they only share, another member's gift, or someone else's payment on their own pledge.
 - Whoever pays another's pledge is recognized for that payment and its matches, and not for the rest of the pledge.
 - An employer is recognized for the matches that it paid, even if the policy excludes matches from the employee's recognition.
 - An organization that belongs to a household, such as a family foundation, gives as a member of it. Any other has its own line on the roll, and is on no list of households.

@@ -39,6 +39,8 @@ Start from a copy of [example/](example). The files are UTF-8, dates are like 20
 | `match_pledge` | an employer's promise to match | the gift, pledge or payment that it matches |
 | `match` | an employer's cash | its match_pledge, or if there's none, what it matches |
 
+A `match` or a `match_pledge` is refused if it links to a gift, a pledge or a payment with the same donor, and that donor is a `person`. Its donor should be the employer. An organization may do that, since a workplace giving agent sends both checks, and anyone may pay a `match_pledge`.
+
 `shared_with` lists other donors to recognize, as in `bo;cy`. `anonymous` is `yes`, `no` or blank. An `amount` with exactly three digits after the point is refused, since 1.500 may mean 1500 or 1.50. Other padding, as in 1.5000, is fine.
 
 Two stray quotes, such as ditto marks, can make one cell of the rows between them. So gifts.csv is refused if any cell, even a note or a heading, has both a line break and as many commas as separate a row's cells, or more: eight, in a file of nine columns. If it's a real note, put it on one line or use fewer commas.
@@ -75,13 +77,13 @@ The proofs start from the rows of the files, once their cells have been read and
 - With the same rows and memberships, no household is new in two appeals whose dates don't overlap.
 
 **Refusals**
-- Each accepted row links only to what it can pay or match, and no promised match is beside another match of the same money by that employer. Those two checks refuse nothing else.
+- Each accepted row links only to what it can pay or match, no person's match links to a gift, pledge or payment of their own, and no promised match is beside another match of the same money by that employer. Those three checks refuse nothing else.
 - No report is printed unless the files were accepted.
 
 [src/rows.stet](src/rows.stet) defines the terms that these claims use, and [src/guarantees/](src/guarantees) carries the claims on each function from the rows to the reports.
 
 These are only tested:
-- Reading the policy, and the rows and cells of the other files. That includes amounts, dates, `anonymous`, and which donor, household or record an id names.
+- Reading the policy, and the rows and cells of the other files. That includes amounts, dates, `anonymous`, whether a donor is a person, and which donor, household or record an id names.
 - That good files are accepted, the other refusals, and each refusal's line, message and advice.
 - That each report asks for the right figures, and then sorts, totals and prints them. That includes the names on the printed roll.
 - The count of "Anonymous" in each tier, the promises report, the split of progress between donors and matches, and the Recognition and Last gave before columns of the staff's reports.

@@ -72,6 +72,7 @@ pub fn read(text: Str, directory: Directory) -> Records {
 
   check_links(all)
   records = Records { all }
+  records.check_own_matches(directory)
   records.check_promised_matches()
   records.check_total()
   records
@@ -174,6 +175,19 @@ fn check_links(all: [Record]) {
 
     if not may_link(record.kind, target, beyond) {
       fail problem(record.line, record.kind.link_rule)
+    }
+  }
+}
+
+// An organization may match its own giving, since a workplace giving agent sends both checks.
+fn Records.check_own_matches(self, directory: Directory) {
+  claim succeeds == every record in @all { not is_own_match(@all, record, directory) }
+
+  for record in @all {
+    target = @matched_by(record) else continue
+    if record.donor == @all[target].donor and directory.donors[record.donor].is_person {
+      message = "a person can't match their own giving, so the donor should be the employer"
+      fail problem(record.line, message)
     }
   }
 }
