@@ -2,15 +2,6 @@
 
 ## Open questions about the spec
 - **Should the check for stray quotes count the commas in a whole row's cells?** It counts them one cell at a time, as the owner asked, and that can still lose a row. In a file with three notes columns, a row that ends `a,",b` swallows a next row that ends `",","`. The long cell is one comma under the limit, and the last two ditto marks make up the count of cells. A swallowed row that's short of a cell can get past too. Adding up the commas in all of a row's cells would catch the first case, but would also refuse some real notes of several lines.
-- **Which appeal does a late payment or match belong to?** Decided: the appeal in which its pledge or gift is dated, so that no two appeals count the same money. That includes anything paid beyond the pledge.
-- **Is shared recognition divided?** Decided: no. Everyone named gets the whole amount, and a household gets it once.
-- **Does an employer's match pay down the employee's pledge?** Decided: no, it's extra money. If the pledge was meant to include it, record the employer's check as a `payment`.
-- **Is a household lapsed while it's paying off an earlier appeal's pledge?** Decided: no, it's renewed, though those payments add nothing to this appeal.
-- **Is the match of an anonymous gift anonymous?** Decided: yes, for the employer too, whose tier could otherwise give the gift away.
-- **Are two `match` rows from one employer for the same gift a double entry?** Decided: no, both count, since a match may arrive in installments. That's so even if one links to a pledge and the other to its payment. A repeat is only refused when one of the two is a `match_pledge`, or they have the same id.
-- **Is a match from someone else the one that an employer promised?** Decided: only if it links to the `match_pledge`. If the employer's foundation or agent sends the check, and it's linked to the gift, both the cash and the open promise count. The alternative is to refuse it, which would also refuse a second employer's match.
-- **Does an anonymous payment hide its pledge?** Decided: no. If the policy recognizes promises, a named pledge puts its donor on the roll though every payment is anonymous, and a match that's linked to the pledge is named too. Mark the pledge to hide it all.
-- **Does "Anonymous (2)" mean two donors who asked for that?** Decided: no, it counts everyone who's recognized for anonymous money. One anonymous match of a named gift counts the employer and the employee. The alternative is to count only those who gave it.
 - **Refunds and written-off pledges** aren't in the spec, and have no kind of record. Correct the amount of the original row.
 
 ## Rules that must always hold
@@ -24,6 +15,18 @@
 8. No row of gifts.csv is lost inside another row's cell: it's read, or the file is refused. The first open question has what gets past the check.
 
 ## Other rules
+The owner has settled these:
+- A late payment or match belongs to the appeal in which its pledge or gift is dated, so that no two appeals count the same money. That includes anything paid beyond the pledge.
+- Shared recognition isn't divided. Everyone named gets the whole amount, and a household gets it once.
+- An employer's match is extra money, and doesn't pay down the employee's pledge. If the pledge was meant to include it, record the employer's check as a `payment`.
+- A household that's paying off an earlier appeal's pledge is renewed, though those payments add nothing to this appeal.
+- The match of an anonymous gift is anonymous, for the employer too, whose tier could otherwise give the gift away.
+- Two `match` rows from one employer for the same gift both count, since a match may arrive in installments. That's so even if one links to a pledge and the other to its payment. A repeat is only refused when one of the two is a `match_pledge`, or they have the same id.
+- A match from someone else is the one that an employer promised only if it links to the `match_pledge`.
+- An anonymous payment doesn't hide its pledge. If the policy recognizes promises, a named pledge puts its donor on the roll though every payment is anonymous, and a match that's linked to the pledge is named too. Mark the pledge to hide it all.
+- "Anonymous (2)" counts everyone who's recognized for anonymous money. One anonymous match of a named gift counts the employer and the employee.
+
+The rest:
 - Every row counts as having happened, even one dated in the future. Don't list scheduled installments as payments.
 - A payment may be dated before its pledge, and a link may name a later row.
 - Overpaying one promise doesn't settle another. Only its link makes cash pay a pledge, so a `gift` from someone with an open pledge is new money.

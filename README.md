@@ -41,6 +41,8 @@ Start from a copy of [example/](example). The files are UTF-8, dates are like 20
 
 A `match` or a `match_pledge` is refused if it links to a gift, a pledge or a payment with the same donor, and that donor is a `person`. Its donor should be the employer. An organization may do that, since a workplace giving agent sends both checks, and anyone may pay a `match_pledge`.
 
+**If an employer's agent or foundation sends the check for a promised match, link it to the `match_pledge`.** If it links to the gift, both the check and the open promise will count.
+
 `shared_with` lists other donors to recognize, as in `bo;cy`. `anonymous` is `yes`, `no` or blank. An `amount` with exactly three digits after the point is refused, since 1.500 may mean 1500 or 1.50. Other padding, as in 1.5000, is fine.
 
 Two stray quotes, such as ditto marks, can make one cell of the rows between them. So gifts.csv is refused if any cell, even a note or a heading, has both a line break and as many commas as separate a row's cells, or more: eight, in a file of nine columns. If it's a real note, put it on one line or use fewer commas.
@@ -84,10 +86,11 @@ The proofs start from the rows of the files, once their cells have been read and
 
 These are only tested:
 - Reading the policy, and the rows and cells of the other files. That includes amounts, dates, `anonymous`, whether a donor is a person, and which donor, household or record an id names.
+- That no row of gifts.csv is lost to stray quotes, when they're in one or two columns. [NOTES.md](NOTES.md) has two rare cases that get past the check.
 - That good files are accepted, the other refusals, and each refusal's line, message and advice.
 - That each report asks for the right figures, and then sorts, totals and prints them. That includes the names on the printed roll.
 - The count of "Anonymous" in each tier, the promises report, the split of progress between donors and matches, and the Recognition and Last gave before columns of the staff's reports.
 
-All five printed reports are compared with a slow model on generated files, the roll byte for byte. Those files have any mix of households, sharers, links and policies, with their rows in any order. Generated files with mistakes in them have to be refused at the right line. Repeated headings are tested on generated files too. Column widths, unusual letters in names and other mistakes in the other three files are tested by examples.
+All five printed reports are compared with a slow model on generated files, the roll byte for byte. Those files have any mix of households, sharers, links and policies, with their rows in any order. Generated files with mistakes in them have to be refused at the right line. Repeated headings, stray quotes and decimal places are tested on generated files too. Column widths, unusual letters in names and other mistakes in the other three files are tested by examples.
 
 The proofs are about runs that finish. Overflow and lookups by id are checked at run time, and records whose amounts add up to more than about 92 quadrillion are refused. A report on 3.5 million records took about 6 seconds and 1.9 GB of memory.
