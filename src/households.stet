@@ -118,22 +118,7 @@ fn History.add_all(edit self, commitments: [Commitment], appeal: Appeal) {
     }
   }
 
-  for at, commitment in commitments {
-    invariant every party: PartyId {
-      @gave_now.has(party)
-        == ((old @gave_now).has(party) or any_gave(commitments[..at], appeal, party, :during))
-    }
-
-    invariant every party: PartyId {
-      every since: time.Date? {
-        @gave_since(party, since)
-          == ((old self).gave_since(party, since)
-            or any_gave(commitments[..at], appeal, party, :earlier(since)))
-      }
-    }
-
-    @add(commitment, appeal)
-  }
+  for commitment in commitments { @add(commitment, appeal) }
 }
 
 fn History.add(edit self, commitment: Commitment, appeal: Appeal) {

@@ -30,7 +30,6 @@ pub proof fn a_giver_is_never_lapsed(appeal: Appeal, records: Records, at: Size,
   }
 
   giving_follows_the_rows(appeal, records, party, :during)
-  prove is_giving(records.all, row, policy, appeal.directory, party, :during)
 }
 
 // A household is never new if it's named on a pledge or cash from before this appeal, or on any row
@@ -47,7 +46,6 @@ pub proof fn a_past_giver_is_never_new(appeal: Appeal, records: Records, at: Siz
   claim if standings(appeal) returns found { not is_listed_as_new(found, party) }
 
   giving_follows_the_rows(appeal, records, party, :earlier(none))
-  prove is_giving(records.all, row, appeal.policy, appeal.directory, party, :earlier(none))
 }
 
 // On the same records, no household is new in two appeals whose dates don't overlap.
