@@ -1,22 +1,26 @@
 # Notes
 
 ## Open questions about the spec
-- **Should the check for stray quotes count the commas in a whole row's cells?** It counts them one cell at a time, as the owner asked, and that can still lose a row. In a file with three notes columns, a row that ends `a,",b` swallows a next row that ends `",","`. The long cell is one comma under the limit, and the last two ditto marks make up the count of cells. A swallowed row that's short of a cell can get past too. Adding up the commas in all of a row's cells would catch the first case, but would also refuse some real notes of several lines.
-- **Refunds and written-off pledges** aren't in the spec, and have no kind of record. Correct the amount of the original row.
+- **Should a bounced payment affect a match that's linked to its pledge?** It doesn't, since the matched row is the pledge, and that still stands. So until the pledge is written off in full, its donor is recognized for the match, and may be on the roll for that alone. The match isn't listed to check until the pledge has a write-off.
+- **Should a replacement check earn back the match of the one that bounced?** It doesn't, since nothing ties the two rows together. Staff can change the match's link to the replacement, but that rewrites a row.
 
 ## Rules that must always hold
 1. No money is counted twice or lost: what's committed is the cash received plus the promises outstanding.
-2. A payment on a pledge never raises the committed total, except by what it pays beyond the pledge.
+2. A payment on a pledge never raises the committed total, except by what it pays beyond what's left of the pledge after write-offs. That cash is new money.
 3. Recognition shared among several people never adds to the money raised.
 4. A household is recognized once for a gift, however many of its members share it.
-5. Anonymous gifts never affect a named donor's tier on the public roll, and never put a name on it.
-6. A household that gave to this appeal is never called lapsed, and one that gave before is never called new. On the same records, no household is new in two appeals whose dates don't overlap.
+5. Anonymous giving, and whatever is taken back from it, never changes a name or a named donor's tier on the public roll.
+6. A household that gave to this appeal is never called lapsed, and one that gave before is never called new. On the same records, no household is new in two appeals whose dates don't overlap. A row that's taken back in full is nobody's giving, and nor is a refund or a write-off.
 7. Records that don't make sense are refused, with their file and line. No total is printed from part of them.
-8. No row of gifts.csv is lost inside another row's cell: it's read, or the file is refused. The first open question has what gets past the check.
+8. No row of gifts.csv is lost inside another row's cell: it's read, or the file is refused. The first settled rule below has what gets past the check.
+9. No more is taken back from a row than its amount. No refund or write-off raises the cash received, the committed total or any donor's recognition.
+10. If no row is taken back in full, every report but `adjustments` is just as if each row had been entered at what's left of it.
+11. Nobody is recognized for a match through a matched row that's taken back in full, or through that row's pledge.
 
 ## Other rules
 The owner has settled these:
-- A late payment or match belongs to the appeal in which its pledge or gift is dated, so that no two appeals count the same money. That includes anything paid beyond the pledge.
+- The check for stray quotes counts commas one cell at a time, and that can still lose a row. In a file with three notes columns, a row that ends `a,",b` swallows a next row that ends `",","`. The long cell is one comma under the limit, and the last two ditto marks make up the count of cells. A swallowed row that's short of a cell can get past too.
+- A late payment or match belongs to the appeal in which its pledge or gift is dated, so that no two appeals count the same money. That includes anything paid beyond what's left of the pledge.
 - Shared recognition isn't divided. Everyone named gets the whole amount, and a household gets it once.
 - An employer's match is extra money, and doesn't pay down the employee's pledge. If the pledge was meant to include it, record the employer's check as a `payment`.
 - A household that's paying off an earlier appeal's pledge is renewed, though those payments add nothing to this appeal.
@@ -29,6 +33,11 @@ The owner has settled these:
 The rest:
 - Every row counts as having happened, even one dated in the future. Don't list scheduled installments as payments.
 - A payment may be dated before its pledge, and a link may name a later row.
+- A refund or a write-off may be dated on the same day as its row, and may come before it in the file.
+- A write-off may be more than what's unpaid. A pledge that's written off in full is taken back in full, whatever was paid on it, so nobody is recognized for a match that links to it but those on the match's own rows.
+- Those named on a promise that's written off in full are still recognized for its payments, whoever paid, and for the matches of those payments. The payments are still their giving.
+- The match of an anonymous row stays anonymous when that row is taken back.
+- Writing off a named pledge that has anonymous payments can add an "Anonymous" to the roll, or move one up, since the pledge no longer covers that cash. The household's whole recognition doesn't rise.
 - Overpaying one promise doesn't settle another. Only its link makes cash pay a pledge, so a `gift` from someone with an open pledge is new money.
 - A `match_pledge` is refused beside any other match by that employer of the same money, unless the other links to it. A pledge and its payments are the same money, but two payments aren't. A match can't be matched.
 - That refusal says how to make one match of the two, and to mark it anonymous if it would otherwise expose anonymous money.
@@ -36,8 +45,8 @@ The rest:
 - Whoever pays another's pledge is recognized for that payment and its matches, and not for the rest of the pledge.
 - An employer is recognized for the matches that it paid, even if the policy excludes matches from the employee's recognition.
 - An organization that belongs to a household, such as a family foundation, gives as a member of it. Any other has its own line on the roll, and is on no list of households.
-- An unpaid pledge, a shared gift and an anonymous gift all count as a household's giving, whatever the policy recognizes. So does any payment on its pledge, whoever pays. An employer's match doesn't count as the employee giving again.
-- A gift after the appeal makes no difference to it, but a later payment or match does, since it's also dated by what it follows. Someone whose only check pays an older pledge, after this appeal, is lapsed in this one.
+- Unless it's taken back in full, an unpaid pledge, a shared gift or an anonymous gift counts as a household's giving, whatever the policy recognizes. So does any payment on its pledge, whoever pays. An employer's match doesn't count as the employee giving again.
+- A gift after the appeal makes no difference to it, but a later payment or match does, since it's also dated by what it follows. Someone whose only check pays an older pledge, after this appeal, is lapsed in this one. A later refund or write-off changes an earlier appeal's reports too.
 - A household whose last gift was before `lapsed_since` is renewed if it gives again.
 - A household can be on the roll twice: by name for its named giving, and as "Anonymous" for the rest of its recognition. An anonymous gift that two households share counts as two.
 - The roll shows no donor's amount. Its tiers run from the highest down, and empty ones are left out. Lists of names are alphabetical, ignoring case and accents.
