@@ -9,7 +9,8 @@ pub type Amount = Money where it >= 0
 // Whether the money is a donor's own giving, or an employer's match of it.
 pub type Source = donor | employer_match
 
-// Cash that has arrived. `credited` has the payer and those who share this payment.
+// Cash that has arrived, less its refunds. `credited` has the payer and those who share this
+// payment.
 pub data Payment {
   date: time.Date,
   payer: DonorId,
@@ -26,6 +27,7 @@ pub data Commitment {
   donor: DonorId,
   // The date of the pledge or gift that began it all, which decides the appeal that it belongs to.
   act_date: time.Date,
+  // What's left of the promise, after its write-offs.
   promised: Amount,
   payments: List<Payment>,
   // The donor and those who share the commitment. They share each of its payments too.

@@ -1,4 +1,5 @@
-// Follows the records' links, to gather each promise and its cash into one commitment.
+// Follows the records' links, to gather each promise and its cash into one commitment. Each
+// counts at what's left of it, after refunds and write-offs.
 import ./commitments { Commitment, Payment }
 import ./directory { DonorId }
 import ./records { Record, RecordId, Records }
@@ -25,7 +26,7 @@ pub fn gather(records: Records) -> List<Commitment> {
       range_list(0, Int(id)).filter(at => opens(records.all, at)),
     )
 
-    if records.promise_paid_by(record) is none {
+    if not record.takes_back() and records.promise_paid_by(record) is none {
       gathered.push(begin(records, id, replace(edit paid[Int(id)], [])))
     }
   }
@@ -71,7 +72,7 @@ fn begin(records: Records, id: RecordId, take paid: List<Payment>) -> Commitment
     source: if record.kind is :match | :match_pledge { :employer_match } else { :donor },
     donor: record.donor,
     act_date: records.all[records.origin(id)].date,
-    promised: if is_promised { record.amount } else { 0 },
+    promised: if is_promised { record.left } else { 0 },
     payments: if is_promised { paid } else { [payment(record)] },
     credited: credited(record),
     matched: sources.flat_map(source => credited(records.all[source])),
@@ -85,7 +86,7 @@ fn payment(record: Record) -> Payment {
   Payment {
     date: record.date,
     payer: record.donor,
-    amount: record.amount,
+    amount: record.left,
     credited: credited(record),
     is_anonymous: record.is_anonymous,
   }
@@ -106,7 +107,7 @@ pub spec fn is_commitment_of(commitment: Commitment, all: [Record], at: Int) -> 
     and (commitment.source is :donor) == (row.kind is :gift | :pledge)
     and commitment.donor == row.donor
     and commitment.act_date == first_act(all, row).date
-    and commitment.promised.units == (if is_promise(row) { row.amount.units } else { 0 })
+    and commitment.promised.units == (if is_promise(row) { row.left.units } else { 0 })
     and are_payments_of(commitment.payments, cash_rows(all, at))
     and commitment.credited == named_on(row)
     and commitment.matched == named_on_matched(all, row)
@@ -120,7 +121,7 @@ pub spec fn are_payments_of(payments: [Payment], cash: [Record]) -> Bool {
 pub spec fn is_payment_of(paid: Payment, row: Record) -> Bool {
   paid.date == row.date
     and paid.payer == row.donor
-    and paid.amount.units == row.amount.units
+    and paid.amount.units == row.left.units
     and paid.credited == named_on(row)
     and paid.is_anonymous == row.is_anonymous
 }

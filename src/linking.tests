@@ -40,3 +40,20 @@ test "a match that arrives in two installments counts both" {
 
   expect totals(gathered) == Totals { received: 200, outstanding: 0 }
 }
+
+test "a refund reopens a promise but not a gift, and a write-off takes no cash away" {
+  giving = [
+    "G,2026-02-01,gift,cy,50,,,",
+    "P,2026-02-01,pledge,ann,900,,,",
+    "A,2026-03-01,payment,ann,400,P,,",
+  ]
+
+  (adjustment, expected) = each(
+    ("refund,cy,50,G", Totals { received: 400, outstanding: 500 }),
+    ("refund,ann,100,A", Totals { received: 350, outstanding: 600 }),
+    ("write_off,ann,100,P", Totals { received: 450, outstanding: 400 }),
+    ("write_off,ann,900,P", Totals { received: 450, outstanding: 0 }),
+  )
+
+  expect totals(gather(read_records(giving + ["X,2026-04-01,{adjustment},,"]))) == expected
+}

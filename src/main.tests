@@ -389,6 +389,70 @@ test "long notes, padded amounts, an agent's two checks and any payer are accept
   expect_of_gifts("progress", gifts.join("\n"), CommandResult { stdout: "{report}\n" })
 }
 
+const adjusted_gifts = """
+  {columns}
+  p1,2026-02-01,pledge,ann,3000,,bo,
+  a1,2026-03-01,payment,ann,1000,p1,,
+  a2,2026-06-01,payment,ann,1000,p1,,
+  r1,2026-06-09,refund,ann,1000,a2,,
+  w1,2026-11-01,write_off,ann,500,p1,,
+  mp,2026-02-10,match_pledge,acme,3000,p1,,
+  m1,2026-04-01,match,acme,1000,mp,,
+  w2,2026-11-02,write_off,acme,500,mp,,
+  r2,2027-01-05,refund,cy,150.50,g1,,no
+  g1,2026-12-20,gift,cy,400,,,
+  m2,2026-12-30,match,acme,400,g1,,
+  g0,2025-12-30,gift,dee,700,,,
+  r0,2026-01-08,refund,dee,700,g0,,
+  g2,2026-05-05,gift,dee,200,,,
+  m3,2026-05-20,match,acme,200,g2,,
+  r3,2026-06-01,refund,dee,200,g2,,
+  r4,2026-06-15,refund,acme,200,m3,,
+  """
+
+test "progress counts each row at what's left of it" with scenarios {
+  report = """
+    Fund: progress
+    2026-01-01 to 2026-12-31
+
+                      Received  Outstanding  Committed  Toward goal
+    Donors            1,249.50     1,500.00   2,749.50     2,749.50
+    Employer matches  1,400.00     1,500.00   2,900.00     1,400.00
+    Total             2,649.50     3,000.00   5,649.50     4,149.50
+
+    [################################........] 82%
+    Goal 5,000.00: 850.50 to go
+    """
+
+  expect_of_gifts("progress", adjusted_gifts, CommandResult { stdout: "{report}\n" })
+}
+
+test "a refund reopens a promise, and a write-off shrinks it" with scenarios {
+  report = """
+    Fund: promises outstanding (confidential: includes anonymous gifts)
+    2026-01-01 to 2026-12-31
+
+    Record  Kind    Donor  Promised  Received  Outstanding
+    p1      pledge  Ann    2,500.00  1,000.00     1,500.00
+    mp      match   Acme   2,500.00  1,000.00     1,500.00
+    Total                  5,000.00  2,000.00     3,000.00
+    """
+
+  expect_of_gifts("promises", adjusted_gifts, CommandResult { stdout: "{report}\n" })
+}
+
+test "two refunds can't take back more than the gift" with scenarios {
+  gifts = """
+    {columns}
+    g1,2026-02-01,gift,ann,100,,,
+    r1,2026-03-01,refund,ann,60,g1,,
+    r2,2026-02-15,refund,ann,40.01,g1,,
+    """
+
+  message = "a refund can't be more than the 40.00 that's left of g1"
+  expect_of_gifts("progress", gifts, refused(4, message))
+}
+
 test "a missing file or a wrong command line exits with 2" with scenarios {
   with_example(() => {
     expect run_command("progress x") == CommandResult {

@@ -1,10 +1,13 @@
 // Reads the linked records of giving, and refuses any that don't fit together.
 import csv
 import time
-import ./commitments { Money }
+import ./commitments { Amount, Money }
 import ./directory { Directory, DonorId, donors_file }
 import ./policy { Positive }
-import ./rows { is_double_entry, is_own_match, is_well_linked, link_place, linked, pays_a_promise }
+import ./rows {
+  cents_taken_back, is_adjustment, is_double_entry, is_own_match, is_well_linked, link_place,
+  linked, pays_a_promise,
+}
 import ./sheet { Problem, Required, Row }
 
 pub const file = "gifts.csv"
@@ -15,6 +18,8 @@ pub table Kind | link_rule: Str {
   payment      | "a payment links to a pledge or a match_pledge"
   match_pledge | "a match_pledge links to a gift, a pledge or a payment on a pledge"
   match        | "a match links to a gift, a pledge, a payment on a pledge or a match_pledge"
+  refund       | "a refund links to a gift, a payment or a match"
+  write_off    | "a write_off links to a pledge or a match_pledge"
 }
 
 pub type RecordId = index of Records.all
@@ -26,14 +31,22 @@ pub data Record {
   kind: Kind,
   donor: DonorId,
   amount: Positive,
+  // The amount, less this record's refunds or write-offs.
+  left: Amount,
   link: RecordId?,
   shared_with: List<DonorId>,
   is_anonymous: Bool,
 }
 
-// Only `read` makes these, so any sum of the amounts fits in Money.
+pub fn Record.takes_back(self) -> Bool { @kind is :refund | :write_off }
+
+// Only `read` makes these, so any sum of the giving, or of what's taken back, fits in Money.
 pub type Records { pub readonly all: List<Record> }
   claim every record in @all { is_well_linked(@all, record) }
+  // What's left is never negative, so no more is taken back from a record than its amount.
+  claim every at, record in @all {
+    record.left.units == record.amount.units - cents_taken_back(@all, at)
+  }
 
 data GiftRow {
   id: Required,
@@ -71,6 +84,7 @@ pub fn read(text: Str, directory: Directory) -> Records {
   }
 
   check_links(all)
+  take_back(edit all)
   records = Records { all }
   records.check_own_matches(directory)
   records.check_promised_matches()
@@ -81,17 +95,20 @@ pub fn read(text: Str, directory: Directory) -> Records {
 // Returns the promise that this record pays toward, if any.
 pub fn Records.promise_paid_by(self, record: Record) -> RecordId? {
   link = try record.link
-  if record.kind is :payment or @all[link].kind is :match_pledge { link } else { none }
+  pays_a_match = record.kind is :match and @all[link].kind is :match_pledge
+  if record.kind is :payment or pays_a_match { link } else { none }
 }
 
 // Returns the giving that this record begins a match of, if any.
 pub fn Records.matched_by(self, record: Record) -> RecordId? {
-  if @promise_paid_by(record) is none { record.link } else { none }
+  if not record.takes_back() and @promise_paid_by(record) is none { record.link } else { none }
 }
 
 // Returns the record that this one links to, the one that that links to, and so on.
 pub fn Records.sources_of(self, record: Record) -> List<RecordId> {
-  claim if is_well_linked(@all, record) { is_chain(@all, record, result) }
+  claim if is_well_linked(@all, record) and not is_adjustment(record) {
+    is_chain(@all, record, result)
+  }
 
   link = record.link else return []
   [link] + @sources_of(@all[link])
@@ -106,7 +123,9 @@ spec fn is_chain(all: [Record], record: Record, ids: [RecordId]) -> Bool {
 
 // Returns the pledge or gift that a record's links lead back to, which may be itself.
 pub fn Records.origin(self, id: RecordId) -> RecordId {
-  claim Int(result) == link_place(@all, link_place(@all, link_place(@all, Int(id))))
+  claim if not is_adjustment(@all[id]) {
+    Int(result) == link_place(@all, link_place(@all, link_place(@all, Int(id))))
+  }
 
   @sources_of(@all[id]).last() else id
 }
@@ -134,6 +153,7 @@ fn unlinked_record(row: Row<GiftRow>, directory: Directory) -> Record {
     kind: cells.kind,
     donor: known_donor(cells.donor, directory, row.line),
     amount: cells.amount,
+    left: cells.amount,
     link: none,
     shared_with: sharers.map(id => known_donor(id, directory, row.line)),
     is_anonymous: yes_or_no(cells.anonymous.lower_ascii())
@@ -151,15 +171,18 @@ table yes_or_no(word: Str) -> Bool? {
   else       => none
 }
 
-// `beyond` is the kind of record that the target itself links to. A match is never matched, so
-// links can't run in a circle.
+// `beyond` is the kind of record that the target itself links to. A match is never matched, and
+// nothing links to a refund or a write-off, so links can't run in a circle.
 table may_link(kind: Kind, target: Kind?, beyond: Kind?) -> Bool {
-  :gift or :pledge        | none                         | _             => true
-  :payment                | some(:pledge)                | _             => true
-  :payment or :match      | some(:match_pledge)          | _             => true
-  :match or :match_pledge | some(:gift) or some(:pledge) | _             => true
-  :match or :match_pledge | some(:payment)               | some(:pledge) => true
-  _                       | _                            | _             => false
+  :gift or :pledge        | none                                 | _             => true
+  :payment                | some(:pledge)                        | _             => true
+  :payment or :match      | some(:match_pledge)                  | _             => true
+  :match or :match_pledge | some(:gift) or some(:pledge)         | _             => true
+  :match or :match_pledge | some(:payment)                       | some(:pledge) => true
+  :refund                 | some(:gift) or some(:payment)        | _             => true
+  :refund                 | some(:match)                         | _             => true
+  :write_off              | some(:pledge) or some(:match_pledge) | _             => true
+  _                       | _                                    | _             => false
 }
 
 fn check_links(all: [Record]) {
@@ -176,6 +199,24 @@ fn check_links(all: [Record]) {
     if not may_link(record.kind, target, beyond) {
       fail problem(record.line, record.kind.link_rule)
     }
+  }
+}
+
+// Takes each refund and write-off from what's left of the record that it links to, in file order.
+fn take_back(edit all: List<Record>) {
+  for at in 0..all.size {
+    if not all[at].takes_back() { continue }
+    target = Int(all[at].link else panic("the links were checked"))
+    check_adjustment(all[at], all[target])
+    all[target].left -= all[at].amount
+  }
+}
+
+fn check_adjustment(adjustment: Record, target: Record) {
+  if adjustment.amount > target.left {
+    message =
+      "a {adjustment.kind.name} can't be more than the {target.left} that's left of {target.id}"
+    fail problem(adjustment.line, message)
   }
 }
 
@@ -276,6 +317,7 @@ spec fn is_none_or(found: RecordId?, at: Int) -> Bool {
 fn Records.check_total(self) {
   var total: Money = 0
   for record in @all {
+    if record.takes_back() { continue }
     total = total.checked_add(record.amount)
       else fail problem(record.line, "the amounts are too large to add up")
   }

@@ -78,7 +78,7 @@ test "a second anonymous column is refused, and never ignored" {
   }
 }
 
-test "each kind links only to what it can pay or match" {
+test "each kind links only to what it can pay, match or take back" {
   targets = [
     gift,
     pledge,
@@ -86,19 +86,25 @@ test "each kind links only to what it can pay or match" {
     "MP,2026-03-01,match_pledge,fund,1,P,,",
     "MA,2026-03-01,payment,fund,1,MP,,",
     "M,2026-03-01,match,fund,1,G,,",
+    "R,2026-03-01,refund,ann,1,G,,",
+    "W,2026-03-01,write_off,ann,1,P,,",
   ]
 
   kind = each(Kind.all)
-  link = each("", "G", "P", "A", "MP", "MA", "M", "X")
+  link = each("", "G", "P", "A", "MP", "MA", "M", "R", "W", "X")
   is_allowed = match kind {
     :gift | :pledge => link == ""
     :payment => link is "P" | "MP"
     :match_pledge => link is "G" | "P" | "A"
     :match => link is "G" | "P" | "A" | "MP"
+    :refund => link is "G" | "A" | "MA" | "M"
+    :write_off => link is "P" | "MP"
   }
 
-  answer = refusal(targets + ["X,2026-04-01,{kind.name},acme,1,{link},,"])
-  expect answer == if is_allowed { "accepted" } else { "8: {kind.link_rule}" }
+  its_donor = if link.starts_with("M") { "fund" } else { "ann" }
+  donor = if kind is :refund | :write_off { its_donor } else { "acme" }
+  answer = refusal(targets + ["X,2026-04-01,{kind.name},{donor},1,{link},,"])
+  expect answer == if is_allowed { "accepted" } else { "10: {kind.link_rule}" }
 }
 
 test "links can't run in a circle" {
@@ -140,4 +146,41 @@ test "nor does the advice to merge two promised matches" {
   hidden = "MA,2026-04-01,match_pledge,acme,1,A,,"
   expect refusal(giving + if each(true, false) { [named, hidden] } else { [hidden, named] })
     .ends_with("merge the two, and mark the result anonymous")
+}
+
+test "a row can be taken back in parts, up to its amount, counting in file order" {
+  parts = ["R,2026-04-01,refund,ann,60,G,,", gift]
+  expect read_records(parts).all[1].left == 40
+  expect read_records(parts + ["S,2026-03-01,refund,ann,40,G,,"]).all[1].left == 0
+  expect refusal(parts + ["S,2026-03-01,refund,ann,40.01,G,,"])
+    == "4: a refund can't be more than the 40.00 that's left of G"
+  expect refusal([pledge, "W,2026-03-01,write_off,ann,900.01,P,,"])
+    == "3: a write_off can't be more than the 900.00 that's left of P"
+}
+
+test "the largest amount can be refunded, but only once" {
+  most = "92233720368547758.07"
+  rows: List<Str> = ["G,2026-02-01,gift,ann,{most},,,", "R,2026-03-01,refund,ann,{most},G,,"]
+  expect refusal(rows) == "accepted"
+  expect refusal(rows + ["S,2026-03-01,refund,ann,{most},G,,"])
+    == "4: a refund can't be more than the 0.00 that's left of G"
+}
+
+test "the other refusals stand for rows that are taken back in full" {
+  expect refusal([gift, "M,2026-03-01,match,ann,1,G,,", "R,2026-04-01,refund,ann,1,M,,"])
+    .starts_with("3: a person can't match their own giving")
+  expect refusal([
+    gift,
+    "MP,2026-03-01,match_pledge,acme,1,G,,",
+    "W,2026-04-01,write_off,acme,1,MP,,",
+    "M,2026-05-01,match,acme,1,G,,",
+  ]).starts_with("5: this employer already promised a match in MP")
+}
+
+test "an agent's refund isn't a second match of its gift" {
+  expect refusal([
+    "G,2026-02-01,gift,acme,100,,,",
+    "MP,2026-03-01,match_pledge,acme,100,G,,",
+    "R,2026-04-01,refund,acme,10,G,,",
+  ]) == "accepted"
 }

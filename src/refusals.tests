@@ -98,7 +98,7 @@ test "a row is refused at its line unless it links to what it can pay or match" 
 table Mistake    | row: Str                           | complaint: Str {
   no_id          | ",2026-06-01,gift,ann,1,,,"        | "id: "
   no_such_day    | "X,2026-02-30,gift,ann,1,,,"       | "date: "
-  no_such_kind   | "X,2026-06-01,refund,ann,1,,,"     | "kind: "
+  no_such_kind   | "X,2026-06-01,rebate,ann,1,,,"     | "kind: "
   no_such_donor  | "X,2026-06-01,gift,Ann,1,,,"       | "there's no donor Ann "
   no_such_sharer | "X,2026-06-01,gift,ann,1,,bo;lee," | "there's no donor lee "
   no_such_link   | "X,2026-06-01,payment,ann,1,Y,,"   | "there's no record Y "

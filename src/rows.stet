@@ -21,20 +21,35 @@ pub spec fn is_well_linked(all: [Record], row: Record) -> Bool {
     :payment => target.kind is :pledge | :match_pledge
     :match_pledge => is_matchable
     :match => is_matchable or target.kind is :match_pledge
+    :refund => target.kind is :gift | :payment | :match
+    :write_off => target.kind is :pledge | :match_pledge
   }
 }
 
-// The gift or pledge that began it all. The longest chain has three links: from a match to its
-// promise, to the payment that it matches, and to that payment's pledge.
+pub spec fn is_adjustment(row: Record) -> Bool { row.kind is :refund | :write_off }
+
+pub spec fn takes_from(row: Record, at: Int) -> Bool {
+  is_adjustment(row) and row.link is some(link) and Int(link) == at
+}
+
+// Records claims that the `left` of the row at `at` is its amount less this.
+pub spec fn cents_taken_back(all: [Record], at: Int) -> Int {
+  all.sum(row => if takes_from(row, at) { row.amount.units } else { 0 })
+}
+
+// The gift or pledge that began a row of giving. The longest chain has three links: from a match to
+// its promise, to the payment that it matches, and to that payment's pledge.
 pub spec fn first_act(all: [Record], row: Record) -> Record {
   claim if is_well_linked(all, row) and every other in all { is_well_linked(all, other) } {
-    result.kind is :gift | :pledge
+    is_adjustment(row) or result.kind is :gift | :pledge
   }
 
   linked(all, linked(all, linked(all, row)))
 }
 
 pub spec fn is_promise(row: Record) -> Bool { row.kind is :pledge | :match_pledge }
+
+pub spec fn is_cash(row: Record) -> Bool { row.kind is :gift | :payment | :match }
 
 pub spec fn pays_a_promise(all: [Record], row: Record) -> Bool {
   row.kind is :payment or (row.kind is :match and linked(all, row).kind is :match_pledge)
@@ -91,9 +106,9 @@ pub spec fn pays_toward(all: [Record], row: Record, promise: Int) -> Bool {
   pays_a_promise(all, row) and row.link is some(link) and Int(link) == promise
 }
 
-// Every row opens a commitment, unless it pays toward another's.
+// Every row opens a commitment, unless it pays toward another's or takes something back.
 pub spec fn opens(all: [Record], at: Int) -> Bool {
-  0 <= at < all.size and not pays_a_promise(all, all[at])
+  0 <= at < all.size and not pays_a_promise(all, all[at]) and not is_adjustment(all[at])
 }
 
 pub spec fn openers(all: [Record]) -> [Int] { range_list(0, all.size).filter(at => opens(all, at)) }
@@ -120,15 +135,15 @@ pub spec fn openers_outside(all: [Record], policy: Policy) -> [Int] {
   openers(all).filter(at => not opens_in(all, at, policy))
 }
 
-// The row's amount, if it's cash that belongs to the appeal.
+// What's left of the row, if it's cash that belongs to the appeal.
 pub spec fn cents_received(all: [Record], row: Record, policy: Policy) -> Int {
-  if not is_promise(row) and is_in_appeal(all, row, policy) { row.amount.units } else { 0 }
+  if is_cash(row) and is_in_appeal(all, row, policy) { row.left.units } else { 0 }
 }
 
 // What's still owed on the row at `at`, if it's a promise that belongs to the appeal.
 pub spec fn cents_owed(all: [Record], at: Int, policy: Policy) -> Int {
   if not (opens_in(all, at, policy) and is_promise(all[at])) { return 0 }
-  max(all[at].amount.units - cash_rows(all, at).sum(row => row.amount.units), 0)
+  max(all[at].left.units - cash_rows(all, at).sum(row => row.left.units), 0)
 }
 
 pub spec fn total_received(all: [Record], policy: Policy) -> Int {
@@ -167,7 +182,7 @@ pub spec fn cents_recognized(
     or (row.kind is :match_pledge and policy.recognition.matches is :promised)
 
   cash = cash_rows(all, at).sum(each => cents_shared(each, shares_all, directory, party, audience))
-  if shares_all and counts_promise { max(row.amount.units, cash) } else { cash }
+  if shares_all and counts_promise { max(row.left.units, cash) } else { cash }
 }
 
 pub spec fn cents_shared(
@@ -179,7 +194,7 @@ pub spec fn cents_shared(
 ) -> Int {
   is_seen = audience is :staff or not cash.is_anonymous
   if is_seen and (shares_all or has_member(named_on(cash), directory, party)) {
-    cash.amount.units
+    cash.left.units
   } else {
     0
   }
