@@ -5,8 +5,8 @@ import ./commitments { Amount, Money }
 import ./directory { Directory, DonorId, donors_file }
 import ./policy { Positive }
 import ./rows {
-  cents_taken_back, is_adjustment, is_double_entry, is_own_match, is_well_linked, link_place,
-  linked, pays_a_promise,
+  can_adjust, cents_taken_back, is_adjustment, is_double_entry, is_own_match, is_well_linked,
+  link_place, linked, pays_a_promise,
 }
 import ./sheet { Problem, Required, Row }
 
@@ -213,11 +213,23 @@ fn take_back(edit all: List<Record>) {
 }
 
 fn check_adjustment(adjustment: Record, target: Record) {
-  if adjustment.amount > target.left {
-    message =
-      "a {adjustment.kind.name} can't be more than the {target.left} that's left of {target.id}"
-    fail problem(adjustment.line, message)
+  claim succeeds == (can_adjust(adjustment, target) and adjustment.amount <= target.left)
+
+  rule = if adjustment.donor != target.donor {
+    "has to have the same donor as {target.id}"
+  } else if adjustment.date < target.date {
+    "can't be dated before {target.id}"
+  } else if not adjustment.shared_with.is_empty() {
+    "can't name sharers, since it takes those of {target.id}"
+  } else if adjustment.is_anonymous {
+    "can't be marked anonymous, since it takes that from {target.id}"
+  } else if adjustment.amount > target.left {
+    "can't be more than the {target.left} that's left of {target.id}"
+  } else {
+    return
   }
+
+  fail problem(adjustment.line, "a {adjustment.kind.name} {rule}")
 }
 
 // An organization may match its own giving, since a workplace giving agent sends both checks.

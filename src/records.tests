@@ -184,3 +184,19 @@ test "an agent's refund isn't a second match of its gift" {
     "R,2026-04-01,refund,acme,10,G,,",
   ]) == "accepted"
 }
+
+test "a refund or a write-off has its row's donor, isn't earlier, and names and hides nobody" {
+  (kind, link) = each(("refund", "G"), ("write_off", "P"))
+  (date, donor, marks, complaint) = each(
+    ("2026-02-01", "bo", ",", "has to have the same donor as"),
+    ("2026-01-31", "ann", ",", "can't be dated before"),
+    ("2026-02-01", "ann", "bo,", "can't name sharers, since it takes those of"),
+    ("2026-02-01", "ann", ",yes", "can't be marked anonymous, since it takes that from"),
+  )
+
+  // Repeating the row's own sharers or anonymity is refused too.
+  giving = ["G,2026-02-01,gift,ann,100,,bo,yes", "P,2026-02-01,pledge,ann,900,,bo,yes"]
+  expect refusal(giving + ["X,2026-02-01,{kind},ann,1,{link},,no"]) == "accepted"
+  expect refusal(giving + ["X,{date},{kind},{donor},1,{link},{marks}"])
+    == "4: a {kind} {complaint} {link}"
+}

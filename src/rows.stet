@@ -28,6 +28,14 @@ pub spec fn is_well_linked(all: [Record], row: Record) -> Bool {
 
 pub spec fn is_adjustment(row: Record) -> Bool { row.kind is :refund | :write_off }
 
+// Whether a refund or a write-off agrees with the row that it links to, apart from its amount.
+pub spec fn can_adjust(adjustment: Record, target: Record) -> Bool {
+  adjustment.donor == target.donor
+    and target.date <= adjustment.date
+    and adjustment.shared_with.size == 0
+    and not adjustment.is_anonymous
+}
+
 pub spec fn takes_from(row: Record, at: Int) -> Bool {
   is_adjustment(row) and row.link is some(link) and Int(link) == at
 }
