@@ -79,8 +79,9 @@ pub spec fn any_gave(
 pub spec fn gave(commitment: Commitment, appeal: Appeal, party: PartyId, period: Period) -> Bool {
   is_theirs = has_member(commitment.credited, appeal.directory, party)
   began_then = is_in_period(commitment.act_date, period, appeal.policy)
-  (is_theirs and began_then) or commitment.payments.any(payment => {
-    (is_theirs or has_member(payment.credited, appeal.directory, party))
+  (is_theirs and began_then and commitment.promised > 0) or commitment.payments.any(payment => {
+    payment.amount > 0
+      and (is_theirs or has_member(payment.credited, appeal.directory, party))
       and (began_then or is_in_period(payment.date, period, appeal.policy))
   })
 }
@@ -169,6 +170,7 @@ data Giving { party: PartyId, date: time.Date }
 
 // All giving counts on the date of the gift or pledge that began it, and cash on its own date too.
 // An employer's match isn't a new act of the employee's, so this leaves out `commitment.matched`.
+// A promise or a payment with nothing left is nobody's giving.
 fn givings(commitment: Commitment, appeal: Appeal) -> List<Giving> {
   claim every party: PartyId {
     every period: Period {
@@ -177,7 +179,10 @@ fn givings(commitment: Commitment, appeal: Appeal) -> List<Giving> {
   }
 
   var found = List<Giving>()
-  add_givings(edit found, commitment.credited, commitment.act_date, appeal)
+  if commitment.promised > 0 {
+    add_givings(edit found, commitment.credited, commitment.act_date, appeal)
+  }
+
   for at, payment in commitment.payments {
     invariant every party: PartyId {
       every period: Period {
@@ -190,8 +195,10 @@ fn givings(commitment: Commitment, appeal: Appeal) -> List<Giving> {
       }
     }
 
+    if payment.amount == 0 { continue }
     add_givings(edit found, payment.credited, commitment.act_date, appeal)
     add_givings(edit found, payment.credited, payment.date, appeal)
+    add_givings(edit found, commitment.credited, commitment.act_date, appeal)
     add_givings(edit found, commitment.credited, payment.date, appeal)
   }
 

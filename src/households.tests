@@ -56,3 +56,18 @@ test "so did one that pays or shares the check for a promised match" {
   check = each("M,2026-02-01,match,acme,10,MP,cy,", "M,2026-02-01,payment,cy,10,MP,,")
   expect statuses(promised + [check]) == "lee lapsed, cy renewed"
 }
+
+test "a gift is giving until the last cent is refunded, and a refund never is" {
+  gifts = [gift("cy", "2025-06-01"), "G,2026-06-01,gift,cy,10,,,"]
+  expect statuses(gifts + ["R,2026-07-01,refund,cy,9.99,G,,"]) == "cy renewed"
+  expect statuses(gifts + ["R,2026-07-01,refund,cy,10,G,,"]) == "cy lapsed"
+  expect statuses(["G,2025-06-01,gift,cy,10,,,", "R,2026-07-01,refund,cy,1,G,,"]) == "cy lapsed"
+}
+
+test "a pledge that's written off in full is giving only through its payments, whoever pays" {
+  written_off = ["P,2025-06-01,pledge,ann,90,,,", "W,2025-12-01,write_off,ann,90,P,,"]
+  paid = written_off[..] + ["A,2026-06-01,payment,cy,10,P,,"]
+  expect statuses(written_off) == ""
+  expect statuses(paid) == "lee renewed, cy renewed"
+  expect statuses(paid + ["R,2026-07-01,refund,cy,10,A,,"]) == ""
+}

@@ -453,6 +453,47 @@ test "two refunds can't take back more than the gift" with scenarios {
   expect_of_gifts("progress", gifts, refused(4, message))
 }
 
+test "a row that's taken back in full is nobody's giving" with scenarios {
+  gifts = """
+    {columns}
+    g1,2025-05-01,gift,ann,100,,,
+    g2,2026-05-01,gift,ann,100,,,
+    r1,2026-05-08,refund,ann,60,g2,,
+    r2,2026-05-09,refund,ann,40,g2,,
+    p1,2025-03-01,pledge,bo,500,,,
+    w1,2026-01-15,write_off,bo,500,p1,,
+    g3,2026-04-01,gift,bo,80,,,
+    p2,2025-06-01,pledge,cy,900,,,
+    a1,2025-07-01,payment,cy,300,p2,,
+    a2,2025-10-01,payment,cy,300,p2,,
+    r3,2026-02-01,refund,cy,300,a2,,
+    w2,2026-03-01,write_off,cy,600,p2,,
+    p3,2025-09-01,pledge,dee,200,,,
+    w3,2025-12-31,write_off,dee,200,p3,,
+    a3,2026-08-01,payment,dee,50,p3,,
+    """
+
+  report = """
+    Fund: households (confidential: includes anonymous gifts)
+    2026-01-01 to 2026-12-31
+
+    New (1)
+    Id  Household  Recognition  Last gave before
+    bo  Bo               80.00  never
+
+    Renewed (1)
+    Id   Household  Recognition  Last gave before
+    dee  Dee               0.00  2025-09-01
+
+    Lapsed (2)
+    Id   Household  Recognition  Last gave before
+    ann  Ann               0.00  2025-05-01
+    cy   Cy                0.00  2025-07-01
+    """
+
+  expect_of_gifts("households", gifts, CommandResult { stdout: "{report}\n" })
+}
+
 test "a missing file or a wrong command line exits with 2" with scenarios {
   with_example(() => {
     expect run_command("progress x") == CommandResult {

@@ -59,6 +59,9 @@ pub spec fn is_promise(row: Record) -> Bool { row.kind is :pledge | :match_pledg
 
 pub spec fn is_cash(row: Record) -> Bool { row.kind is :gift | :payment | :match }
 
+// Whether it's a row of giving that hasn't been taken back in full.
+pub spec fn stands(row: Record) -> Bool { not is_adjustment(row) and row.left > 0 }
+
 pub spec fn pays_a_promise(all: [Record], row: Record) -> Bool {
   row.kind is :payment or (row.kind is :match and linked(all, row).kind is :match_pledge)
 }
@@ -244,5 +247,5 @@ pub spec fn is_giving(
   is_then = is_in_period(first_act(all, row).date, period, policy)
     or (not is_promise(row) and is_in_period(row.date, period, policy))
 
-  is_theirs and is_then
+  stands(row) and is_theirs and is_then
 }

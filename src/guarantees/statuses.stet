@@ -8,10 +8,11 @@ import ../records { Record, Records }
 import ../rows {
   Period, cash_rows, first_act, has_member, is_giving, is_in_appeal, is_promise, link_place,
   named_on, openers, openers_in, openers_outside, opens, opens_in, pays_a_promise, pays_toward,
+  stands,
 }
 
 // A household that's named on a row of this appeal, or on cash that arrived during it, is listed as
-// new or renewed, and never as lapsed.
+// new or renewed, and never as lapsed, so long as something is left of that row.
 pub proof fn a_giver_is_never_lapsed(appeal: Appeal, records: Records, at: Size, party: PartyId) {
   require appeal.is_made_from(records.all), at < records.all.size
 
@@ -20,7 +21,7 @@ pub proof fn a_giver_is_never_lapsed(appeal: Appeal, records: Records, at: Size,
   spec parties = appeal.directory.parties
 
   require Int(party) < parties.size and parties[Int(party)].is_household
-  require has_member(named_on(row), appeal.directory, party)
+  require stands(row), has_member(named_on(row), appeal.directory, party)
   require is_in_appeal(records.all, row, policy)
     or (not is_promise(row) and policy.starts <= row.date <= policy.ends)
 
@@ -33,13 +34,14 @@ pub proof fn a_giver_is_never_lapsed(appeal: Appeal, records: Records, at: Size,
 }
 
 // A household is never new if it's named on a pledge or cash from before this appeal, or on any row
-// whose links lead to a gift or pledge from then, whichever appeal the row belongs to.
+// whose links lead to a gift or pledge from then, whichever appeal the row belongs to, so long as
+// something is left of that row.
 pub proof fn a_past_giver_is_never_new(appeal: Appeal, records: Records, at: Size, party: PartyId) {
   require appeal.is_made_from(records.all), at < records.all.size
 
   spec row = records.all[at]
 
-  require has_member(named_on(row), appeal.directory, party)
+  require stands(row), has_member(named_on(row), appeal.directory, party)
   require (row.kind is not :match_pledge and row.date < appeal.policy.starts)
     or first_act(records.all, row).date < appeal.policy.starts
 
