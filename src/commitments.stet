@@ -32,7 +32,8 @@ pub data Commitment {
   payments: List<Payment>,
   // The donor and those who share the commitment. They share each of its payments too.
   credited: List<DonorId> = [],
-  // For a match, those who are credited with the giving that it matches.
+  // For a match, those who are credited with the giving that it matches. There are none if the
+  // matched record was taken back in full.
   matched: List<DonorId> = [],
   // If this is true, all of its payments are anonymous, whatever they say.
   is_anonymous: Bool,

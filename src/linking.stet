@@ -66,6 +66,7 @@ fn begin(records: Records, id: RecordId, take paid: List<Payment>) -> Commitment
 
   record = records.all[id]
   sources = records.sources_of(record)
+  is_match_shared = sources.first() is some(matched) and records.all[matched].left > 0
   is_promised = record.kind is :pledge | :match_pledge
   Commitment {
     id: record.id,
@@ -75,7 +76,11 @@ fn begin(records: Records, id: RecordId, take paid: List<Payment>) -> Commitment
     promised: if is_promised { record.left } else { 0 },
     payments: if is_promised { paid } else { [payment(record)] },
     credited: credited(record),
-    matched: sources.flat_map(source => credited(records.all[source])),
+    matched: if is_match_shared {
+      sources.flat_map(source => credited(records.all[source]))
+    } else {
+      []
+    },
     is_anonymous: record.is_anonymous or sources.any(source => records.all[source].is_anonymous),
   }
 }

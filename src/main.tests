@@ -494,6 +494,68 @@ test "a row that's taken back in full is nobody's giving" with scenarios {
   expect_of_gifts("households", gifts, CommandResult { stdout: "{report}\n" })
 }
 
+test "a bounced check doesn't put its donor on the roll by way of an employer" with scenarios {
+  gifts = """
+    {columns}
+    g1,2026-02-01,gift,ann,1000,,,
+    m1,2026-03-01,match,acme,1000,g1,,
+    r1,2026-03-05,refund,ann,1000,g1,,
+    g2,2026-04-01,gift,bo,1000,,,
+    m2,2026-05-01,match,acme,600,g2,,
+    r2,2026-05-05,refund,bo,600,g2,,
+    g3,2026-06-01,gift,cy,100,,,
+    g4,2026-06-02,gift,cy,2000,,,yes
+    r3,2026-07-01,refund,cy,1500,g4,,
+    p1,2026-01-10,pledge,dee,5000,,,
+    w1,2026-12-01,write_off,dee,4960,p1,,
+    """
+
+  report = """
+    Fund: honor roll
+    2026-01-01 to 2026-12-31
+
+    Patrons (1,000.00 and up)
+      Acme
+      Bo
+
+    Friends (50.00 and up)
+      Cy
+      Anonymous
+    """
+
+  expect_of_gifts("roll", gifts, CommandResult { stdout: "{report}\n" })
+}
+
+test "nor does a bounced payment's match count for its payer or its pledge" with scenarios {
+  gifts = """
+    {columns}
+    p1,2026-01-10,pledge,ann,1000,,bo,
+    a1,2026-02-01,payment,ann,400,p1,,
+    w1,2026-06-30,write_off,ann,600,p1,,
+    a2,2026-09-01,payment,ann,100,p1,,
+    p2,2026-03-01,pledge,cy,800,,,
+    a3,2026-04-01,payment,dee,300,p2,,
+    m1,2026-04-15,match,acme,300,a3,,
+    r1,2026-04-20,refund,dee,300,a3,,
+    """
+
+  report = """
+    Fund: credit by donor (confidential: includes anonymous gifts)
+    2026-01-01 to 2026-12-31
+
+    Id     Donor    Paid    Owes  Recognition
+    acme   Acme   300.00    0.00       300.00
+    ann    Ann    500.00    0.00       500.00
+    bo     Bo       0.00    0.00       500.00
+    cy     Cy       0.00  800.00       800.00
+    Total         800.00  800.00
+
+    Recognition has no total, since several donors may be recognized for the same money.
+    """
+
+  expect_of_gifts("credit", gifts, CommandResult { stdout: "{report}\n" })
+}
+
 test "a missing file or a wrong command line exits with 2" with scenarios {
   with_example(() => {
     expect run_command("progress x") == CommandResult {

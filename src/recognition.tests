@@ -45,3 +45,19 @@ test "the policy says whether a match adds to the employee's recognition" {
     :excluded => ["ann 0 0 100", "bo 100 0 100", "acme 30 20 30"]
   }
 }
+
+test "the match of a row that's taken back in full is only for those on its own rows" {
+  rows: List<Str> = [
+    "P,2026-02-01,pledge,ann,100,,,",
+    "A,2026-02-02,payment,bo,100,P,,",
+    "M,2026-04-01,match,acme,30,A,cy,",
+  ]
+
+  expect credit_lines(rows + ["R,2026-05-01,refund,bo,99,A,,"])
+    == ["ann 0 99 130", "bo 1 0 31", "cy 0 0 30", "acme 30 0 30"]
+  expect credit_lines(rows + ["R,2026-05-01,refund,bo,100,A,,"])
+    == ["ann 0 100 100", "cy 0 0 30", "acme 30 0 30"]
+
+  // It's the payment that's matched, and that stands without its pledge.
+  expect credit_lines(rows + ["W,2026-05-01,write_off,ann,100,P,,"]) == credit_lines(rows)
+}

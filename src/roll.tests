@@ -45,3 +45,17 @@ test "the match of an anonymous payment is anonymous, though the pledge is named
     "M,2026-04-01,match,acme,900,A,,",
   ]) == "lee Friends, ? Friends, ? Friends"
 }
+
+test "the match of an anonymous gift stays anonymous when the gift bounces" {
+  expect roll_of([
+    "G,2026-02-01,gift,ann,500,,,yes",
+    "M,2026-03-01,match,acme,500,G,,",
+    "R,2026-04-01,refund,ann,500,G,,",
+  ]) == "? Friends"
+}
+
+test "a write-off leaves a named pledge's anonymous payments anonymous" {
+  paid: List<Str> = ["P,2026-02-01,pledge,ann,1000,,,", "A,2026-03-01,payment,ann,400,P,,yes"]
+  expect roll_of(paid) == "lee Patrons"
+  expect roll_of(paid + ["W,2026-04-01,write_off,ann,1000,P,,"]) == "? Friends"
+}

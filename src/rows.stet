@@ -106,10 +106,11 @@ pub spec fn is_hidden(all: [Record], row: Record) -> Bool {
 
 pub spec fn named_on(row: Record) -> [DonorId] { [row.donor] + row.shared_with }
 
-// Those who are named on the giving that a match is a match of.
+// Those who are named on the giving that a match is a match of, unless the matched row was taken
+// back in full.
 pub spec fn named_on_matched(all: [Record], row: Record) -> [DonorId] {
-  if row.link is none { return [] }
   target = linked(all, row)
+  if row.link is none or not stands(target) { return [] }
   named_on(target) + if target.link is none { [] } else { named_on(linked(all, target)) }
 }
 
