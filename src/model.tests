@@ -50,15 +50,29 @@ pub data Row {
 }
 
 // `chain` has this row and then each row that its links lead to. `ids` has their ids.
-pub data Linked { row: Row, chain: List<Row>, ids: List<Int> }
+pub data Linked { row: Row, chain: List<Row>, ids: List<Int>, adjustments: List<Adjustment> = [] }
+
+// A refund or a write-off of the row that holds it.
+pub data Adjustment { id: Text, when: When, cents: Int, place: u8 }
 
 // `choice` picks one of the earlier rows that this one may link to. The file is in order of
 // `place`.
 pub data Draw { row: Row, choice: u8, place: u8 }
 pub type Draws = List<Draw> where it.size <= 14
 
+// A drawn adjustment. `choice` picks its row, and `part` is how much it takes of what's left.
+pub data Cut { choice: u8, part: Part, when: When, place: u8 }
+pub type Part = a_cent | half | all_but_a_cent | everything
+pub type Cuts = List<Cut> where it.size <= 8
+
 // `homes` has each donor's household, so any of them may be in one, even an employer.
-pub data Sample { draws: Draws, homes: [Home?; 5], toward_goal: Counting, recognition: Counting }
+pub data Sample {
+  draws: Draws,
+  cuts: Cuts,
+  homes: [Home?; 5],
+  toward_goal: Counting,
+  recognition: Counting,
+}
 
 data Party { id: Text, title: Text, members: List<Who>, is_household: Bool }
 
@@ -105,6 +119,29 @@ pub fn link_up(
   all
 }
 
+// The drawn rows, with their refunds and write-offs.
+pub fn Sample.rows(self) -> List<Linked> {
+  var all = link_up(@draws)
+  if all.is_empty() { return all }
+
+  for number, cut in @cuts {
+    at = Int(cut.choice) % all.size
+    left = all[at].left()
+    cents = match cut.part {
+      :a_cent => min(left, 1)
+      :half => left / 2
+      :all_but_a_cent => left - 1
+      :everything => left
+    }
+
+    if cents <= 0 { continue }
+    when = if cut.when.date < all[at].row.when.date { all[at].row.when } else { cut.when }
+    all[at].adjustments.push(Adjustment { id: "x{number}", when, cents, place: cut.place })
+  }
+
+  all
+}
+
 pub fn can_link(row: Row, target: Linked) -> Bool {
   if row.kind is :gift | :pledge { return false }
   if target.row.kind is :match_pledge { return row.kind is :payment | :match }
@@ -129,9 +166,11 @@ pub fn Linked.is_own_match(self) -> Bool {
 }
 
 fn Linked.is_match(self) -> Bool { @chain.any(row => row.kind is :match | :match_pledge) }
-fn Linked.is_promise(self) -> Bool { @row.kind is :pledge | :match_pledge }
+pub fn Linked.is_promise(self) -> Bool { @row.kind is :pledge | :match_pledge }
 pub fn Linked.is_hidden(self) -> Bool { @chain.any(row => row.is_anonymous) }
 fn Linked.is_in_appeal(self) -> Bool { @chain[@chain.size - 1].when.is_in_appeal }
+
+pub fn Linked.left(self) -> Int { @row.sum.cents - @adjustments.sum(each => each.cents) }
 
 fn Linked.pays_a_promise(self) -> Bool {
   @row.kind is :payment or (@row.kind is :match and @chain[1].kind is :match_pledge)
@@ -142,14 +181,20 @@ fn Linked.own_rows(self) -> [Row] {
   @chain[..if @pays_a_promise() { 2 } else { 1 }]
 }
 
-fn Row.sharers(self) -> List<Who> { @shared_with.filter_map(place => place) }
+// For a match, or cash toward one, returns the row that's matched.
+fn matched_row(all: [Linked], linked: Linked) -> Linked? {
+  id = try linked.ids.get(linked.own_rows().size)
+  all.first_where(other => other.ids[0] == id) else panic("links lead to rows")
+}
+
+pub fn Row.sharers(self) -> List<Who> { @shared_with.filter_map(place => place) }
 
 fn names(rows: [Row], group: [Who]) -> Bool {
   rows.any(row => group.has(row.donor) or row.sharers().any(sharer => group.has(sharer)))
 }
 
 fn cash(linked: Linked) -> Int {
-  if linked.is_promise() { 0 } else { linked.row.sum.cents }
+  if linked.is_promise() { 0 } else { linked.left() }
 }
 
 fn paid_on(all: [Linked], promise: Linked) -> Int {
@@ -157,7 +202,7 @@ fn paid_on(all: [Linked], promise: Linked) -> Int {
 }
 
 fn owed(all: [Linked], linked: Linked) -> Int {
-  if linked.is_promise() { max(linked.row.sum.cents - paid_on(all, linked), 0) } else { 0 }
+  if linked.is_promise() { max(linked.left() - paid_on(all, linked), 0) } else { 0 }
 }
 
 fn owed_if_counted(all: [Linked], linked: Linked, counting: Counting) -> Int {
@@ -167,7 +212,13 @@ fn owed_if_counted(all: [Linked], linked: Linked, counting: Counting) -> Int {
 
 fn recognized(all: [Linked], group: [Who], counting: Counting) -> Int {
   all.sum(linked => {
-    rows = if counting.matches is :excluded { linked.own_rows() } else { linked.chain[..] }
+    is_cut_off = matched_row(all, linked) is some(matched) and matched.left() == 0
+    rows = if counting.matches is :excluded or is_cut_off {
+      linked.own_rows()
+    } else {
+      linked.chain[..]
+    }
+
     is_due = linked.is_in_appeal() and names(rows, group)
     if is_due { cash(linked) + owed_if_counted(all, linked, counting) } else { 0 }
   })
@@ -179,7 +230,7 @@ fn tier(cents: Int) -> Text? {
 
 // Returns the household's list, and the day that it last gave before the appeal.
 fn standing(all: [Linked], members: [Who]) -> (Text, Text)? {
-  theirs = all.filter(linked => names(linked.own_rows(), members))
+  theirs = all.filter(linked => linked.left() > 0 and names(linked.own_rows(), members))
 
   // A row counts on the date of the gift or pledge that it leads to, and cash on its own date too.
   dates = theirs.map(linked => linked.chain[linked.chain.size - 1].when)
@@ -203,8 +254,11 @@ pub fn Sample.files(self, rows: [Linked]) -> Files {
     donors.add("{who.name},{who.title},{kind},{@homes[Int(who)]?.name else ""}\n")
   }
 
+  lines = rows.map(linked => (@draws[linked.ids[0]].place, linked.line()))
+    + rows.flat_map(linked => linked.adjustments.map(each => (each.place, each.line(linked))))
+
   var gifts = "id,date,kind,donor,amount,link,shared_with,anonymous\n"
-  for linked in @in_file_order(rows) { gifts.add("{linked.line()}\n") }
+  for (_, line) in lines.sorted_by(((place, _)) => place) { gifts.add("{line}\n") }
 
   Files { policy: @policy_json(), households, donors, gifts }
 }
@@ -219,6 +273,13 @@ pub fn Linked.line(self) -> Text {
   anonymous = if @row.is_anonymous { "yes" } else { "" }
   "{@ids[0]},{@row.when.date},{@row.kind.name},{@row.donor.name},{@row.sum.text},{link},{sharers},{anonymous}"
 }
+
+pub fn Adjustment.line(self, linked: Linked) -> Text {
+  kind = if linked.is_promise() { "write_off" } else { "refund" }
+  "{@id},{@when.date},{kind},{linked.row.donor.name},{cell(@cents)},{linked.ids[0]},,"
+}
+
+pub fn cell(cents: Int) -> Text { "{cents / 100}.{(cents % 100).zero_pad(2)}" }
 
 fn Sample.policy_json(self) -> Text {
   """
@@ -253,7 +314,7 @@ fn body(report: Str) -> List<Text> {
 }
 
 test "the progress report matches the model" (sample: Sample) {
-  all = link_up(sample.draws)
+  all = sample.rows()
   ours = all.filter(linked => linked.is_in_appeal())
   var expected: List<Text> = ["Received|Outstanding|Committed|Toward goal"]
   var raised = 0
@@ -283,14 +344,14 @@ test "the progress report matches the model" (sample: Sample) {
 }
 
 test "the promises report matches the model" (sample: Sample) {
-  all = link_up(sample.draws)
+  all = sample.rows()
   unpaid =
     sample.in_file_order(all).filter(linked => linked.is_in_appeal() and owed(all, linked) > 0)
   var expected: List<Text> = ["Record|Kind|Donor|Promised|Received|Outstanding"]
   var sums = [0, 0, 0]
   for promise in unpaid {
     kind = if promise.is_match() { "match" } else { "pledge" }
-    figures = [promise.row.sum.cents, paid_on(all, promise), owed(all, promise)]
+    figures = [promise.left(), paid_on(all, promise), owed(all, promise)]
     expected.push("{promise.ids[0]}|{kind}|{promise.row.donor.title}|{amounts(figures)}")
     for column, cents in figures { sums[column] += cents }
   }
@@ -300,7 +361,7 @@ test "the promises report matches the model" (sample: Sample) {
 }
 
 test "the credit report matches the model" (sample: Sample) {
-  all = link_up(sample.draws)
+  all = sample.rows()
   ours = all.filter(linked => linked.is_in_appeal())
   var expected: List<Text> = ["Id|Donor|Paid|Owes|Recognition"]
   for who in Who.all.sorted_by(who => rank(who.name)) {
@@ -322,7 +383,7 @@ test "the credit report matches the model" (sample: Sample) {
 }
 
 test "the households report matches the model" (sample: Sample) {
-  all = link_up(sample.draws)
+  all = sample.rows()
   var expected = List<Text>()
   for heading in ["New", "Renewed", "Lapsed"] {
     var lines = List<Text>()
@@ -351,11 +412,10 @@ fn new_in(year: Int, files: Files) -> List<Text> {
 
 // This compares the program with itself, so it would catch a mistake that the model shares.
 test "over all the years, each household that gave is new just once" (sample: Sample) {
-  all = link_up(sample.draws)
+  all = sample.rows()
   welcomed = [2023, 2024, 2025, 2026, 2027].flat_map(year => new_in(year, sample.files(all)))
-  givers = sample.parties().filter(party => {
-    party.is_household and names(all.map(linked => linked.row), party.members)
-  })
+  giving = all.filter(linked => linked.left() > 0).flat_map(linked => copy linked.own_rows())
+  givers = sample.parties().filter(party => party.is_household and names(giving, party.members))
 
   expect welcomed.sorted() == givers.map(party => party.id).sorted()
 }
@@ -364,7 +424,7 @@ fn public_rows(all: [Linked]) -> List<Linked> { all.filter(linked => not linked.
 
 // The public sees the roll, so this one compares every byte.
 test "the printed roll matches the model" (sample: Sample) {
-  all = link_up(sample.draws)
+  all = sample.rows()
   var sections = List<Text>()
   for (name, minimum) in [("Patrons", "1,000.00"), ("Friends", "100.00")] {
     var lines = "", anonymous = 0
@@ -395,9 +455,10 @@ fn placings(roll: Str) -> List<(Text, Text)> {
   found
 }
 
-// This compares the program with itself, so it would catch a mistake that the model shares.
+// This compares the program with itself, so it would catch a mistake that the model shares. A row's
+// refunds and write-offs are deleted with it.
 test "deleting the anonymous rows takes only Anonymous off the printed roll" (sample: Sample) {
-  all = link_up(sample.draws)
+  all = sample.rows()
   printed = placings(reports.roll_report(sample.read_by_program(all)))
   expect placings(reports.roll_report(sample.read_by_program(public_rows(all))))
     == printed.filter(((name, _)) => not name.starts_with("Anonymous"))
