@@ -1,7 +1,10 @@
 // Compares the printed reports with a slow model, on generated files. The model works on the rows
 // as they're written, in cents, and uses none of the program's code.
 import ./appeal { Appeal, Files }
+import ./directory { PartyId }
 import ./policy { Counting }
+import ./progress
+import ./recognition
 import ./reports
 
 pub table Who | title: Str    | is_person: Bool {
@@ -462,4 +465,67 @@ test "deleting the anonymous rows takes only Anonymous off the printed roll" (sa
   printed = placings(reports.roll_report(sample.read_by_program(all)))
   expect placings(reports.roll_report(sample.read_by_program(public_rows(all))))
     == printed.filter(((name, _)) => not name.starts_with("Anonymous"))
+}
+
+fn five_reports(files: Files) -> List<Text> {
+  read = appeal.read(files)
+  [
+    reports.progress_report(read),
+    reports.promises_report(read),
+    reports.credit_report(read),
+    reports.households_report(read),
+    reports.roll_report(read),
+  ]
+}
+
+test "rows that are taken back in part read as if they were entered at what's left" (
+  sample: Sample,
+) {
+  all = sample.rows().map(linked => {
+    if linked.left() > 0 { linked } else { Linked { ..linked, adjustments: [] } }
+  })
+
+  files = sample.files(all)
+  var rewritten = files.gifts.lines()[..1].map(headings => "{headings}")
+  for linked in sample.in_file_order(all) {
+    rewritten.push(
+      linked.line().replace(
+        ",{linked.row.donor.name},{linked.row.sum.text},",
+        ",{linked.row.donor.name},{cell(linked.left())},",
+      )
+    )
+  }
+
+  expect five_reports(files) == five_reports(Files { ..files, gifts: rewritten.join("\n") })
+}
+
+// Returns the cash received, the committed total, and each donor's and each party's recognition.
+fn figures_in_cents(read: Appeal) -> List<Int> {
+  sums = progress.measure(read.commitments, read.policy.toward_goal).total().totals
+  var figures: List<Int> = [sums.received.units, sums.committed().units]
+
+  credits = recognition.donor_credits(read.commitments, read.policy.recognition, read.directory)
+  for who in Who.all {
+    figures.push(
+      credits.filter(line => Int(line.donor) == Int(who)).sum(line => line.recognition.units)
+    )
+  }
+
+  recognized = recognition.by_party(read.commitments, read.policy.recognition, read.directory)
+  for party: PartyId, _ in read.directory.parties { figures.push(recognized.of(party).units) }
+
+  figures
+}
+
+test "no refund or write-off raises a total or anyone's recognition" (sample: Sample) {
+  all = sample.rows()
+  after = figures_in_cents(sample.read_by_program(all))
+  for at, linked in all {
+    for left_out in 0..linked.adjustments.size {
+      var fewer = copy all
+      _ = fewer[at].adjustments.remove(left_out)
+      before = figures_in_cents(sample.read_by_program(fewer))
+      for column, cents in after { expect cents <= before[column] }
+    }
+  }
 }

@@ -1,7 +1,9 @@
 // Generates files with mistakes in them, and has the model say which have to be refused, and where.
 import ./appeal { Files }
 import ./directory
-import ./model { Draw, Linked, Row, Sample, Who, can_link, is_double_entry, link_up }
+import ./model {
+  Adjustment, Draw, Linked, Row, Sample, Who, can_link, cell, is_double_entry, link_up,
+}
 import ./records
 import ./sheet { Problem }
 
@@ -93,6 +95,56 @@ test "a row is refused at its line unless it links to what it can pay or match" 
       expect answer is some(problem) and problem.message.starts_with("a {row.kind.name} ")
     }
   }
+}
+
+// Each of these takes all that's left of a row, and differs from a good one in one cell at most.
+test "a refund or a write-off is refused at its line unless it fits its row" (
+  sample: Sample,
+  drawn: Row,
+) {
+  all = sample.rows()
+  files = sample.files(all)
+  line = files.gifts.lines().size + 1
+  for target in all {
+    kind = if target.is_promise() { "write_off" } else { "refund" }
+    other_kind = if target.is_promise() { "refund" } else { "write_off" }
+    (date, donor, id) = (target.row.when.date, target.row.donor.name, target.ids[0])
+    sharers = drawn.sharers().map(sharer => sharer.name).join(";")
+    rest = cell(max(target.left(), 1))
+    for (row, fits) in [
+      ("{drawn.when.date},{kind},{donor},{rest},{id},,", drawn.when.date >= date),
+      ("{date},{other_kind},{donor},{rest},{id},,", false),
+      ("{date},{kind},{drawn.donor.name},{rest},{id},,no", drawn.donor.name == donor),
+      ("{date},{kind},{donor},{cell(target.left() + 1)},{id},,", false),
+      ("{date},{kind},{donor},{rest},,,", false),
+      ("{date},{kind},{donor},{rest},{id},{sharers},", sharers.is_empty()),
+      ("{date},{kind},{donor},{rest},{id},,yes", false),
+    ] {
+      answer = refusal(with_row(files, line, "X,{row}"))
+      if fits and target.left() > 0 {
+        expect answer is none
+      } else {
+        expect answer is some(problem) and problem.file == "gifts.csv" and problem.line == line
+      }
+    }
+  }
+}
+
+test "taking every row back in full changes no refusal" (sample: Sample) {
+  rows = link_up(sample.draws, allow_double_entry: true, allow_own_match: true)
+  taken_back = rows.map(linked => {
+    // These come last in the file, so the other rows keep their lines.
+    whole = Adjustment {
+      id: "x{linked.ids[0]}",
+      when: :next_year,
+      cents: linked.left(),
+      place: 255,
+    }
+
+    Linked { ..linked, adjustments: [whole] }
+  })
+
+  expect refusal(sample.files(taken_back)) == refusal(sample.files(rows))
 }
 
 table Mistake    | row: Str                           | complaint: Str {
