@@ -12,6 +12,8 @@ pub data Files { policy: Text, households: Text, donors: Text, gifts: Text }
 pub data Appeal {
   policy: Policy,
   directory: Directory,
+  // Every row of gifts.csv, whichever appeal it belongs to.
+  records: Records,
   // Those that belong to this appeal.
   commitments: List<Commitment>,
   // Those that belong to earlier or later appeals.
@@ -22,6 +24,7 @@ pub fn read(files: Files) -> Appeal {
   claim if succeeds {
     identical(result.policy, policy.read(files.policy))
       and identical(result.directory, directory.read(files.households, files.donors))
+      and identical(result.records, records.read(files.gifts, result.directory))
       and result.is_made_from(records.read(files.gifts, result.directory).all)
   }
 
@@ -31,9 +34,9 @@ pub fn read(files: Files) -> Appeal {
   Appeal.of(rules, known, gifts)
 }
 
-fn Appeal.of(take rules: Policy, take known: Directory, gifts: Records) -> Appeal {
+fn Appeal.of(take rules: Policy, take known: Directory, take gifts: Records) -> Appeal {
   claim identical(result.policy, old rules) and identical(result.directory, old known)
-  claim result.is_made_from(gifts.all)
+  claim identical(result.records, old gifts) and result.is_made_from((old gifts).all)
 
   gathered = linking.gather(gifts)
   proof filtering_keeps_pairs(
@@ -55,6 +58,7 @@ fn Appeal.of(take rules: Policy, take known: Directory, gifts: Records) -> Appea
     other_commitments: gathered.filter(commitment => not rules.covers(commitment.act_date)),
     policy: rules,
     directory: known,
+    records: gifts,
   }
 }
 

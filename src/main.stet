@@ -14,11 +14,12 @@ import ./sheet
 // Totals a charity appeal, and works out each donor's recognition. FOLDER holds policy.json,
 // households.csv, donors.csv and gifts.csv.
 type Command =
-  | progress(folder: cli.File)    // cash received, promises outstanding and the goal
-  | promises(folder: cli.File)    // each pledge or promised match that isn't fully paid
-  | credit(folder: cli.File)      // what each donor has paid, owes and is recognized for
-  | households(folder: cli.File)  // the new, renewed and lapsed households
-  | roll(folder: cli.File)        // the public honor roll
+  | progress(folder: cli.File)     // cash received, promises outstanding and the goal
+  | promises(folder: cli.File)     // each pledge or promised match that isn't fully paid
+  | credit(folder: cli.File)       // what each donor has paid, owes and is recognized for
+  | households(folder: cli.File)   // the new, renewed and lapsed households
+  | roll(folder: cli.File)         // the public honor roll
+  | adjustments(folder: cli.File)  // refunds and write-offs, and the matches to check
 
 Command is cli.Cli
 
@@ -39,6 +40,7 @@ fn run(command: Command) -> Text {
     :credit(folder) => reports.credit_report(load(folder))
     :households(folder) => reports.households_report(load(folder))
     :roll(folder) => reports.roll_report(load(folder))
+    :adjustments(folder) => reports.adjustments_report(load(folder))
   }
 }
 

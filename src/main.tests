@@ -154,8 +154,10 @@ test "the roll counts anonymous donors, and is plain about being empty" with sce
 }
 
 test "a name can't add lines to a report, or control the terminal" with scenarios {
-  report = each("promises", "credit", "households", "roll")
+  report = each("promises", "credit", "households", "roll", "adjustments")
   with_example(() => {
+    adjusted = "20,2026-12-01,write_off,ann,1,7,,,\n21,2026-12-01,write_off,acme,1,12,,,\n"
+    write_file("example/gifts.csv", "{gifts_csv}{adjusted}")
     plain = run_command("{report} example").stdout
     write_file("example/policy.json", policy_json.replace("Annual", `\n`).replace("Patr", `\u001b`))
     write_file("example/donors.csv", donors_csv.replace("Acme Tools", "\"Acme\n\u{1b}[2J\""))
@@ -196,7 +198,7 @@ test "the roll shows each unprintable character just as the staff's tables do" {
 }
 
 test "a mistake in the records prints no report, and exits with 1" with scenarios {
-  report = each("progress", "promises", "credit", "households", "roll")
+  report = each("progress", "promises", "credit", "households", "roll", "adjustments")
   with_example(() => {
     write_file("example/gifts.csv", "{gifts_csv}20,2026-05-05,payment,eva,10,99,,,\n")
     expect run_command("{report} example") == CommandResult {
@@ -554,6 +556,51 @@ test "nor does a bounced payment's match count for its payer or its pledge" with
     """
 
   expect_of_gifts("credit", gifts, CommandResult { stdout: "{report}\n" })
+}
+
+test "adjustments lists what was taken back, and the matches to check" with scenarios {
+  report = """
+    Fund: adjustments (confidential: includes anonymous gifts)
+    2026-01-01 to 2026-12-31
+
+    Record  Date        Donor  Link  Refunded  Written off
+    r1      2026-06-09  Ann    a2    1,000.00         0.00
+    w1      2026-11-01  Ann    p1        0.00       500.00
+    w2      2026-11-02  Acme   mp        0.00       500.00
+    r2      2027-01-05  Cy     g1      150.50         0.00
+    r3      2026-06-01  Dee    g2      200.00         0.00
+    r4      2026-06-15  Acme   m3      200.00         0.00
+    Total                            1,550.50     1,000.00
+
+    Matches to check (2)
+    Record  Employer  Link     Match    Giving
+    mp      Acme      p1    2,500.00  2,500.00
+    m2      Acme      g1      400.00    249.50
+    """
+
+  expect_of_gifts("adjustments", adjusted_gifts, CommandResult { stdout: "{report}\n" })
+}
+
+test "another appeal's refunds and matches aren't listed" with scenarios {
+  gifts = """
+    {columns}
+    g0,2025-12-30,gift,dee,700,,,
+    m0,2026-01-05,match,acme,700,g0,,
+    r0,2026-01-08,refund,dee,700,g0,,
+    g1,2026-02-01,gift,ann,100,,,
+    """
+
+  report = """
+    Fund: adjustments (confidential: includes anonymous gifts)
+    2026-01-01 to 2026-12-31
+
+    Record  Date  Donor  Link  Refunded  Written off
+    Total                          0.00         0.00
+
+    Matches to check (0)
+    """
+
+  expect_of_gifts("adjustments", gifts, CommandResult { stdout: "{report}\n" })
 }
 
 test "a missing file or a wrong command line exits with 2" with scenarios {

@@ -405,6 +405,38 @@ test "the households report matches the model" (sample: Sample) {
   expect body(reports.households_report(sample.read_by_program(all))) == expected
 }
 
+fn worth(all: [Linked], linked: Linked) -> Int { max(linked.left(), paid_on(all, linked)) }
+
+test "the adjustments report matches the model" (sample: Sample) {
+  all = sample.rows()
+  ours = all.filter(linked => linked.is_in_appeal())
+  var lines = List<(u8, Text)>(), sums = [0, 0]
+  for linked in ours {
+    for each in linked.adjustments {
+      figures = if linked.is_promise() { [0, each.cents] } else { [each.cents, 0] }
+      about = "{each.id}|{each.when.date}|{linked.row.donor.title}|{linked.ids[0]}"
+      lines.push((each.place, "{about}|{amounts(figures)}"))
+      for column, cents in figures { sums[column] += cents }
+    }
+  }
+
+  var expected: List<Text> = ["Record|Date|Donor|Link|Refunded|Written off"]
+  for (_, line) in lines.sorted_by(((place, _)) => place) { expected.push(line) }
+  expected.push("Total|{amounts(sums)}")
+
+  var to_check = List<Text>()
+  for linked in sample.in_file_order(ours).filter(linked => not linked.pays_a_promise()) {
+    matched = matched_row(all, linked) else continue
+    if matched.adjustments.is_empty() or worth(all, linked) == 0 { continue }
+    figures = amounts([worth(all, linked), worth(all, matched)])
+    to_check.push("{linked.ids[0]}|{linked.row.donor.title}|{matched.ids[0]}|{figures}")
+  }
+
+  expected.push("Matches to check ({to_check.size})")
+  if not to_check.is_empty() { expected.push("Record|Employer|Link|Match|Giving") }
+  expect body(reports.adjustments_report(sample.read_by_program(all))) == expected + to_check
+}
+
 // Returns the ids on the printed list of new households, for an appeal that lasts that year.
 fn new_in(year: Int, files: Files) -> List<Text> {
   moved = files.policy.replace(`"lapsed_since": "2024-01-01",`, "").replace("2026", "{year}")

@@ -1,5 +1,6 @@
 // Lays out each report as text.
 import unicode
+import ./adjustments
 import ./appeal { Appeal }
 import ./commitments { Money, totals }
 import ./households { Status }
@@ -120,6 +121,51 @@ pub fn households_report(appeal: Appeal) -> Text {
   })
 
   title(appeal, "households {for_staff}") + sections.join("\n")
+}
+
+pub fn adjustments_report(appeal: Appeal) -> Text {
+  var rows: List<List<Text>> = [["Record", "Date", "Donor", "Link", "Refunded", "Written off"]]
+  var all_refunded: Money = 0, all_written_off: Money = 0
+  for record in adjustments.of(appeal) {
+    refunded: Money = if record.kind is :refund { record.amount } else { 0 }
+    written_off = record.amount - refunded
+    rows.push([
+      record.id,
+      "{record.date}",
+      appeal.directory.donors[record.donor].name.text,
+      appeal.records.all[record.link else panic("the links were checked")].id,
+      money(refunded),
+      money(written_off),
+    ])
+    all_refunded += refunded
+    all_written_off += written_off
+  }
+
+  rows.push(["Total", "", "", "", money(all_refunded), money(all_written_off)])
+  title(appeal, "adjustments {for_staff}")
+    + unicode.format_table(rows, [:left, :left, :left, :left, :right, :right])
+    + "\n"
+    + matches_section(appeal)
+}
+
+fn matches_section(appeal: Appeal) -> Text {
+  listed = adjustments.matches_to_check(appeal)
+  heading = "Matches to check ({listed.size})\n"
+  if listed.is_empty() { return heading }
+
+  var rows: List<List<Text>> = [["Record", "Employer", "Link", "Match", "Giving"]]
+  for line in listed {
+    record = appeal.records.all[line.id]
+    rows.push([
+      record.id,
+      appeal.directory.donors[record.donor].name.text,
+      appeal.records.all[line.matched].id,
+      money(line.worth),
+      money(line.giving),
+    ])
+  }
+
+  heading + unicode.format_table(rows, [:left, :left, :left, :right, :right])
 }
 
 // This one is for publishing. It has no amounts, and a tier's names are in alphabetical order.
