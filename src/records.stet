@@ -72,12 +72,20 @@ pub fn read(text: Str, directory: Directory) -> Records {
     every record in result.all { not is_own_match(result.all, record, directory) }
   }
 
+  claim if succeeds {
+    every record in result.all {
+      not is_adjustment(record) or can_adjust(record, linked(result.all, record))
+    }
+  }
+
   rows = sheet.read_rows<GiftRow>(file, text, refuse_swallowed_rows: true, check_row: check_amount)
   positions = sheet.positions_by_id(file, rows, row => row.id)
   var all = rows.map(row => unlinked_record(row, directory))
 
   // A link may name a later row.
   for position, row in rows {
+    invariant every record in all { record.left == record.amount }
+
     link = row.cells.link else continue
     target = positions.get(link) else fail problem(row.line, "there's no record {link} to link to")
     all[position].link = RecordId(target)
@@ -144,6 +152,8 @@ fn check_amount(row: csv.Reader) {
 }
 
 fn unlinked_record(row: Row<GiftRow>, directory: Directory) -> Record {
+  claim if succeeds { result.left == result.amount }
+
   cells = row.cells
   sharers = cells.shared_with.split(';').map(id => id.trim()).filter(id => not id.is_empty())
   Record {
@@ -204,12 +214,37 @@ fn check_links(all: [Record]) {
 
 // Takes each refund and write-off from what's left of the record that it links to, in file order.
 fn take_back(edit all: List<Record>) {
+  proved require every record in all {
+    is_well_linked(all, record) and record.left == record.amount
+  }
+
+  claim if succeeds { has_taken_back(all, old all, all.size) }
+  claim succeeds == fit_their_rows(old all, (old all).size)
+
   for at in 0..all.size {
+    invariant has_taken_back(all, old all, at) and fit_their_rows(old all, at)
+
     if not all[at].takes_back() { continue }
     target = Int(all[at].link else panic("the links were checked"))
     check_adjustment(all[at], all[target])
     all[target].left -= all[at].amount
   }
+}
+
+// Whether `now` is `was`, less the refunds and write-offs among its first `done` records.
+spec fn has_taken_back(now: [Record], was: [Record], done: Int) -> Bool {
+  0 <= done <= was.size and now.size == was.size and every at in 0..was.size {
+    identical(now[at], Record { ..was[at], left: now[at].left })
+      and now[at].left.units == was[at].amount.units - cents_taken_back(was[..done], at)
+  }
+}
+
+spec fn fit_their_rows(all: [Record], done: Int) -> Bool {
+  0 <= done <= all.size
+    and (every at in 0..done {
+      not is_adjustment(all[at]) or can_adjust(all[at], linked(all, all[at]))
+    })
+    and every at in 0..all.size { cents_taken_back(all[..done], at) <= all[at].amount.units }
 }
 
 fn check_adjustment(adjustment: Record, target: Record) {

@@ -147,7 +147,12 @@ pub proof fn an_anonymous_gift_moves_nobody(
   at: Size,
   gift: Commitment,
 ) {
-  require identical(after, Appeal { ..before, commitments: after.commitments })
+  require identical(after, Appeal {
+    ..before,
+    records: after.records,
+    commitments: after.commitments,
+  })
+
   require gift.is_anonymous and at <= before.commitments.size
   require identical(
     after.commitments[..],
@@ -167,7 +172,12 @@ pub proof fn an_anonymous_payment_moves_nobody(
   place: Size,
   payment: Payment,
 ) {
-  require identical(after, Appeal { ..before, commitments: after.commitments })
+  require identical(after, Appeal {
+    ..before,
+    records: after.records,
+    commitments: after.commitments,
+  })
+
   require at < before.commitments.size and after.commitments.size == before.commitments.size
 
   spec unpaid = before.commitments[at]

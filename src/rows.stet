@@ -104,6 +104,11 @@ pub spec fn is_hidden(all: [Record], row: Record) -> Bool {
     or first_act(all, row).is_anonymous
 }
 
+// Whether the row is anonymous giving, or takes back some anonymous giving.
+pub spec fn is_private(all: [Record], row: Record) -> Bool {
+  is_hidden(all, if is_adjustment(row) { linked(all, row) } else { row })
+}
+
 pub spec fn named_on(row: Record) -> [DonorId] { [row.donor] + row.shared_with }
 
 // Those who are named on the giving that a match is a match of, unless the matched row was taken

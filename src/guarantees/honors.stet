@@ -8,10 +8,10 @@ import ../recognition { by_party, cents_due, cents_naming, names }
 import ../records { Record, Records }
 import ../roll { Listing, cents_due_in_public, cents_in_public, honor_roll, places_every_name }
 import ../rows {
-  cash_rows, cents_recognized, cents_shared, has_member, is_hidden, named_on, named_on_matched,
-  openers_in, opens_in, pays_toward, total_recognized,
+  cash_rows, cents_recognized, cents_shared, has_member, is_hidden, is_private, link_place,
+  named_on, named_on_matched, openers_in, opens_in, pays_toward, takes_from, total_recognized,
 }
-import ./insertion { cash_is_kept, is_added, links_are_kept, moved, sum_gains_one }
+import ./insertion { cash_is_kept, is_added, left_is_kept, links_are_kept, moved, sum_gains_one }
 import ./money { sum_by_rows }
 
 // A party is recognized for just the rows that name a member, and once for each.
@@ -67,7 +67,8 @@ pub proof fn the_roll_follows_the_rows(appeal: Appeal, records: Records, party: 
 }
 
 // Adding a row that's anonymous or linked to one that is, anywhere in the file, puts no name on the
-// roll, takes none off and moves none. Any number of such rows can be added one at a time.
+// roll, takes none off and moves none. That includes a refund or a write-off of anonymous giving.
+// Any number of such rows can be added one at a time.
 pub proof fn an_anonymous_row_moves_nobody(
   before: Appeal,
   after: Appeal,
@@ -77,7 +78,7 @@ pub proof fn an_anonymous_row_moves_nobody(
 ) {
   require before.is_made_from(was.all), after.is_made_from(now.all)
   require identical(before.policy, after.policy), identical(before.directory, after.directory)
-  require is_added(was.all, now.all, at), is_hidden(now.all, now.all[at])
+  require is_added(was.all, now.all, at), is_private(now.all, now.all[at])
   claim if honor_roll(before) returns first {
     if honor_roll(after) returns second { have_the_same_names(first.named, second.named) }
   }
@@ -121,7 +122,7 @@ proof fn public_total_is_kept(
   known: Directory,
   party: PartyId,
 ) {
-  require is_added(was.all, now.all, at), is_hidden(now.all, now.all[at])
+  require is_added(was.all, now.all, at), is_private(now.all, now.all[at])
   claim total_recognized(was.all, policy, known, party, :public)
     == total_recognized(now.all, policy, known, party, :public)
 
@@ -150,11 +151,26 @@ proof fn public_share_is_kept(
   known: Directory,
   party: PartyId,
 ) {
-  require is_added(was.all, now.all, at), is_hidden(now.all, now.all[at]), 0 <= place < was.all.size
+  require is_added(was.all, now.all, at),
+    is_private(now.all, now.all[at]),
+    0 <= place < was.all.size
   claim cents_recognized(was.all, place, policy, known, party, :public)
     == cents_recognized(now.all, moved(place, at), policy, known, party, :public)
 
   links_are_kept(was, now, at, place)
+
+  // The public sees nothing of a hidden commitment, before or after.
+  if is_hidden(was.all, was.all[place]) or not opens_in(was.all, place, policy) { return }
+
+  prove every i in 0..was.all.size {
+    now.all[moved(i, at)].left == was.all[i].left or is_hidden(was.all, was.all[i])
+  } by {
+    links_are_kept(was, now, at, i)
+    left_is_kept(was, now, at, i)
+  }
+
+  prove not takes_from(now.all[at], link_place(now.all, moved(place, at)))
+
   prove if pays_toward(now.all, now.all[at], moved(place, at)) {
     now.all[at].is_anonymous or is_hidden(now.all, now.all[moved(place, at)])
   }

@@ -1,8 +1,8 @@
 // What it means to add one row to the file, anywhere, and what that leaves as it was.
 import ../records { Record, Records }
 import ../rows {
-  cash_rows, first_act, is_hidden, is_promise, linked, named_on_matched, opens, pays_a_promise,
-  pays_toward,
+  cash_rows, cents_taken_back, first_act, is_hidden, is_promise, link_place, linked,
+  named_on_matched, opens, pays_a_promise, pays_toward, takes_from,
 }
 
 // Where the row at `place` is, once another has been added at `at`.
@@ -35,6 +35,36 @@ pub spec fn reads_the_same(a: Record, b: Record) -> Bool {
     and a.is_anonymous == b.is_anonymous
 }
 
+// A row has what it had left, less the new row if that takes from it.
+pub proof fn left_is_kept(before: Records, after: Records, at: Int, place: Int) {
+  require is_added(before.all, after.all, at), 0 <= place < before.all.size
+  claim after.all[moved(place, at)].left.units
+    == before.all[place].left.units
+      - if takes_from(after.all[at], moved(place, at)) { after.all[at].amount.units } else { 0 }
+
+  sum_gains_one(
+    before.all,
+    after.all,
+    at,
+    row => if takes_from(row, place) { row.amount.units } else { 0 },
+    row => if takes_from(row, moved(place, at)) { row.amount.units } else { 0 },
+  )
+}
+
+// No row links to the new one, so all of it is left.
+pub proof fn nothing_is_taken_yet(before: Records, after: Records, at: Int) {
+  require is_added(before.all, after.all, at)
+  claim after.all[at].left.units == after.all[at].amount.units
+
+  prove every i in 0..after.all.size { not takes_from(after.all[i], at) } by {
+    if i != at {
+      prove is_kept(before.all[if i < at { i } else { i - 1 }], after.all[i], at)
+    }
+  }
+
+  prove cents_taken_back(after.all, at) == 0
+}
+
 pub proof fn links_are_kept(before: Records, after: Records, at: Int, place: Int) {
   require is_added(before.all, after.all, at), 0 <= place < before.all.size
 
@@ -44,7 +74,10 @@ pub proof fn links_are_kept(before: Records, after: Records, at: Int, place: Int
   claim pays_a_promise(before.all, was) == pays_a_promise(after.all, now)
   claim is_hidden(before.all, was) == is_hidden(after.all, now)
   claim named_on_matched(before.all, was) == named_on_matched(after.all, now)
+    or (takes_from(after.all[at], link_place(after.all, moved(place, at)))
+      and named_on_matched(after.all, now).size == 0)
 
+  left_is_kept(before, after, at, link_place(before.all, place))
   prove is_kept(linked(before.all, was), linked(after.all, now), at)
 
   // The rest of the chain is kept too, one link at a time.
@@ -65,7 +98,12 @@ pub proof fn cash_is_kept(
   weight: fn(Record) -> Int,
 ) {
   require is_added(before.all, after.all, at), 0 <= place < before.all.size
-  require every i in 0..before.all.size { weight(before.all[i]) == weight(after.all[moved(i, at)]) }
+  require every i in 0..before.all.size {
+    if i == place or pays_toward(before.all, before.all[i], place) {
+      weight(before.all[i]) == weight(after.all[moved(i, at)])
+    }
+  }
+
   claim cash_rows(after.all, moved(place, at)).sum(weight)
     == cash_rows(before.all, place).sum(weight)
       + if pays_toward(after.all, after.all[at], moved(place, at)) {

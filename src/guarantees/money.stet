@@ -7,10 +7,12 @@ import ../progress { measure, sharing_raises_no_money }
 import ../recognition { donor_credits }
 import ../records { Record, Records }
 import ../rows {
-  cash_rows, cents_owed, cents_received, is_promise, linked, openers, openers_in, opens, opens_in,
-  pays_toward, pays_a_promise, link_place, total_owed, total_received,
+  cash_rows, cents_owed, cents_received, cents_taken_back, is_cash, is_promise, linked, openers,
+  openers_in, opens, opens_in, pays_toward, pays_a_promise, link_place, total_owed, total_received,
 }
-import ./insertion { cash_is_kept, is_added, links_are_kept, moved, sum_gains_one }
+import ./insertion {
+  cash_is_kept, is_added, left_is_kept, links_are_kept, nothing_is_taken_yet, moved, sum_gains_one,
+}
 
 // No money is counted twice or lost.
 pub proof fn totals_follow_the_rows(appeal: Appeal, records: Records) {
@@ -37,7 +39,7 @@ pub proof fn credit_adds_up(appeal: Appeal, records: Records) {
 }
 
 // One more row of cash toward a promise, anywhere in the file, raises the committed total only by
-// what it pays beyond that promise. If the promise is another appeal's, it raises nothing.
+// what it pays beyond what's left of that promise. If that's another appeal's, it raises nothing.
 pub proof fn a_payment_row_adds_only_its_excess(
   before: Appeal,
   after: Appeal,
@@ -58,6 +60,7 @@ pub proof fn a_payment_row_adds_only_its_excess(
 
   commitments_follow_the_rows(before, was)
   commitments_follow_the_rows(after, now)
+  nothing_is_taken_yet(was, now, at)
   a_payment_is_received(was, now, at, promise, policy)
   a_payment_is_no_longer_owed(was, now, at, promise, policy)
 
@@ -116,23 +119,31 @@ proof fn the_same_rows_open(a: Records, b: Records, policy: Policy) {
   filter_same(openers(a.all), at => opens_in(a.all, at, policy), at => opens_in(b.all, at, policy))
 }
 
+proof fn the_same_is_left(a: Records, b: Records) {
+  require have_the_same_money(a.all, b.all)
+  claim every at in 0..a.all.size { a.all[at].left == b.all[at].left }
+
+  prove every at in 0..a.all.size { cents_taken_back(a.all, at) == cents_taken_back(b.all, at) }
+}
+
 proof fn the_same_commitment(x: Commitment, y: Commitment, a: Records, b: Records, at: Int) {
   require have_the_same_money(a.all, b.all),
     is_commitment_of(x, a.all, at),
     is_commitment_of(y, b.all, at)
   claim x.source == y.source and x.promised == y.promised and cents_paid(x) == cents_paid(y)
 
-  prove cents_paid(x) == cash_rows(a.all, at).sum(row => row.amount.units)
-  prove cents_paid(y) == cash_rows(b.all, at).sum(row => row.amount.units)
+  the_same_is_left(a, b)
+  prove cents_paid(x) == cash_rows(a.all, at).sum(row => row.left.units)
+  prove cents_paid(y) == cash_rows(b.all, at).sum(row => row.left.units)
   prove every i in 0..a.all.size {
     pays_toward(a.all, a.all[i], at) == pays_toward(b.all, b.all[i], at)
   }
 
-  prove a.all.sum(row => if pays_toward(a.all, row, at) { row.amount.units } else { 0 })
-    == b.all.sum(row => if pays_toward(b.all, row, at) { row.amount.units } else { 0 })
+  prove a.all.sum(row => if pays_toward(a.all, row, at) { row.left.units } else { 0 })
+    == b.all.sum(row => if pays_toward(b.all, row, at) { row.left.units } else { 0 })
 
-  filter_sum(a.all, row => pays_toward(a.all, row, at), row => row.amount.units)
-  filter_sum(b.all, row => pays_toward(b.all, row, at), row => row.amount.units)
+  filter_sum(a.all, row => pays_toward(a.all, row, at), row => row.left.units)
+  filter_sum(b.all, row => pays_toward(b.all, row, at), row => row.left.units)
 }
 
 proof fn a_payment_is_received(was: Records, now: Records, at: Int, promise: Int, policy: Policy) {
@@ -140,13 +151,14 @@ proof fn a_payment_is_received(was: Records, now: Records, at: Int, promise: Int
   require 0 <= promise < was.all.size, pays_toward(now.all, now.all[at], moved(promise, at))
   claim total_received(now.all, policy)
     == total_received(was.all, policy)
-      + if opens_in(was.all, promise, policy) { now.all[at].amount.units } else { 0 }
+      + if opens_in(was.all, promise, policy) { now.all[at].left.units } else { 0 }
 
   prove every i in 0..was.all.size {
     cents_received(was.all, was.all[i], policy)
       == cents_received(now.all, now.all[moved(i, at)], policy)
   } by {
     links_are_kept(was, now, at, i)
+    left_is_kept(was, now, at, i)
   }
 
   sum_gains_one(
@@ -170,20 +182,20 @@ proof fn a_payment_is_no_longer_owed(
   require 0 <= promise < was.all.size, pays_toward(now.all, now.all[at], moved(promise, at))
   claim total_owed(now.all, policy)
     == total_owed(was.all, policy)
-      - min(now.all[at].amount.units, cents_owed(was.all, promise, policy))
+      - min(now.all[at].left.units, cents_owed(was.all, promise, policy))
 
   spec places = range_list(0, was.all.size)
+  prove every i in 0..was.all.size { now.all[moved(i, at)].left == was.all[i].left } by {
+    left_is_kept(was, now, at, i)
+  }
+
   prove every i in 0..was.all.size {
     cents_owed(now.all, moved(i, at), policy)
       == cents_owed(was.all, i, policy)
-        - if i == promise {
-          min(now.all[at].amount.units, cents_owed(was.all, i, policy))
-        } else {
-          0
-        }
+        - if i == promise { min(now.all[at].left.units, cents_owed(was.all, i, policy)) } else { 0 }
   } by {
     links_are_kept(was, now, at, i)
-    cash_is_kept(was, now, at, i, row => row.amount.units)
+    cash_is_kept(was, now, at, i, row => row.left.units)
   }
 
   sum_gains_one(
@@ -206,14 +218,13 @@ pub proof fn commitments_follow_the_rows(appeal: Appeal, records: Records) {
 
   prove every at in 0..all.size {
     cash_rows(all, at).sum(row => cents_received(all, row, policy))
-      == if opens_in(all, at, policy) { cash_rows(all, at).sum(row => row.amount.units) } else { 0 }
+      == if opens_in(all, at, policy) { cash_rows(all, at).sum(row => row.left.units) } else { 0 }
   } by {
     cash_is_dated_together(records, at, policy)
   }
 
   prove every i, commitment in appeal.commitments {
-    cents_paid(commitment)
-      == cash_rows(all, openers_in(all, policy)[i]).sum(row => row.amount.units)
+    cents_paid(commitment) == cash_rows(all, openers_in(all, policy)[i]).sum(row => row.left.units)
   }
 
   sum_by_rows(
@@ -234,10 +245,10 @@ pub proof fn commitments_follow_the_rows(appeal: Appeal, records: Records) {
 proof fn cash_is_dated_together(records: Records, at: Int, policy: Policy) {
   spec all = records.all
   claim cash_rows(all, at).sum(row => cents_received(all, row, policy))
-    == if opens_in(all, at, policy) { cash_rows(all, at).sum(row => row.amount.units) } else { 0 }
+    == if opens_in(all, at, policy) { cash_rows(all, at).sum(row => row.left.units) } else { 0 }
 
   prove every row in cash_rows(all, at) {
-    cents_received(all, row, policy) == if opens_in(all, at, policy) { row.amount.units } else { 0 }
+    cents_received(all, row, policy) == if opens_in(all, at, policy) { row.left.units } else { 0 }
   }
 }
 
@@ -264,7 +275,7 @@ pub proof fn sum_by_rows(
 pub proof fn cash_lands_once(records: Records, weight: fn(Record) -> Int) {
   spec all = records.all
   claim range_list(0, all.size).sum(at => cash_rows(all, at).sum(weight))
-    == all.sum(row => if is_promise(row) { 0 } else { weight(row) })
+    == all.sum(row => if is_cash(row) { weight(row) } else { 0 })
 
   spec places = range_list(0, all.size)
   payments_land_once(records, weight)
@@ -285,18 +296,13 @@ pub proof fn cash_lands_once(records: Records, weight: fn(Record) -> Int) {
     weight(all[at])
   } else {
     0
-  })
-    == all.sum(row => if not pays_a_promise(all, row) and not is_promise(row) {
-      weight(row)
-    } else {
-      0
-    })
+  }) == all.sum(row => if not pays_a_promise(all, row) and is_cash(row) { weight(row) } else { 0 })
 
   sum_of_two(
     all,
-    row => if is_promise(row) { 0 } else { weight(row) },
+    row => if is_cash(row) { weight(row) } else { 0 },
     row => if pays_a_promise(all, row) { weight(row) } else { 0 },
-    row => if not pays_a_promise(all, row) and not is_promise(row) { weight(row) } else { 0 },
+    row => if not pays_a_promise(all, row) and is_cash(row) { weight(row) } else { 0 },
   )
 }
 
