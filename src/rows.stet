@@ -136,6 +136,12 @@ pub spec fn cash_rows(all: [Record], at: Int) -> [Record] {
   if is_promise(all[at]) { all.filter(row => pays_toward(all, row, at)) } else { [all[at]] }
 }
 
+// What's left of the row at `at`, or for a promise, of the cash toward it if that's more.
+pub spec fn cents_worth(all: [Record], at: Int) -> Int {
+  if at < 0 or at >= all.size { return 0 }
+  max(all[at].left.units, cash_rows(all, at).sum(row => row.left.units))
+}
+
 pub spec fn is_in_appeal(all: [Record], row: Record, policy: Policy) -> Bool {
   policy.starts <= first_act(all, row).date <= policy.ends
 }

@@ -1,7 +1,7 @@
 // What it means to add one row to the file, anywhere, and what that leaves as it was.
 import ../records { Record, Records }
 import ../rows {
-  cash_rows, cents_taken_back, first_act, is_hidden, is_promise, link_place, linked,
+  cash_rows, cents_taken_back, first_act, is_adjustment, is_hidden, is_promise, link_place, linked,
   named_on_matched, opens, pays_a_promise, pays_toward, takes_from,
 }
 
@@ -134,6 +134,40 @@ pub proof fn cash_is_kept(
   }
 }
 
+// A refund or a write-off adds no row of cash. So if no row weighs more, no commitment does.
+pub proof fn cash_never_grows(
+  before: Records,
+  after: Records,
+  at: Int,
+  place: Int,
+  f: fn(Record) -> Int,
+  g: fn(Record) -> Int,
+) {
+  require is_added(before.all, after.all, at),
+    is_adjustment(after.all[at]),
+    0 <= place < before.all.size
+  require every i in 0..before.all.size { g(after.all[moved(i, at)]) <= f(before.all[i]) }
+  claim cash_rows(after.all, moved(place, at)).sum(g) <= cash_rows(before.all, place).sum(f)
+
+  links_are_kept(before, after, at, place)
+  prove every i in 0..before.all.size {
+    pays_toward(before.all, before.all[i], place)
+      == pays_toward(after.all, after.all[moved(i, at)], moved(place, at))
+  } by {
+    links_are_kept(before, after, at, i)
+  }
+
+  sum_never_grows(
+    before.all,
+    after.all,
+    at,
+    row => if pays_toward(before.all, row, place) { f(row) } else { 0 },
+    row => if pays_toward(after.all, row, moved(place, at)) { g(row) } else { 0 },
+  )
+  filter_sum(before.all, row => pays_toward(before.all, row, place), f)
+  filter_sum(after.all, row => pays_toward(after.all, row, moved(place, at)), g)
+}
+
 pub proof fn sum_gains_one<T: Exact>(
   before: [T],
   after: [T],
@@ -146,4 +180,19 @@ pub proof fn sum_gains_one<T: Exact>(
   claim after.sum(g) == before.sum(f) + g(after[at])
 
   prove after.without(at).sum(g) == before.sum(f)
+}
+
+pub proof fn sum_never_grows<T: Exact>(
+  before: [T],
+  after: [T],
+  at: Int,
+  f: fn(T) -> Int,
+  g: fn(T) -> Int,
+) {
+  require 0 <= at <= before.size, after.size == before.size + 1, g(after[at]) == 0
+  require every i in 0..before.size { g(after[moved(i, at)]) <= f(before[i]) }
+  claim after.sum(g) <= before.sum(f)
+
+  prove every i in 0..before.size { g(after.without(at)[i]) <= f(before[i]) }
+  prove after.without(at).sum(g) <= before.sum(f)
 }
