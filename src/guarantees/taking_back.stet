@@ -2,19 +2,23 @@
 import ../appeal { Appeal }
 import ../commitments { cents_committed, cents_paid }
 import ../directory { Directory, PartyId }
+import ../households { standings }
 import ../policy { Policy }
 import ../progress { measure }
 import ../recognition { by_party }
 import ../records { Record, Records }
+import ../roll { honor_roll }
 import ../rows {
-  cash_rows, cents_received, cents_recognized, cents_shared, cents_worth, is_adjustment, openers_in,
-  opens_in, total_received,
+  Period, cash_rows, cents_received, cents_recognized, cents_shared, cents_worth, has_member,
+  is_adjustment, is_giving, link_place, linked, named_on, named_on_matched, openers_in, opens_in,
+  pays_a_promise, pays_toward, stands, total_received, total_recognized,
 }
-import ./honors { recognition_follows_the_rows }
+import ./honors { recognition_follows_the_rows, the_roll_follows_the_rows }
 import ./insertion {
   cash_never_grows, is_added, left_is_kept, links_are_kept, moved, sum_never_grows,
 }
 import ./money { sum_by_rows, totals_follow_the_rows }
+import ./statuses { giving_follows_the_rows }
 
 // One more refund or write-off, anywhere in the file, raises neither the cash received nor the
 // committed total.
@@ -79,6 +83,86 @@ pub proof fn an_adjustment_raises_no_recognition(
     i => cents_recognized(was.all, i, policy, known, party, :staff),
     i => cents_recognized(now.all, i, policy, known, party, :staff),
   )
+}
+
+// If all the giving that names a party is now worth nothing, then it's not named on the roll, and
+// it's on no list of households, whatever an employer has paid to match that giving.
+pub proof fn a_bounced_check_earns_nothing(appeal: Appeal, records: Records, party: PartyId) {
+  require appeal.is_made_from(records.all), has_nothing_left(records.all, appeal.directory, party)
+  claim if honor_roll(appeal) returns roll { not roll.named.any(listing => listing.party == party) }
+  claim if standings(appeal) returns found { not found.any(standing => standing.party == party) }
+
+  spec all = records.all
+  spec policy = appeal.policy
+  spec known = appeal.directory
+  prove every at in 0..all.size {
+    if stands(all[at]) { is_a_stranger_to(all, all[at], known, party) }
+  } by {
+    what_stands_is_anothers(records, at, known, party)
+  }
+
+  prove every at in 0..all.size {
+    cents_recognized(all, at, policy, known, party, :public) == 0
+  } by {
+    a_stranger_has_no_share(records, at, policy, known, party)
+  }
+
+  prove total_recognized(all, policy, known, party, :public) == 0
+  the_roll_follows_the_rows(appeal, records, party)
+  giving_follows_the_rows(appeal, records, party, :during)
+  giving_follows_the_rows(appeal, records, party, :earlier(policy.lapsed_since))
+}
+
+spec fn has_nothing_left(all: [Record], known: Directory, party: PartyId) -> Bool {
+  every at in 0..all.size {
+    if has_member(named_on(all[at]), known, party) {
+      is_adjustment(all[at]) or cents_worth(all, at) == 0
+    }
+  }
+}
+
+// Whether the party is named on neither the row nor any promise that it pays.
+spec fn is_a_stranger_to(all: [Record], row: Record, known: Directory, party: PartyId) -> Bool {
+  not has_member(named_on(row), known, party)
+    and not (pays_a_promise(all, row) and has_member(named_on(linked(all, row)), known, party))
+}
+
+proof fn what_stands_is_anothers(records: Records, at: Int, known: Directory, party: PartyId) {
+  spec all = records.all
+
+  require has_nothing_left(all, known, party), 0 <= at < all.size, stands(all[at])
+
+  claim is_a_stranger_to(all, all[at], known, party)
+
+  spec promise = link_place(all, at)
+  prove cents_worth(all, at) > 0
+  if pays_a_promise(all, all[at]) {
+    prove cash_rows(all, promise).has(all[at])
+    prove cents_worth(all, promise) > 0
+  }
+}
+
+proof fn a_stranger_has_no_share(
+  records: Records,
+  at: Int,
+  policy: Policy,
+  known: Directory,
+  party: PartyId,
+) {
+  spec all = records.all
+
+  require 0 <= at < all.size
+  require every row in all {
+    if stands(row) { is_a_stranger_to(all, row, known, party) }
+  }
+
+  claim cents_recognized(all, at, policy, known, party, :public) == 0
+
+  if not opens_in(all, at, policy) { return }
+  spec is_named = has_member(named_on(all[at]), known, party)
+  prove not has_member(named_on_matched(all, all[at]), known, party)
+  filter_is(all, row => pays_toward(all, row, at))
+  prove every row in cash_rows(all, at) { cents_shared(row, is_named, known, party, :public) == 0 }
 }
 
 proof fn cash_received_never_grows(was: Records, now: Records, at: Int, policy: Policy) {
