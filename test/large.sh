@@ -37,3 +37,18 @@ expect_line promises "Total $((count * 1000)).00 $((count * 900)).00 $outstandin
 expect_line credit "Total $received $outstanding"
 expect_line households "Renewed ($count)"
 expect_line roll " Anonymous ($((count / 10)))"
+
+# Each household's old gift and one payment now bounce, and some of its pledge is written off.
+awk -v count="$count" 'BEGIN {
+  for (i = 1; i <= count; i++) {
+    print "q" i ",2026-01-05,refund,b" i ",50,old" i ",,"
+    print "r" i ",2026-07-01,refund,a" i ",200,c1-" i ",,"
+    print "w" i ",2026-08-01,write_off,a" i ",250,p" i ",,"
+  }
+}' >> large/gifts.csv
+
+committed=$((count * 850)).00
+expect_line progress "Total $((count * 800)).00 $((count * 50)).00 $committed $committed"
+expect_line households "New ($count)"
+expect_line adjustments "Total $((count * 200)).00 $((count * 250)).00"
+expect_line adjustments "Matches to check ($count)"
