@@ -8,6 +8,7 @@ Totals a charity appeal without double-counting pledges, payments and employer m
     tmp/main credit example        # what each donor has paid, owes and is recognized for
     tmp/main households example    # the new, renewed and lapsed households
     tmp/main roll example          # the public honor roll
+    tmp/main adjustments example   # refunds and write-offs, and the matches to check
 
 The first report prints:
 
@@ -22,7 +23,7 @@ The first report prints:
     [########################................] 61%
     Goal 25,000.00: 9,550.00 to go
 
-`promises`, `credit` and `households` are for staff, since they name anonymous donors. The exit code is 1 for a mistake in the files, 2 for a wrong command line or a file that can't be read, and 3 if output was lost.
+`promises`, `credit`, `households` and `adjustments` are for staff, since they name anonymous donors. The exit code is 1 for a mistake in the files, 2 for a wrong command line or a file that can't be read, and 3 if output was lost.
 
 ## The files
 Start from a copy of [example/](example). The files are UTF-8, dates are like 2026-01-31, and amounts are like 1250.50. Columns can be in any order, and others are ignored.
@@ -38,6 +39,8 @@ Start from a copy of [example/](example). The files are UTF-8, dates are like 20
 | `payment` | cash toward a promise, from anyone, such as a family foundation | the pledge or match_pledge |
 | `match_pledge` | an employer's promise to match | the gift, pledge or payment that it matches |
 | `match` | an employer's cash | its match_pledge, or if there's none, what it matches |
+| `refund` | cash that was returned or bounced | the gift, payment or match |
+| `write_off` | promised money that's no longer expected | the pledge or match_pledge |
 
 A `match` or a `match_pledge` is refused if it links to a gift, a pledge or a payment with the same donor, and that donor is a `person`. Its donor should be the employer. An organization may do that, since a workplace giving agent sends both checks, and anyone may pay a `match_pledge`.
 
@@ -51,35 +54,60 @@ Two stray quotes, such as ditto marks, can make one cell of the rows between the
 - `"pledges"`: `"promised"` counts a pledge in full, and `"received"` only what's been paid.
 - `"matches"`: `"promised"`, `"received"` or `"excluded"`.
 
+## Refunds and write-offs
+Leave the original row as it is, and add a `refund` or a `write_off` that takes back some or all of it. The amount is positive, and a row may have several, up to its own amount. Each has its row's donor and isn't dated before it. It takes its row's appeal, sharers and anonymity, so it can't name sharers or be marked anonymous. Nothing can link to one.
+
+Here Ann's check bounces and she sends another. Later, the last 200 of her pledge is written off:
+
+    id,date,kind,donor,amount,link,shared_with,anonymous
+    p1,2026-02-01,pledge,ann,500,,,
+    c1,2026-03-01,payment,ann,300,p1,,
+    r1,2026-03-09,refund,ann,300,c1,,
+    c2,2026-03-20,payment,ann,300,p1,,
+    w1,2026-12-01,write_off,ann,200,p1,,
+
+The replacement, c2, is an ordinary row that links to the pledge, and a bounced `gift` is replaced by a new `gift`. **A replacement takes nothing from the row that bounced, so if that was marked anonymous or named sharers, do the same again.** To close a pledge, write off just what's unpaid. If it's written off in full, its donor is no longer recognized for a match that links to it.
+
+`adjustments` lists this appeal's refunds and write-offs, with their totals. Under "Matches to check" it lists each match that's still worth something though the row that it matches has a refund or a write-off, since the employer may want its money back. The Match and Giving columns are what each is worth now.
+
 ## How it counts
-- A pledge or a gift belongs to the appeal that it's dated in, and so does everything that's linked to it. A promise is worth the larger of its amount and what's been paid on it.
+- A pledge or a gift belongs to the appeal that it's dated in, and so does everything that's linked to it. A promise is worth the larger of what's left of it and what's been paid on it, less refunds.
+- Each row counts at what's left of it. So refunding a payment reopens its promise, refunding a gift leaves nothing owed, and a write-off takes no cash away.
 - The donor of a record, and each person who shares it, is recognized for all of it, and for the payments and matches that are linked to it, as far as the policy counts them. A household is recognized once.
+- If a matched row is taken back in full, the match's money still counts, but only those named on the match's own rows are recognized for it.
 - A household is **new** if it gave to this appeal and never before, **renewed** if it gave to this one and before, and **lapsed** if it gave before and not to this one.
-- Those lists and "Last gave before" go by dates. A household's giving counts on the date of the gift or pledge that its links lead to and, if it's cash, also on its own date, whichever appeal it belongs to. So someone whose first check, in January, pays a December pledge is new in the first year and renewed in the second.
+- Those lists and "Last gave before" go by dates. A household's giving counts on the date of the gift or pledge that its links lead to and, if it's cash, also on its own date, whichever appeal it belongs to. So someone whose first check, in January, pays a December pledge is new in the first year and renewed in the second. A row that's taken back in full is nobody's giving, and nor is a refund or a write-off, but the payments and matches that link to it still count.
 - Whatever is linked to an anonymous record is anonymous too. The roll places names as if none of those records existed, and lists anonymous giving apart, as "Anonymous".
 
 [NOTES.md](NOTES.md) has the finer rules, and what was decided where the spec is silent.
 
 ## What's proved and what's tested
-The proofs start from the rows of the files, once their cells have been read and their ids looked up. They stop at each report's figures, before those are sorted and printed. In between, for any rows that the program accepts:
+The proofs start from the rows of the files, once their cells have been read and their ids looked up. They stop at each report's figures, before those are sorted and printed. In between, for any rows that the program accepts, each counted at what's left of it:
 
 **Money**
 - Each row of cash is counted exactly once, so a check that's entered under two ids counts twice. The cash received is the sum of the appeal's rows of cash, and the promises outstanding are what's unpaid on each of its promises. A row belongs to the appeal by the date of the gift or pledge that its links lead to.
 - The goal gets just what the policy counts, and never more than is committed. The percentage is 100 or more just when the goal is reached.
-- One more payment on a promise, anywhere in the file, raises the committed total only by what it pays beyond that promise.
+- One more payment on a promise, anywhere in the file, raises the committed total only by what it pays beyond what's left of that promise.
 - Who gives or shares a row, and whether it's anonymous, makes no difference to the totals.
 - The credit report's Paid and Owes columns add up to the cash received and the promises outstanding. A donor has at most one line, with their own money in those columns.
 
 **Recognition**
-- A household is recognized for just the rows that name a member, and their payments and matches, as far as the policy counts it. It gets each amount once, however many members share it, and never more than the committed total.
+- A household is recognized for just the rows that name a member, and their payments and matches, as far as the policy counts it. That leaves out a match whose matched row is taken back in full, unless the match's own rows name a member. It gets each amount once, however many members share it, and never more than the committed total.
 - A household or an organization is named on the roll once, in the highest tier that its named giving reaches, or not at all if that reaches none. Named giving leaves out each row that's anonymous or whose links lead to one that is.
-- Adding such a row, anywhere in the file, changes no name and no tier on the roll.
-- Each household is on the one list that its rows call for, if any. One that's named on a row of this appeal, or on cash that arrived during it, is new or renewed.
-- A household is never new if it's named on a pledge or cash that's dated before this appeal, or on a row whose links lead to a gift or pledge from before it.
+- Adding such a row, or a refund or a write-off of one, anywhere in the file, changes no name and no tier on the roll.
+- Each household is on the one list that its rows call for, if any. One that's named on a row of this appeal, or on cash that arrived during it, is new or renewed, if something is left of that row.
+- A household is never new if it's named on a pledge or cash that's dated before this appeal, or on a row whose links lead to a gift or pledge from before it, if something is left of that row.
 - With the same rows and memberships, no household is new in two appeals whose dates don't overlap.
 
+**Refunds and write-offs**
+- What's left of a row is its amount less its refunds or write-offs, and is never negative.
+- One more refund or write-off, anywhere in the file, doesn't raise the cash received, the committed total, or the recognition of a household or of an organization that's in none.
+- A household whose giving is all worth nothing now isn't named on the roll and is on no list, whatever an employer has paid to match it.
+- `adjustments` has just this appeal's refunds and write-offs, and just the matches to check, in file order and with what each match and matched row is worth.
+
 **Refusals**
-- Each accepted row links only to what it can pay or match, no person's match links to a gift, pledge or payment of their own, and no promised match is beside another match of the same money by that employer. Those three checks refuse nothing else.
+- Each accepted refund or write-off has its row's donor, isn't dated before it, names no sharers and isn't marked anonymous. That check refuses nothing else, apart from taking back too much.
+- Each accepted row links only to what it can pay, match or take back, no person's match links to a gift, pledge or payment of their own, and no promised match is beside another match of the same money by that employer. Those three checks refuse nothing else.
 - No report is printed unless the files were accepted.
 
 [src/rows.stet](src/rows.stet) defines the terms that these claims use, and [src/guarantees/](src/guarantees) carries the claims on each function from the rows to the reports.
@@ -87,10 +115,11 @@ The proofs start from the rows of the files, once their cells have been read and
 These are only tested:
 - Reading the policy, and the rows and cells of the other files. That includes amounts, dates, `anonymous`, whether a donor is a person, and which donor, household or record an id names.
 - That no row of gifts.csv is lost to stray quotes, when they're in one or two columns. [NOTES.md](NOTES.md) has two rare cases that get past the check.
+- That no refund or write-off raises one donor's recognition in the credit report, and that rows taken back in part give the same five reports as rows entered at what's left.
 - That good files are accepted, the other refusals, and each refusal's line, message and advice.
 - That each report asks for the right figures, and then sorts, totals and prints them. That includes the names on the printed roll.
 - The count of "Anonymous" in each tier, the promises report, the split of progress between donors and matches, and the Recognition and Last gave before columns of the staff's reports.
 
-All five printed reports are compared with a slow model on generated files, the roll byte for byte. Those files have any mix of households, sharers, links and policies, with their rows in any order. Generated files with mistakes in them have to be refused at the right line. Repeated headings, stray quotes and decimal places are tested on generated files too. Column widths, unusual letters in names and other mistakes in the other three files are tested by examples.
+All six printed reports are compared with a slow model on generated files, the roll byte for byte. Those files have any mix of households, sharers, links, refunds, write-offs and policies, with their rows in any order. Generated files with mistakes in them have to be refused at the right line. Repeated headings, stray quotes and decimal places are tested on generated files too. Column widths, unusual letters in names and other mistakes in the other three files are tested by examples.
 
-The proofs are about runs that finish. Overflow and lookups by id are checked at run time, and records whose amounts add up to more than about 92 quadrillion are refused. A report on 3.5 million records took about 6 seconds and 1.9 GB of memory.
+The proofs are about runs that finish. Overflow and lookups by id are checked at run time, and records whose giving adds up to more than about 92 quadrillion are refused. A report on 3.5 million records took about 6 seconds and 1.9 GB of memory.
