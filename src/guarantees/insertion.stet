@@ -61,8 +61,6 @@ pub proof fn nothing_is_taken_yet(before: Records, after: Records, at: Int) {
       prove is_kept(before.all[if i < at { i } else { i - 1 }], after.all[i], at)
     }
   }
-
-  prove cents_taken_back(after.all, at) == 0
 }
 
 pub proof fn links_are_kept(before: Records, after: Records, at: Int, place: Int) {

@@ -122,8 +122,6 @@ proof fn the_same_rows_open(a: Records, b: Records, policy: Policy) {
 proof fn the_same_is_left(a: Records, b: Records) {
   require have_the_same_money(a.all, b.all)
   claim every at in 0..a.all.size { a.all[at].left == b.all[at].left }
-
-  prove every at in 0..a.all.size { cents_taken_back(a.all, at) == cents_taken_back(b.all, at) }
 }
 
 proof fn the_same_commitment(x: Commitment, y: Commitment, a: Records, b: Records, at: Int) {

@@ -10,8 +10,8 @@ import ../records { Record, Records }
 import ../roll { honor_roll }
 import ../rows {
   Period, cash_rows, cents_received, cents_recognized, cents_shared, cents_worth, has_member,
-  is_adjustment, is_giving, link_place, linked, named_on, named_on_matched, openers_in, opens_in,
-  pays_a_promise, pays_toward, stands, total_received, total_recognized,
+  is_adjustment, is_giving, linked, named_on, named_on_matched, openers_in, opens_in,
+  pays_a_promise, stands, total_received, total_recognized,
 }
 import ./honors { recognition_follows_the_rows, the_roll_follows_the_rows }
 import ./insertion {
@@ -97,8 +97,6 @@ pub proof fn a_bounced_check_earns_nothing(appeal: Appeal, records: Records, par
   spec known = appeal.directory
   prove every at in 0..all.size {
     if stands(all[at]) { is_a_stranger_to(all, all[at], known, party) }
-  } by {
-    what_stands_is_anothers(records, at, known, party)
   }
 
   prove every at in 0..all.size {
@@ -127,21 +125,6 @@ spec fn is_a_stranger_to(all: [Record], row: Record, known: Directory, party: Pa
     and not (pays_a_promise(all, row) and has_member(named_on(linked(all, row)), known, party))
 }
 
-proof fn what_stands_is_anothers(records: Records, at: Int, known: Directory, party: PartyId) {
-  spec all = records.all
-
-  require has_nothing_left(all, known, party), 0 <= at < all.size, stands(all[at])
-
-  claim is_a_stranger_to(all, all[at], known, party)
-
-  spec promise = link_place(all, at)
-  prove cents_worth(all, at) > 0
-  if pays_a_promise(all, all[at]) {
-    prove cash_rows(all, promise).has(all[at])
-    prove cents_worth(all, promise) > 0
-  }
-}
-
 proof fn a_stranger_has_no_share(
   records: Records,
   at: Int,
@@ -160,8 +143,6 @@ proof fn a_stranger_has_no_share(
 
   if not opens_in(all, at, policy) { return }
   spec is_named = has_member(named_on(all[at]), known, party)
-  prove not has_member(named_on_matched(all, all[at]), known, party)
-  filter_is(all, row => pays_toward(all, row, at))
   prove every row in cash_rows(all, at) { cents_shared(row, is_named, known, party, :public) == 0 }
 }
 
@@ -215,7 +196,6 @@ proof fn worth_never_grows(was: Records, now: Records, at: Int, policy: Policy) 
   require is_added(was.all, now.all, at), is_adjustment(now.all[at])
   claim total_committed(now.all, policy) <= total_committed(was.all, policy)
 
-  nothing_has_more_left(was, now, at)
   prove every i in 0..was.all.size {
     cents_committed_by(now.all, moved(i, at), policy) <= cents_committed_by(was.all, i, policy)
   } by {
