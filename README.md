@@ -55,7 +55,7 @@ Two stray quotes, such as ditto marks, can make one cell of the rows between the
 - `"matches"`: `"promised"`, `"received"` or `"excluded"`.
 
 ## Refunds and write-offs
-Leave the original row as it is, and add a `refund` or a `write_off` that takes back some or all of it. The amount is positive, and a row may have several, up to its own amount. Each has its row's donor and isn't dated before it. It takes its row's appeal, sharers and anonymity, so it can't name sharers or be marked anonymous. Nothing can link to one.
+Leave the original row as it is, and add a `refund` or a `write_off` that takes back some or all of it. The amount is positive, and a row may have several, up to its own amount. Each has its row's donor and isn't dated before it. It takes its row's appeal, sharers and anonymity, so it can't name sharers or be marked anonymous. Nothing can link to one. It doesn't mend a mistake, so a row that would be refused still is, even if it's taken back in full.
 
 Here Ann's check bounces and she sends another. Later, the last 200 of her pledge is written off:
 
@@ -102,7 +102,7 @@ The proofs start from the rows of the files, once their cells have been read and
 **Refunds and write-offs**
 - What's left of a row is its amount less its refunds or write-offs, and is never negative.
 - One more refund or write-off, anywhere in the file, doesn't raise the cash received, the committed total, or the recognition of a household or of an organization that's in none.
-- A household whose giving is all worth nothing now isn't named on the roll and is on no list, whatever an employer has paid to match it.
+- If every row of giving that names a household is now worth nothing, it isn't named on the roll and is on no list, whatever an employer has paid to match those rows.
 - `adjustments` has just this appeal's refunds and write-offs, and just the matches to check, in file order and with what each match and matched row is worth.
 
 **Refusals**
