@@ -1,21 +1,22 @@
 # Notes
 
 ## Open questions about the spec
-- **Should a bounced payment affect a match that's linked to its pledge?** It doesn't, since the matched row is the pledge, and that still stands. So until the pledge is written off in full, its donor is recognized for the match, and may be on the roll for that alone. The match isn't listed to check until the pledge has a write-off.
-- **Should a replacement check earn back the match of the one that bounced?** It doesn't, since nothing ties the two rows together. Staff can change the match's link to the replacement, but that rewrites a row.
+- **Should anonymous giving earn a star on the roll?** It doesn't. The ticket gives "renewed" its usual meaning, which counts anonymous gifts, but that star would tell the public that a named household gave anonymously, against rule 5. So a household whose earlier giving was all anonymous is Renewed in `households`, and has no star. Staff shouldn't pencil one in.
 
 ## Rules that must always hold
 1. No money is counted twice or lost: what's committed is the cash received plus the promises outstanding.
 2. A payment on a pledge never raises the committed total, except by what it pays beyond what's left of the pledge after write-offs. That cash is new money.
 3. Recognition shared among several people never adds to the money raised.
 4. A household is recognized once for a gift, however many of its members share it.
-5. Anonymous giving, and whatever is taken back from it, never changes a name or a named donor's tier on the public roll.
+5. Anonymous giving, and whatever is taken back from it, never changes a name or a named donor's tier on the public roll. A star is part of the name.
 6. A household that gave to this appeal is never called lapsed, and one that gave before is never called new. On the same records, no household is new in two appeals whose dates don't overlap. A row that's taken back in full is nobody's giving, and nor is a refund or a write-off.
 7. Records that don't make sense are refused, with their file and line. No total is printed from part of them.
 8. No row of gifts.csv is lost inside another row's cell: it's read, or the file is refused. The first settled rule below has what gets past the check.
 9. No more is taken back from a row than its amount. No refund or write-off raises the cash received, the committed total or any donor's recognition.
 10. If no row is taken back in full, every report but `adjustments` is just as if each row had been entered at what's left of it.
 11. Nobody is recognized for a match through a matched row that's taken back in full, or through that row's pledge.
+12. A household that never gave before this appeal never has a star.
+13. Apart from the stars and their footnote, the roll is the same with `--mark-renewed` as without it, in the same order.
 
 ## Other rules
 The owner has settled these:
@@ -29,6 +30,8 @@ The owner has settled these:
 - A match from someone else is the one that an employer promised only if it links to the `match_pledge`.
 - An anonymous payment doesn't hide its pledge. If the policy recognizes promises, a named pledge puts its donor on the roll though every payment is anonymous, and a match that's linked to the pledge is named too. Mark the pledge to hide it all.
 - "Anonymous (2)" counts everyone who's recognized for anonymous money. One anonymous match of a named gift counts the employer and the employee.
+- A bounced payment doesn't affect a match that links to its pledge, since the pledge still stands. So until the pledge is written off in full, its donor is recognized for the match, and may be on the roll for that alone. The match isn't listed to check until the pledge has a write-off.
+- A replacement check earns the match of the one that bounced only if staff change the match's link.
 
 The rest:
 - Every row counts as having happened, even one dated in the future. Don't list scheduled installments as payments.
@@ -49,6 +52,7 @@ The rest:
 - A gift after the appeal makes no difference to it, but a later payment or match does, since it's also dated by what it follows. Someone whose only check pays an older pledge, after this appeal, is lapsed in this one. A later refund or write-off changes an earlier appeal's reports too.
 - A household whose last gift was before `lapsed_since` is renewed if it gives again.
 - A household can be on the roll twice: by name for its named giving, and as "Anonymous" for the rest of its recognition. An anonymous gift that two households share counts as two.
+- "Anonymous" never has a star, so a renewed household that's on the roll only as "Anonymous" brings no footnote.
 - The roll shows no donor's amount. Its tiers run from the highest down, and empty ones are left out. Lists of names are alphabetical, ignoring case and accents.
 - The percentage of the goal rounds down.
 - Amounts are more than 0, and ids are case-sensitive. Every column but `sort_as` has to be there, so that a misspelled heading can't expose an anonymous gift. Only the first mistake is reported.
