@@ -68,6 +68,10 @@ Here Ann's check bounces and she sends another. Later, the last 200 of her pledg
 
 The replacement, c2, is an ordinary row that links to the pledge, and a bounced `gift` is replaced by a new `gift`. **A replacement takes nothing from the row that bounced, so if that was marked anonymous or named sharers, do the same again.** To close a pledge, write off just what's unpaid. If it's written off in full, its donor is no longer recognized for a match that links to it.
 
+If an employer has matched the giving, look at the match's link:
+- A bounced payment doesn't affect a match that links to its pledge, since the pledge still stands. With a match of p1, Ann is still recognized for it when c1 bounces.
+- A replacement check earns the match only if you change the match's link. With a match of c1, Ann isn't recognized for it once c1 bounces, until you change its link to c2.
+
 `adjustments` lists this appeal's refunds and write-offs, with their totals. Under "Matches to check" it lists each match that's still worth something though the row that it matches has a refund or a write-off, since the employer may want its money back. The Match and Giving columns are what each is worth now.
 
 ## How it counts

@@ -54,6 +54,17 @@ test "the match of an anonymous gift stays anonymous when the gift bounces" {
   ]) == "? Friends"
 }
 
+test "a bounced check's match counts only if it links to the pledge or the replacement" {
+  (link, tier) = each(("P", "Patrons"), ("A", "Friends"), ("B", "Patrons"))
+  expect roll_of([
+    "P,2026-02-01,pledge,ann,500,,,",
+    "A,2026-03-01,payment,ann,500,P,,",
+    "M,2026-03-05,match,acme,500,{link},,",
+    "R,2026-03-09,refund,ann,500,A,,",
+    "B,2026-03-20,payment,ann,500,P,,",
+  ]) == "lee {tier}, acme Friends"
+}
+
 test "a write-off leaves a named pledge's anonymous payments anonymous" {
   paid: List<Str> = ["P,2026-02-01,pledge,ann,1000,,,", "A,2026-03-01,payment,ann,400,P,,yes"]
   expect roll_of(paid) == "lee Patrons"
