@@ -50,6 +50,21 @@ pub fn standings(appeal: Appeal) -> List<Standing> {
   found
 }
 
+// The households that have renewed, going by these commitments alone.
+pub fn renewed(commitments: [Commitment], appeal: Appeal) -> Set<PartyId> {
+  var history = History { gave_now: Set(), last_gave_before: Map() }
+  history.add_all(commitments, appeal)
+
+  var found = Set<PartyId>()
+  for party: PartyId, details in appeal.directory.parties {
+    before = history.last_gave_before.get(party)
+    status = status_of(history.gave_now.has(party), before, appeal.policy.lapsed_since)
+    if details.is_household and status == :renewed { found.add(party) }
+  }
+
+  found
+}
+
 pub spec fn status_due(appeal: Appeal, party: PartyId) -> Status? {
   parties = appeal.directory.parties
   if Int(party) >= parties.size or not parties[Int(party)].is_household { return none }

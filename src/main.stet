@@ -14,14 +14,19 @@ import ./sheet
 // Totals a charity appeal, and works out each donor's recognition. FOLDER holds policy.json,
 // households.csv, donors.csv and gifts.csv.
 type Command =
-  | progress(folder: cli.File)     // cash received, promises outstanding and the goal
-  | promises(folder: cli.File)     // each pledge or promised match that isn't fully paid
-  | credit(folder: cli.File)       // what each donor has paid, owes and is recognized for
-  | households(folder: cli.File)   // the new, renewed and lapsed households
-  | roll(folder: cli.File)         // the public honor roll
-  | adjustments(folder: cli.File)  // refunds and write-offs, and the matches to check
+  | progress(folder: cli.File)           // cash received, promises outstanding and the goal
+  | promises(folder: cli.File)           // each pledge or promised match that isn't fully paid
+  | credit(folder: cli.File)             // what each donor has paid, owes and is recognized for
+  | households(folder: cli.File)         // the new, renewed and lapsed households
+  | roll(folder: cli.File, RollOptions)  // the public honor roll (--mark-renewed adds stars)
+  | adjustments(folder: cli.File)        // refunds and write-offs, and the matches to check
+
+data RollOptions {
+  mark_renewed: Bool,  // star each household that also gave by name before this appeal
+}
 
 Command is cli.Cli
+RollOptions is cli.Cli
 
 fn load(folder: cli.File) -> Appeal {
   path = folder.path()
@@ -39,7 +44,7 @@ fn run(command: Command) -> Text {
     :promises(folder) => reports.promises_report(load(folder))
     :credit(folder) => reports.credit_report(load(folder))
     :households(folder) => reports.households_report(load(folder))
-    :roll(folder) => reports.roll_report(load(folder))
+    :roll(folder, options) => reports.roll_report(load(folder), options.mark_renewed)
     :adjustments(folder) => reports.adjustments_report(load(folder))
   }
 }

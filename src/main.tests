@@ -154,7 +154,7 @@ test "the roll counts anonymous donors, and is plain about being empty" with sce
 }
 
 test "a name can't add lines to a report, or control the terminal" with scenarios {
-  report = each("promises", "credit", "households", "roll", "adjustments")
+  report = each("promises", "credit", "households", "roll", "roll --mark-renewed", "adjustments")
   with_example(() => {
     adjusted = "20,2026-12-01,write_off,ann,1,7,,,\n21,2026-12-01,write_off,acme,1,12,,,\n"
     write_file("example/gifts.csv", "{gifts_csv}{adjusted}")
@@ -210,9 +210,8 @@ test "a mistake in the records prints no report, and exits with 1" with scenario
 
 const columns = "id,date,kind,donor,amount,link,shared_with,anonymous"
 
-// Runs a report on these gifts, for a small appeal that lasts one year.
-fn expect_of_gifts(report: Str, gifts: Str, expected: CommandResult, year: Int = 2026) {
-  policy_text = """
+fn small_policy(year: Int) -> Text {
+  """
     \{
       "name": "Fund",
       "starts": "{year}-01-01",
@@ -223,7 +222,10 @@ fn expect_of_gifts(report: Str, gifts: Str, expected: CommandResult, year: Int =
       "tiers": [\{"name": "Patrons", "minimum": 1000}, \{"name": "Friends", "minimum": 50}]
     }
     """
+}
 
+// A small appeal that lasts one year.
+fn small_appeal(gifts: Str, year: Int = 2026) -> Files {
   donors = """
     id,name,kind,household
     ann,Ann,person,
@@ -233,13 +235,21 @@ fn expect_of_gifts(report: Str, gifts: Str, expected: CommandResult, year: Int =
     acme,Acme,organization,
     """
 
+  Files { policy: small_policy(year), households: "id,name\n", donors, gifts: "{gifts}\n" }
+}
+
+fn expect_of_files(command: Str, files: Files, expected: CommandResult) {
   with_example(() => {
-    write_file("example/policy.json", policy_text)
-    write_file("example/households.csv", "id,name\n")
-    write_file("example/donors.csv", donors)
-    write_file("example/gifts.csv", "{gifts}\n")
-    expect run_command("{report} example") == expected
+    write_file("example/policy.json", files.policy)
+    write_file("example/households.csv", files.households)
+    write_file("example/donors.csv", files.donors)
+    write_file("example/gifts.csv", files.gifts)
+    expect run_command(command) == expected
   })
+}
+
+fn expect_of_gifts(report: Str, gifts: Str, expected: CommandResult, year: Int = 2026) {
+  expect_of_files("{report} example", small_appeal(gifts, year), expected)
 }
 
 fn refused(line: Int, message: Str) -> CommandResult {
@@ -601,6 +611,186 @@ test "another appeal's refunds and matches aren't listed" with scenarios {
     """
 
   expect_of_gifts("adjustments", gifts, CommandResult { stdout: "{report}\n" })
+}
+
+const marked_roll = "roll example --mark-renewed"
+
+fn roll_with(tiers: Str) -> CommandResult {
+  CommandResult { stdout: "Fund: honor roll\n2026-01-01 to 2026-12-31\n\n{tiers}\n" }
+}
+
+const renewing_gifts = """
+  {columns}
+  1,2025-03-01,gift,ann,20,,,
+  2,2025-12-31,gift,cy,100,,,
+  3,2025-05-01,gift,dee,100,,,
+  4,2026-02-01,gift,ann,1000,,,
+  5,2026-01-01,gift,bo,100,,,
+  6,2026-04-01,gift,cy,50,,,
+  """
+
+test "--mark-renewed stars each renewed household, and adds a footnote" with scenarios {
+  tiers = """
+    Patrons (1,000.00 and up)
+      Ann *
+
+    Friends (50.00 and up)
+      Bo
+      Cy *
+
+    * Also gave before this appeal
+    """
+
+  expect_of_files(marked_roll, small_appeal(renewing_gifts), roll_with(tiers))
+}
+
+test "without the option, the roll has no star and no footnote" with scenarios {
+  tiers = """
+    Patrons (1,000.00 and up)
+      Ann
+
+    Friends (50.00 and up)
+      Bo
+      Cy
+    """
+
+  expect_of_gifts("roll", renewing_gifts, roll_with(tiers))
+}
+
+test "any member's earlier giving earns a star, but a lone organization's doesn't" with scenarios {
+  households = "id,name\nlee,Ann and Bo Lee\nroy,The Roys\n"
+  donors = """
+    id,name,kind,household
+    ann,Ann,person,lee
+    bo,Bo,person,lee
+    cy,Cy,person,
+    dee,Dee,person,roy
+    royfund,Roy Foundation,organization,roy
+    acme,Acme,organization,
+    """
+
+  gifts = """
+    {columns}
+    1,2025-03-01,gift,bo,100,,cy,
+    2,2025-04-01,gift,royfund,500,,,
+    3,2025-05-01,gift,acme,100,,,
+    4,2026-02-01,gift,ann,100,,,
+    5,2026-02-01,gift,cy,100,,,
+    6,2026-02-01,gift,dee,1000,,,
+    7,2026-02-01,gift,acme,100,,,
+    """
+
+  tiers = """
+    Patrons (1,000.00 and up)
+      The Roys *
+
+    Friends (50.00 and up)
+      Acme
+      Ann and Bo Lee *
+      Cy *
+
+    * Also gave before this appeal
+    """
+
+  expect_of_files(
+    marked_roll,
+    Files { ..small_appeal(gifts), households, donors },
+    roll_with(tiers),
+  )
+}
+
+test "a very old gift or an unpaid pledge earns a star, but a later gift doesn't" with scenarios {
+  gifts = """
+    {columns}
+    1,2019-03-01,gift,ann,100,,,
+    2,2025-06-01,pledge,bo,100,,,
+    3,2027-01-01,gift,cy,100,,,
+    4,2026-02-01,gift,ann,100,,,
+    5,2026-02-01,gift,bo,100,,,
+    6,2026-02-01,gift,cy,100,,,
+    """
+
+  tiers = """
+    Friends (50.00 and up)
+      Ann *
+      Bo *
+      Cy
+
+    * Also gave before this appeal
+    """
+
+  with_cutoff = small_policy(2026).replace(`"goal"`, `"lapsed_since": "2023-01-01", "goal"`)
+  expect_of_files(
+    marked_roll,
+    Files { ..small_appeal(gifts), policy: with_cutoff },
+    roll_with(tiers),
+  )
+}
+
+test "a row that's taken back in full earns no star" with scenarios {
+  gifts = """
+    {columns}
+    1,2025-03-01,gift,ann,100,,,
+    2,2025-03-09,refund,ann,100,1,,
+    3,2025-03-01,gift,bo,100,,,
+    4,2025-03-09,refund,bo,99.99,3,,
+    5,2025-03-01,pledge,cy,100,,,
+    6,2026-01-09,write_off,cy,100,5,,
+    7,2026-02-01,gift,ann,100,,,
+    8,2026-02-01,gift,bo,100,,,
+    9,2026-02-01,gift,cy,100,,,
+    """
+
+  tiers = """
+    Friends (50.00 and up)
+      Ann
+      Bo *
+      Cy
+
+    * Also gave before this appeal
+    """
+
+  expect_of_files(marked_roll, small_appeal(gifts), roll_with(tiers))
+}
+
+test "a renewed household that reaches no tier brings no line and no footnote" with scenarios {
+  gifts = """
+    {columns}
+    1,2025-03-01,gift,ann,500,,,
+    2,2026-02-01,gift,ann,49.99,,,
+    3,2026-02-01,gift,bo,100,,,
+    """
+
+  expect_of_files(marked_roll, small_appeal(gifts), roll_with("Friends (50.00 and up)\n  Bo"))
+}
+
+test "no star gives away an anonymous gift, and Anonymous has none" with scenarios {
+  gifts = """
+    {columns}
+    1,2025-03-01,gift,ann,100,,,yes
+    2,2026-02-01,gift,ann,100,,,
+    3,2025-03-01,gift,bo,100,,,
+    4,2026-02-01,gift,bo,100,,,yes
+    """
+
+  tiers = "Friends (50.00 and up)\n  Ann\n  Anonymous"
+  expect_of_files(marked_roll, small_appeal(gifts), roll_with(tiers))
+}
+
+test "the other reports refuse --mark-renewed" with scenarios {
+  report = each("progress", "promises", "credit", "households", "adjustments")
+  with_example(() => {
+    refusal = run_command("{report} example --mark-renewed")
+    expect refusal.exit_code == 2 and refusal.stdout == ""
+    expect refusal.stderr.contains("--mark-renewed")
+  })
+}
+
+test "the help shows --mark-renewed" with scenarios {
+  command = each("--help", "roll --help")
+  with_example(() => {
+    expect run_command(command).stdout.contains("--mark-renewed")
+  })
 }
 
 test "a missing file or a wrong command line exits with 2" with scenarios {

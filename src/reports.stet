@@ -3,6 +3,7 @@ import unicode
 import ./adjustments
 import ./appeal { Appeal }
 import ./commitments { Money, totals }
+import ./directory { PartyId }
 import ./households { Status }
 import ./progress { Line }
 import ./recognition
@@ -169,15 +170,20 @@ fn matches_section(appeal: Appeal) -> Text {
 }
 
 // This one is for publishing. It has no amounts, and a tier's names are in alphabetical order.
-pub fn roll_report(appeal: Appeal) -> Text {
+pub fn roll_report(appeal: Appeal, mark_renewed: Bool = false) -> Text {
   honored = roll.honor_roll(appeal)
+  starred = if mark_renewed { roll.renewed_in_public(appeal) } else { Set<PartyId>() }
   var sections = List<Text>()
   for tier in appeal.policy.tiers.sorted_by(tier => tier.minimum).reversed() {
     var lines = honored.named
       .filter(listing => listing.tier == tier)
-      .map(listing => appeal.directory.parties[listing.party].name)
-      .sorted_by(name => name.sort_key[..])
-      .map(name => name.text)
+      .map(listing => listing.party)
+      .sorted_by(party => appeal.directory.parties[party].name.sort_key[..])
+      .map(party => {
+        name = printable(appeal.directory.parties[party].name.text)
+        if starred.has(party) { "{name} *" } else { name }
+      })
+
     anonymous = honored.anonymous.count(earned => earned == tier)
     if anonymous > 0 {
       lines.push(if anonymous == 1 { "Anonymous" } else { "Anonymous ({anonymous})" })
@@ -186,11 +192,15 @@ pub fn roll_report(appeal: Appeal) -> Text {
     if lines.is_empty() { continue }
 
     var section = "{printable(tier.name)} ({money(tier.minimum)} and up)\n"
-    for line in lines { section.add("  {printable(line)}\n") }
+    for line in lines { section.add("  {line}\n") }
     sections.push(section)
   }
 
   if sections.is_empty() { sections.push("Nobody has reached a tier yet.\n") }
+  if honored.named.any(listing => starred.has(listing.party)) {
+    sections.push("* Also gave before this appeal\n")
+  }
+
   title(appeal, "honor roll") + sections.join("\n")
 }
 

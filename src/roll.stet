@@ -2,6 +2,7 @@
 import ./appeal { Appeal }
 import ./commitments { Commitment, Money, Payment }
 import ./directory { Directory, PartyId }
+import ./households
 import ./policy { Counting, Tier }
 import ./recognition { Tally, cents_due }
 
@@ -35,6 +36,13 @@ pub spec fn places_every_name(named: [Listing], appeal: Appeal) -> Bool {
 
 fn named_listings(appeal: Appeal) -> List<Listing> {
   listings(named_recognition(appeal), appeal.policy.tiers, appeal.directory)
+}
+
+// The households that get a star, if they're named on the roll. Anonymous giving earns none, since
+// the star would give it away.
+pub fn renewed_in_public(appeal: Appeal) -> Set<PartyId> {
+  public = without_anonymous(appeal.commitments) + without_anonymous(appeal.other_commitments)
+  households.renewed(public, appeal)
 }
 
 fn anonymous_tiers(appeal: Appeal) -> List<Tier> {
