@@ -457,16 +457,30 @@ test "over all the years, each household that gave is new just once" (sample: Sa
 
 fn public_rows(all: [Linked]) -> List<Linked> { all.filter(linked => not linked.is_hidden()) }
 
+const footnote = "* Also gave before this appeal\n"
+
+fn has_renewed(all: [Linked], party: Party) -> Bool {
+  party.is_household and standing(all, party.members) is some((list, _)) and list == "Renewed"
+}
+
 // The public sees the roll, so this one compares every byte.
 test "the printed roll matches the model" (sample: Sample) {
   all = sample.rows()
+  for mark_renewed in [false, true] {
+    expect reports.roll_report(sample.read_by_program(all), mark_renewed)
+      == sample.printed_roll(all, mark_renewed)
+  }
+}
+
+fn Sample.printed_roll(self, all: [Linked], mark_renewed: Bool) -> Text {
   var sections = List<Text>()
   for (name, minimum) in [("Patrons", "1,000.00"), ("Friends", "100.00")] {
     var lines = "", anonymous = 0
-    for party in sample.parties() {
-      in_public = recognized(public_rows(all), party.members, sample.recognition)
-      in_all = recognized(all, party.members, sample.recognition)
-      if tier(in_public) == name { lines.add("  {party.title}\n") }
+    for party in @parties() {
+      in_public = recognized(public_rows(all), party.members, @recognition)
+      in_all = recognized(all, party.members, @recognition)
+      star = if mark_renewed and has_renewed(public_rows(all), party) { " *" } else { "" }
+      if tier(in_public) == name { lines.add("  {party.title}{star}\n") }
       if tier(in_all - in_public) == name { anonymous += 1 }
     }
 
@@ -476,8 +490,8 @@ test "the printed roll matches the model" (sample: Sample) {
   }
 
   if sections.is_empty() { sections.push("Nobody has reached a tier yet.\n") }
-  expect reports.roll_report(sample.read_by_program(all))
-    == "Fund: honor roll\n2026-01-01 to 2026-12-31\n\n{sections.join("\n")}"
+  if sections.any(section => section.contains("*")) { sections.push(footnote) }
+  "Fund: honor roll\n2026-01-01 to 2026-12-31\n\n{sections.join("\n")}"
 }
 
 // Returns each indented line of a printed roll, with the heading that it's under.
@@ -494,9 +508,34 @@ fn placings(roll: Str) -> List<(Text, Text)> {
 // refunds and write-offs are deleted with it.
 test "deleting the anonymous rows takes only Anonymous off the printed roll" (sample: Sample) {
   all = sample.rows()
-  printed = placings(reports.roll_report(sample.read_by_program(all)))
-  expect placings(reports.roll_report(sample.read_by_program(public_rows(all))))
-    == printed.filter(((name, _)) => not name.starts_with("Anonymous"))
+  for mark_renewed in [false, true] {
+    printed = reports.roll_report(sample.read_by_program(all), mark_renewed)
+    without = reports.roll_report(sample.read_by_program(public_rows(all)), mark_renewed)
+    expect placings(without)
+      == placings(printed).filter(((name, _)) => not name.starts_with("Anonymous"))
+    expect without.ends_with(footnote) == printed.ends_with(footnote)
+  }
+}
+
+test "the option adds only stars and their footnote to the roll" (sample: Sample) {
+  read = sample.read_by_program(sample.rows())
+  marked = reports.roll_report(read, mark_renewed: true)
+  expect marked.replace(" *\n", "\n")
+    == reports.roll_report(read) + if marked.contains(" *\n") { "\n{footnote}" } else { "" }
+}
+
+// This compares the program with itself, as staff did with a pencil.
+test "with no anonymous rows, the stars are the roll's names on the Renewed list" (sample: Sample) {
+  read = sample.read_by_program(public_rows(sample.rows()))
+  lines = body(reports.households_report(read))
+  start = lines.find_where(line => line.starts_with("Renewed (")) else panic("it's printed")
+  end = lines.find_where(line => line.starts_with("Lapsed (")) else panic("it's printed")
+  penciled = placings(reports.roll_report(read)).map(((name, heading)) => {
+    is_renewed = lines[start..end].any(line => line.contains("|{name}|"))
+    (if is_renewed { "{name} *" } else { name }, heading)
+  })
+
+  expect placings(reports.roll_report(read, mark_renewed: true)) == penciled
 }
 
 fn five_reports(files: Files) -> List<Text> {

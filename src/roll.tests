@@ -65,6 +65,28 @@ test "a bounced check's match counts only if it links to the pledge or the repla
   ]) == "lee {tier}, acme Friends"
 }
 
+fn stars_of(rows: [Str]) -> List<Text> {
+  sample = read_appeal(rows)
+  renewed_in_public(sample).map(party => sample.directory.parties[party].id)
+}
+
+test "an earlier payment or match earns a star only if nothing makes it anonymous" {
+  earlier = each<List<Str>>(
+    ["P,2025-02-01,pledge,acme,500,,,", "A,2025-03-01,payment,cy,500,P,,?"],
+    ["P,2025-02-01,pledge,acme,500,,,?", "A,2025-03-01,payment,cy,500,P,,"],
+    ["P,2026-01-05,pledge,cy,500,,,", "A,2025-12-28,payment,cy,500,P,,?"],
+    ["H,2025-02-01,gift,acme,500,,,?", "M,2025-03-01,match,cy,500,H,,"],
+    [
+      "P,2025-02-01,pledge,cy,500,,,", "A,2025-03-01,payment,cy,200,P,,?",
+      "W,2025-04-01,write_off,cy,500,P,,",
+    ],
+  )
+
+  rows = "G,2026-02-01,gift,cy,100,,,\n{earlier.join("\n")}"
+  expect stars_of([rows.replace("?", "no")]) == ["cy"]
+  expect stars_of([rows.replace("?", "yes")]).is_empty()
+}
+
 test "a write-off leaves a named pledge's anonymous payments anonymous" {
   paid: List<Str> = ["P,2026-02-01,pledge,ann,1000,,,", "A,2026-03-01,payment,ann,400,P,,yes"]
   expect roll_of(paid) == "lee Patrons"

@@ -23,10 +23,16 @@ awk -v count="$count" 'BEGIN {
   }
 }'
 
-# Checks that a report has a line, apart from its commas and padding.
+# Checks that a report, with any options, has a line, apart from its commas and padding.
 expect_line() {
-  "$PROGRAM" "$1" large > out
+  "$PROGRAM" $1 large > out
   tr -d , < out | tr -s ' ' | grep -qxF -- "$2" || { echo "$1: expected '$2'"; head out; exit 1; }
+}
+
+# Checks how many names have a star in the last report.
+expect_stars() {
+  stars=$(awk '/ \*$/ { n++ } END { print n + 0 }' out)
+  [ "$stars" = "$1" ] || { echo "expected $1 stars, but got $stars"; exit 1; }
 }
 
 received=$((count * 1000)).00
@@ -37,6 +43,8 @@ expect_line promises "Total $((count * 1000)).00 $((count * 900)).00 $outstandin
 expect_line credit "Total $received $outstanding"
 expect_line households "Renewed ($count)"
 expect_line roll " Anonymous ($((count / 10)))"
+expect_line "roll --mark-renewed" "* Also gave before this appeal"
+expect_stars $((count - count / 10))
 
 # Each household's old gift and one payment now bounce, and some of its pledge is written off.
 awk -v count="$count" 'BEGIN {
@@ -50,5 +58,7 @@ awk -v count="$count" 'BEGIN {
 committed=$((count * 850)).00
 expect_line progress "Total $((count * 800)).00 $((count * 50)).00 $committed $committed"
 expect_line households "New ($count)"
+expect_line "roll --mark-renewed" " Household 1"
+expect_stars 0
 expect_line adjustments "Total $((count * 200)).00 $((count * 250)).00"
 expect_line adjustments "Matches to check ($count)"
