@@ -5,7 +5,7 @@ import ./appeal { Appeal }
 import ./commitments { Amount, Commitment }
 import ./directory { DonorId, PartyId }
 import ./recognition
-import ./rows { Period, has_member, is_in_period }
+import ./rows { Period, has_member, is_household, is_in_period }
 
 pub table Status | heading: Str {
   new            | "New"
@@ -52,11 +52,26 @@ pub fn standings(appeal: Appeal) -> List<Standing> {
 
 // The households that have renewed, going by these commitments alone.
 pub fn renewed(commitments: [Commitment], appeal: Appeal) -> Set<PartyId> {
+  claim every party: PartyId {
+    result.has(party)
+      == (is_household(appeal.directory, party)
+        and any_gave(commitments, appeal, party, :during)
+        and any_gave(commitments, appeal, party, :earlier(none)))
+  }
+
   var history = History { gave_now: Set(), last_gave_before: Map() }
   history.add_all(commitments, appeal)
 
   var found = Set<PartyId>()
   for party: PartyId, details in appeal.directory.parties {
+    invariant every other: PartyId {
+      found.has(other)
+        == (Int(other) < Int(party)
+          and is_household(appeal.directory, other)
+          and history.gave_now.has(other)
+          and history.gave_since(other, none))
+    }
+
     before = history.last_gave_before.get(party)
     status = status_of(history.gave_now.has(party), before, appeal.policy.lapsed_since)
     if details.is_household and status == :renewed { found.add(party) }

@@ -2,9 +2,10 @@
 import ./appeal { Appeal }
 import ./commitments { Commitment, Money, Payment }
 import ./directory { Directory, PartyId }
-import ./households
+import ./households { gave }
 import ./policy { Counting, Tier }
 import ./recognition { Tally, cents_due }
+import ./rows { Period, is_household }
 
 pub data Listing { party: PartyId, tier: Tier }
 
@@ -41,8 +42,29 @@ fn named_listings(appeal: Appeal) -> List<Listing> {
 // The households that get a star, if they're named on the roll. Anonymous giving earns none, since
 // the star would give it away.
 pub fn renewed_in_public(appeal: Appeal) -> Set<PartyId> {
+  claim every party: PartyId {
+    result.has(party)
+      == (is_household(appeal.directory, party)
+        and has_given_in_public(appeal, party, :during)
+        and has_given_in_public(appeal, party, :earlier(none)))
+  }
+
   public = without_anonymous(appeal.commitments) + without_anonymous(appeal.other_commitments)
   households.renewed(public, appeal)
+}
+
+pub spec fn has_given_in_public(appeal: Appeal, party: PartyId, period: Period) -> Bool {
+  appeal.commitments.any(each => gave_in_public(each, appeal, party, period))
+    or appeal.other_commitments.any(each => gave_in_public(each, appeal, party, period))
+}
+
+pub spec fn gave_in_public(
+  commitment: Commitment,
+  appeal: Appeal,
+  party: PartyId,
+  period: Period,
+) -> Bool {
+  not commitment.is_anonymous and gave(named_part(commitment), appeal, party, period)
 }
 
 fn anonymous_tiers(appeal: Appeal) -> List<Tier> {

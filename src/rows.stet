@@ -183,6 +183,10 @@ pub spec fn has_member(donors: [DonorId], directory: Directory, party: PartyId) 
   )
 }
 
+pub spec fn is_household(directory: Directory, party: PartyId) -> Bool {
+  directory.parties.get(Int(party)) is some(details) and details.is_household
+}
+
 // The staff see all the giving, and the public sees only what isn't anonymous.
 pub spec type Audience = staff | public
 
@@ -260,4 +264,15 @@ pub spec fn is_giving(
     or (not is_promise(row) and is_in_period(row.date, period, policy))
 
   stands(row) and is_theirs and is_then
+}
+
+// Whether any row that isn't hidden is the party's giving in that period.
+pub spec fn has_named_giving(
+  all: [Record],
+  policy: Policy,
+  directory: Directory,
+  party: PartyId,
+  period: Period,
+) -> Bool {
+  all.any(row => not is_hidden(all, row) and is_giving(all, row, policy, directory, party, period))
 }

@@ -1,0 +1,151 @@
+// The rules about the roll's stars, from the rows that a user gives.
+import ../appeal { Appeal }
+import ../commitments { Commitment }
+import ../directory { PartyId }
+import ../households { standings }
+import ../linking { is_commitment_of }
+import ../records { Records }
+import ../roll { gave_in_public, has_given_in_public, renewed_in_public }
+import ../rows {
+  Period, cash_rows, has_named_giving, is_giving, is_hidden, is_household, is_promise, link_place,
+  openers, openers_in, openers_outside, opens, opens_in, pays_a_promise, pays_toward,
+}
+import ./statuses { giving_follows_the_rows }
+
+// Only a household earns a star, and just if it has named giving both in this appeal and before it.
+pub proof fn stars_follow_the_rows(appeal: Appeal, records: Records, party: PartyId) {
+  require appeal.is_made_from(records.all)
+
+  spec all = records.all
+  spec known = appeal.directory
+  claim if renewed_in_public(appeal) returns starred {
+    starred.has(party)
+      == (is_household(known, party)
+        and has_named_giving(all, appeal.policy, known, party, :during)
+        and has_named_giving(all, appeal.policy, known, party, :earlier(none)))
+  }
+
+  named_giving_follows_the_rows(appeal, records, party, :during)
+  named_giving_follows_the_rows(appeal, records, party, :earlier(none))
+}
+
+// Nobody is thanked for coming back unless the staff's list has them as renewed too.
+pub proof fn a_starred_household_has_renewed(appeal: Appeal, records: Records, party: PartyId) {
+  require appeal.is_made_from(records.all)
+  claim if renewed_in_public(appeal) returns starred and standings(appeal) returns found {
+    if starred.has(party) {
+      found.any(standing => standing.party == party and standing.status is :renewed)
+    }
+  }
+
+  stars_follow_the_rows(appeal, records, party)
+  giving_follows_the_rows(appeal, records, party, :during)
+  giving_follows_the_rows(appeal, records, party, :earlier(none))
+}
+
+proof fn named_giving_follows_the_rows(
+  appeal: Appeal,
+  records: Records,
+  party: PartyId,
+  period: Period,
+) {
+  require appeal.is_made_from(records.all)
+
+  spec all = records.all
+  spec policy = appeal.policy
+  spec is_given = has_named_giving(all, policy, appeal.directory, party, period)
+  claim has_given_in_public(appeal, party, period) == is_given
+
+  filter_is(range_list(0, all.size), at => opens(all, at))
+  filter_is(openers(all), at => opens_in(all, at, policy))
+  filter_is(openers(all), at => not opens_in(all, at, policy))
+
+  prove every i, at in openers_in(all, policy) {
+    if gave_in_public(appeal.commitments[i], appeal, party, period) { is_given }
+  } by {
+    a_named_row_shows_it(appeal.commitments[i], at, records, appeal, party, period)
+  }
+
+  prove every i, at in openers_outside(all, policy) {
+    if gave_in_public(appeal.other_commitments[i], appeal, party, period) { is_given }
+  } by {
+    a_named_row_shows_it(appeal.other_commitments[i], at, records, appeal, party, period)
+  }
+
+  prove every at in 0..all.size {
+    if not is_hidden(all, all[at])
+        and is_giving(all, all[at], policy, appeal.directory, party, period) {
+      has_given_in_public(appeal, party, period)
+    }
+  } by {
+    spec opener = if pays_a_promise(all, all[at]) { link_place(all, at) } else { at }
+    prove opens(all, opener)
+    prove range_list(0, all.size)[opener] == opener
+    prove openers(all).has(opener)
+    prove openers_in(all, policy).has(opener) or openers_outside(all, policy).has(opener)
+    if openers_in(all, policy).find(opener) is some(i) {
+      its_named_part_shows_it(appeal.commitments[i], opener, at, records, appeal, party, period)
+    }
+
+    if openers_outside(all, policy).find(opener) is some(i) {
+      its_named_part_shows_it(
+        appeal.other_commitments[i],
+        opener,
+        at,
+        records,
+        appeal,
+        party,
+        period,
+      )
+    }
+  }
+}
+
+proof fn a_named_row_shows_it(
+  commitment: Commitment,
+  at: Int,
+  records: Records,
+  appeal: Appeal,
+  party: PartyId,
+  period: Period,
+) {
+  spec all = records.all
+
+  require is_commitment_of(commitment, all, at), gave_in_public(commitment, appeal, party, period)
+
+  claim has_named_giving(all, appeal.policy, appeal.directory, party, period)
+
+  filter_is(all, row => pays_toward(all, row, at))
+  filter_is(commitment.payments, payment => not payment.is_anonymous)
+  if not is_giving(all, all[at], appeal.policy, appeal.directory, party, period) {
+    prove is_promise(all[at])
+    prove every row in cash_rows(all, at) {
+      all.has(row) and is_hidden(all, row) == row.is_anonymous
+    }
+
+    prove cash_rows(all, at).any(row => {
+      not row.is_anonymous and is_giving(all, row, appeal.policy, appeal.directory, party, period)
+    })
+  }
+}
+
+proof fn its_named_part_shows_it(
+  commitment: Commitment,
+  opener: Int,
+  at: Int,
+  records: Records,
+  appeal: Appeal,
+  party: PartyId,
+  period: Period,
+) {
+  spec all = records.all
+
+  require is_commitment_of(commitment, all, opener), 0 <= at < all.size
+  require at == opener or pays_toward(all, all[at], opener)
+  require not is_hidden(all, all[at])
+  require is_giving(all, all[at], appeal.policy, appeal.directory, party, period)
+
+  claim gave_in_public(commitment, appeal, party, period)
+
+  filter_is(commitment.payments, payment => not payment.is_anonymous)
+}
