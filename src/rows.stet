@@ -266,7 +266,18 @@ pub spec fn is_giving(
   stands(row) and is_theirs and is_then
 }
 
-// Whether any row that isn't hidden is the party's giving in that period.
+// The giving that the public may know of.
+pub spec fn is_named_giving(
+  all: [Record],
+  row: Record,
+  policy: Policy,
+  directory: Directory,
+  party: PartyId,
+  period: Period,
+) -> Bool {
+  not is_hidden(all, row) and is_giving(all, row, policy, directory, party, period)
+}
+
 pub spec fn has_named_giving(
   all: [Record],
   policy: Policy,
@@ -274,5 +285,5 @@ pub spec fn has_named_giving(
   party: PartyId,
   period: Period,
 ) -> Bool {
-  all.any(row => not is_hidden(all, row) and is_giving(all, row, policy, directory, party, period))
+  all.any(row => is_named_giving(all, row, policy, directory, party, period))
 }

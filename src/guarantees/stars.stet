@@ -1,15 +1,18 @@
 // The rules about the roll's stars, from the rows that a user gives.
 import ../appeal { Appeal }
 import ../commitments { Commitment }
-import ../directory { PartyId }
+import ../directory { Directory, PartyId }
 import ../households { standings }
 import ../linking { is_commitment_of }
+import ../policy { Policy }
 import ../records { Records }
 import ../roll { gave_in_public, has_given_in_public, renewed_in_public }
 import ../rows {
-  Period, cash_rows, has_named_giving, is_giving, is_hidden, is_household, is_promise, link_place,
-  openers, openers_in, openers_outside, opens, opens_in, pays_a_promise, pays_toward,
+  Period, cash_rows, has_named_giving, is_giving, is_hidden, is_household, is_named_giving,
+  is_private, is_promise, link_place, openers, openers_in, openers_outside, opens, opens_in,
+  pays_a_promise, pays_toward,
 }
+import ./insertion { is_added, left_is_kept, links_are_kept, moved }
 import ./statuses { giving_follows_the_rows }
 
 // Only a household earns a star, and just if it has named giving both in this appeal and before it.
@@ -43,6 +46,65 @@ pub proof fn a_starred_household_has_renewed(appeal: Appeal, records: Records, p
   giving_follows_the_rows(appeal, records, party, :earlier(none))
 }
 
+// Adding a row that's anonymous or linked to one that is, anywhere in the file, adds no star and
+// takes none away. That includes a refund or a write-off of anonymous giving.
+pub proof fn an_anonymous_row_changes_no_star(
+  before: Appeal,
+  after: Appeal,
+  was: Records,
+  now: Records,
+  at: Size,
+  party: PartyId,
+) {
+  require before.is_made_from(was.all), after.is_made_from(now.all)
+  require identical(before.policy, after.policy), identical(before.directory, after.directory)
+  require is_added(was.all, now.all, at), is_private(now.all, now.all[at])
+  claim if renewed_in_public(before) returns first and renewed_in_public(after) returns second {
+    first.has(party) == second.has(party)
+  }
+
+  stars_follow_the_rows(before, was, party)
+  stars_follow_the_rows(after, now, party)
+  named_giving_is_kept(was, now, at, before.policy, before.directory, party, :during)
+  named_giving_is_kept(was, now, at, before.policy, before.directory, party, :earlier(none))
+}
+
+proof fn named_giving_is_kept(
+  was: Records,
+  now: Records,
+  at: Int,
+  policy: Policy,
+  known: Directory,
+  party: PartyId,
+  period: Period,
+) {
+  require is_added(was.all, now.all, at), is_private(now.all, now.all[at])
+  claim has_named_giving(was.all, policy, known, party, period)
+    == has_named_giving(now.all, policy, known, party, period)
+
+  prove every i in 0..was.all.size {
+    is_named_giving(was.all, was.all[i], policy, known, party, period)
+      == is_named_giving(now.all, now.all[moved(i, at)], policy, known, party, period)
+  } by {
+    links_are_kept(was, now, at, i)
+    left_is_kept(was, now, at, i)
+  }
+
+  prove every i in 0..now.all.size {
+    if is_named_giving(now.all, now.all[i], policy, known, party, period) {
+      i != at
+        and is_named_giving(
+          was.all,
+          was.all[if i < at { i } else { i - 1 }],
+          policy,
+          known,
+          party,
+          period,
+        )
+    }
+  }
+}
+
 proof fn named_giving_follows_the_rows(
   appeal: Appeal,
   records: Records,
@@ -73,8 +135,7 @@ proof fn named_giving_follows_the_rows(
   }
 
   prove every at in 0..all.size {
-    if not is_hidden(all, all[at])
-        and is_giving(all, all[at], policy, appeal.directory, party, period) {
+    if is_named_giving(all, all[at], policy, appeal.directory, party, period) {
       has_given_in_public(appeal, party, period)
     }
   } by {
@@ -142,8 +203,7 @@ proof fn its_named_part_shows_it(
 
   require is_commitment_of(commitment, all, opener), 0 <= at < all.size
   require at == opener or pays_toward(all, all[at], opener)
-  require not is_hidden(all, all[at])
-  require is_giving(all, all[at], appeal.policy, appeal.directory, party, period)
+  require is_named_giving(all, all[at], appeal.policy, appeal.directory, party, period)
 
   claim gave_in_public(commitment, appeal, party, period)
 
