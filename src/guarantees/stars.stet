@@ -28,6 +28,7 @@ pub proof fn stars_follow_the_rows(appeal: Appeal, records: Records, party: Part
         and has_named_giving(all, appeal.policy, known, party, :earlier(none)))
   }
 
+  // A star asks about two periods, and each has the answer that the rows give.
   named_giving_follows_the_rows(appeal, records, party, :during)
   named_giving_follows_the_rows(appeal, records, party, :earlier(none))
 }
@@ -63,6 +64,7 @@ pub proof fn an_anonymous_row_changes_no_star(
     first.has(party) == second.has(party)
   }
 
+  // Each roll's stars go by its own rows, and those have the same named giving.
   stars_follow_the_rows(before, was, party)
   stars_follow_the_rows(after, now, party)
   named_giving_is_kept(was, now, at, before.policy, before.directory, party, :during)
@@ -118,10 +120,6 @@ proof fn named_giving_follows_the_rows(
   spec is_given = has_named_giving(all, policy, appeal.directory, party, period)
   claim has_given_in_public(appeal, party, period) == is_given
 
-  filter_is(range_list(0, all.size), at => opens(all, at))
-  filter_is(openers(all), at => opens_in(all, at, policy))
-  filter_is(openers(all), at => not opens_in(all, at, policy))
-
   prove every i, at in openers_in(all, policy) {
     if gave_in_public(appeal.commitments[i], appeal, party, period) { is_given }
   } by {
@@ -143,7 +141,6 @@ proof fn named_giving_follows_the_rows(
     prove opens(all, opener)
     prove range_list(0, all.size)[opener] == opener
     prove openers(all).has(opener)
-    prove openers_in(all, policy).has(opener) or openers_outside(all, policy).has(opener)
     if openers_in(all, policy).find(opener) is some(i) {
       its_named_part_shows_it(appeal.commitments[i], opener, at, records, appeal, party, period)
     }
