@@ -7,7 +7,7 @@ Totals a charity appeal without double-counting pledges, payments and employer m
     tmp/main promises example      # each pledge or promised match that isn't fully paid
     tmp/main credit example        # what each donor has paid, owes and is recognized for
     tmp/main households example    # the new, renewed and lapsed households
-    tmp/main roll example          # the public honor roll
+    tmp/main roll example          # the public honor roll (--mark-renewed adds stars)
     tmp/main adjustments example   # refunds and write-offs, and the matches to check
 
 The first report prints:
@@ -74,6 +74,13 @@ If an employer has matched the giving, look at the match's link:
 
 `adjustments` lists this appeal's refunds and write-offs, with their totals. Under "Matches to check" it lists each match that's still worth something though the row that it matches has a refund or a write-off, since the employer may want its money back. The Match and Giving columns are what each is worth now.
 
+## Stars on the roll
+`tmp/main roll example --mark-renewed` puts a star after each renewed household that's named on the roll, as in `Ann and Bo Lee *`. If any name has one, the roll ends with `* Also gave before this appeal`. Nothing else on the roll changes, and the other reports refuse the option.
+
+The earlier giving may be any member's, of any size, and older than `lapsed_since`. An organization with a line of its own gets no star, and nor does "Anonymous".
+
+**Anonymous giving earns no star, since the star would give it away.** So a household whose earlier giving was all anonymous is Renewed in `households`, but has no star. Don't add one by hand.
+
 ## How it counts
 - A pledge or a gift belongs to the appeal that it's dated in, and so does everything that's linked to it. A promise is worth the larger of what's left of it and what's been paid on it, less refunds.
 - Each row counts at what's left of it. So refunding a payment reopens its promise, refunding a gift leaves nothing owed, and a write-off takes no cash away.
@@ -103,6 +110,11 @@ The proofs start from the rows of the files, once their cells have been read and
 - A household is never new if it's named on a pledge or cash that's dated before this appeal, or on a row whose links lead to a gift or pledge from before it, if something is left of that row.
 - With the same rows and memberships, no household is new in two appeals whose dates don't overlap.
 
+**Stars**
+- A household earns a star just if it has named giving both in this appeal's dates and before them, with something left of each. An organization that's in no household never earns one.
+- A household that earns a star is on the Renewed list, so one that never gave before this appeal earns none.
+- Adding a row that's anonymous or whose links lead to one that is, or a refund or a write-off of one, anywhere in the file, changes nothing about who earns a star.
+
 **Refunds and write-offs**
 - What's left of a row is its amount less its refunds or write-offs, and is never negative.
 - One more refund or write-off, anywhere in the file, doesn't raise the cash received, the committed total, or the recognition of a household or of an organization that's in none.
@@ -121,9 +133,9 @@ These are only tested:
 - That no row of gifts.csv is lost to stray quotes, when they're in one or two columns. [NOTES.md](NOTES.md) has two rare cases that get past the check.
 - That no refund or write-off raises one donor's recognition in the credit report, and that rows taken back in part give the same five reports as rows entered at what's left.
 - That good files are accepted, the other refusals, and each refusal's line, message and advice.
-- That each report asks for the right figures, and then sorts, totals and prints them. That includes the names on the printed roll.
+- That each report asks for the right figures, and then sorts, totals and prints them. That includes the names on the printed roll, putting each star beside the right one, the footnote, and that `--mark-renewed` changes nothing else.
 - The count of "Anonymous" in each tier, the promises report, the split of progress between donors and matches, and the Recognition and Last gave before columns of the staff's reports.
 
-All six printed reports are compared with a slow model on generated files, the roll byte for byte. Those files have any mix of households, sharers, links, refunds, write-offs and policies, with their rows in any order. Generated files with mistakes in them have to be refused at the right line. Repeated headings, stray quotes and decimal places are tested on generated files too. Column widths, unusual letters in names and other mistakes in the other three files are tested by examples.
+All six printed reports are compared with a slow model on generated files, the roll byte for byte, with and without its stars. Those files have any mix of households, sharers, links, refunds, write-offs and policies, with their rows in any order. Generated files with mistakes in them have to be refused at the right line. Repeated headings, stray quotes and decimal places are tested on generated files too. Column widths, unusual letters in names and other mistakes in the other three files are tested by examples.
 
-The proofs are about runs that finish. Overflow and lookups by id are checked at run time, and records whose giving adds up to more than about 92 quadrillion are refused. A report on 3.5 million records took about 6 seconds and 1.9 GB of memory.
+The proofs are about runs that finish. Overflow and lookups by id are checked at run time, and records whose giving adds up to more than about 92 quadrillion are refused. A report on 3.5 million records took about 6 seconds and 1.9 GB of memory, and the roll with stars about 8 seconds.
