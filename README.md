@@ -93,27 +93,33 @@ The earlier giving may be any member's, of any size, and older than `lapsed_sinc
 [NOTES.md](NOTES.md) has the finer rules, and what was decided where the spec is silent.
 
 ## What's proved and what's tested
-The proofs start from the rows of the files, once their cells have been read and their ids looked up. They stop at each report's figures, before those are sorted and printed. In between, for any rows that the program accepts, each counted at what's left of it:
+The proofs cover the counting. Reading the files, and sorting and printing the reports, are only tested, so a row that's misread can still give a wrong report.
+
+These rules are proved for any rows that the program accepts. Each row counts at what's left of it after refunds and write-offs. "Anonymous giving" is any row that's anonymous, or whose links lead to one that is, and "named giving" is the rest.
 
 **Money**
-- Each row of cash is counted exactly once, so a check that's entered under two ids counts twice. The cash received is the sum of the appeal's rows of cash, and the promises outstanding are what's unpaid on each of its promises. A row belongs to the appeal by the date of the gift or pledge that its links lead to.
+- Each row of cash is counted exactly once, though a check that's entered under two ids is two rows, and counts twice. The cash received is the sum of the appeal's rows of cash, and the promises outstanding are what's unpaid on each of its promises. A row belongs to the appeal by the date of the gift or pledge that its links lead to.
 - The goal gets just what the policy counts, and never more than is committed. The percentage is 100 or more just when the goal is reached.
 - One more payment on a promise, anywhere in the file, raises the committed total only by what it pays beyond what's left of that promise.
 - Who gives or shares a row, and whether it's anonymous, makes no difference to the totals.
 - The credit report's Paid and Owes columns add up to the cash received and the promises outstanding. A donor has at most one line, with their own money in those columns.
 
 **Recognition**
-- A household is recognized for just the rows that name a member, and their payments and matches, as far as the policy counts it. That leaves out a match whose matched row is taken back in full, unless the match's own rows name a member. It gets each amount once, however many members share it, and never more than the committed total.
-- A household or an organization is named on the roll once, in the highest tier that its named giving reaches, or not at all if that reaches none. Named giving leaves out each row that's anonymous or whose links lead to one that is.
-- Adding such a row, or a refund or a write-off of one, anywhere in the file, changes no name and no tier on the roll.
-- Each household is on the one list that its rows call for, if any. One that's named on a row of this appeal, or on cash that arrived during it, is new or renewed, if something is left of that row.
-- A household is never new if it's named on a pledge or cash that's dated before this appeal, or on a row whose links lead to a gift or pledge from before it, if something is left of that row.
+- A household is recognized for just the rows that name a member, and their payments and matches, as far as the policy counts them. If a matched row is taken back in full, the match is credited only to those named on the match's own rows.
+- A household gets each amount once, however many members share it, and never more than the committed total.
+- A household, or an organization that's in none, is named on the roll once, in the highest tier that its named giving reaches. If that reaches no tier, it isn't named.
+- Adding anonymous giving, or a refund or a write-off of it, doesn't change who is named on the roll, or in which tier. The "Anonymous" lines may change. An anonymous payment doesn't hide a named pledge, so mark the pledge to hide its donor.
+
+**New, renewed and lapsed**
+- Each household is on at most one list, the one that "How it counts" gives it. Rows that are taken back in full don't count here.
+- A household is new or renewed if it's named on a row of this appeal, or on cash that arrived during it.
+- A household is never new if it's named on a pledge or cash from before this appeal, or on a row whose links lead to a gift or pledge from before it.
 - With the same rows and memberships, no household is new in two appeals whose dates don't overlap.
 
 **Stars**
-- A household earns a star just if it has named giving both in this appeal's dates and before them, with something left of each. An organization that's in no household never earns one.
-- A household that earns a star is on the Renewed list, so one that never gave before this appeal earns none.
-- Adding a row that's anonymous or whose links lead to one that is, or a refund or a write-off of one, anywhere in the file, changes nothing about who earns a star.
+- A household earns a star exactly when it has named giving both during this appeal and before it, not counting rows that are taken back in full. An organization that's in no household never earns one.
+- A household that earns a star is on the Renewed list, so one that never gave before this appeal earns none. As on that list, a payment also counts on the date of its pledge. So a first-time donor who pays someone else's pledge from before this appeal can earn a star.
+- Adding anonymous giving, or a refund or a write-off of it, doesn't change who earns a star.
 
 **Refunds and write-offs**
 - What's left of a row is its amount less its refunds or write-offs, and is never negative.
@@ -123,18 +129,18 @@ The proofs start from the rows of the files, once their cells have been read and
 
 **Refusals**
 - Each accepted refund or write-off has its row's donor, isn't dated before it, names no sharers and isn't marked anonymous. That check refuses nothing else, apart from taking back too much.
-- Each accepted row links only to what it can pay, match or take back, no person's match links to a gift, pledge or payment of their own, and no promised match is beside another match of the same money by that employer. Those three checks refuse nothing else.
+- Each accepted row links only to what it can pay, match or take back, and no person's match links to a gift, pledge or payment of their own. An employer that has promised to match some money has no other match of it, apart from cash that links to that promise. Those three checks refuse nothing else.
 - No report is printed unless the files were accepted.
 
 [src/rows.stet](src/rows.stet) defines the terms that these claims use, and [src/guarantees/](src/guarantees) carries the claims on each function from the rows to the reports.
 
 These are only tested:
 - Reading the policy, and the rows and cells of the other files. That includes amounts, dates, `anonymous`, whether a donor is a person, and which donor, household or record an id names.
-- That no row of gifts.csv is lost to stray quotes, when they're in one or two columns. [NOTES.md](NOTES.md) has two rare cases that get past the check.
+- That no row of gifts.csv is lost to stray quotes, when they're in one or two columns. [NOTES.md](NOTES.md) has two rare cases that get past the check. **donors.csv and households.csv have no such check,** and two ditto marks there can credit a gift to the wrong household ([REVIEWS.md](REVIEWS.md)).
 - That no refund or write-off raises one donor's recognition in the credit report, and that rows taken back in part give the same five reports as rows entered at what's left.
 - That good files are accepted, the other refusals, and each refusal's line, message and advice.
 - That each report asks for the right figures, and then sorts, totals and prints them. That includes the names on the printed roll, putting each star beside the right one, the footnote, and that `--mark-renewed` changes nothing else.
-- The count of "Anonymous" in each tier, the promises report, the split of progress between donors and matches, and the Recognition and Last gave before columns of the staff's reports.
+- The count of "Anonymous" in each tier, the promises report, the exact percentage of the goal, the split of progress between donors and matches, and the Recognition and Last gave before columns of the staff's reports.
 
 All six printed reports are compared with a slow model on generated files, the roll byte for byte, with and without its stars. Those files have any mix of households, sharers, links, refunds, write-offs and policies, with their rows in any order. Generated files with mistakes in them have to be refused at the right line. Repeated headings, stray quotes and decimal places are tested on generated files too. Column widths, unusual letters in names and other mistakes in the other three files are tested by examples.
 
