@@ -54,3 +54,72 @@ Settled before, and still so:
 - A named pledge of 6,000 whose only payment is anonymous names its donor as a Benefactor.
 - A donor whose only check bounced stays a Benefactor through a match of the pledge, and "Matches to check" is empty.
 - In policy.json, a goal of `25.000` is read as 25.00, and a minimum of `1.000` as 1.00.
+
+## 2027-01-07, second review, of 7bc25ee
+Two small bugs, in sorting names and in reading headings. None was found in the counting. The ditto bug above is still open, and is worse than either.
+
+**Tried**
+- The four staff reports' lines, against a separate model, on 2,304 random appeals. All agreed. Their files had shuffled and extra columns, padded cells, quoted notes, blank rows, byte-order marks and either line ending.
+- The order of names: ties, other alphabets, pasted invisible characters and `sort_as`. Blank and repeated headings, other ways to write amounts and dates, and odd folder names and paths.
+- 6,000 damaged copies of example/. None panicked, or printed a report along with an error.
+- 16,384 columns, a million blank rows, 500 tiers, and 300,000 tied names, members of one household or write-offs of one pledge. Each took under 3 seconds. The slowest case was the starred roll for 36,000 matched payments on a pledge that 3,000 donors share, at 24 seconds.
+- The gaps in NOTES.md that the first review doesn't list.
+
+### Bug: households with the same surname aren't in alphabetical order
+Use example/policy.json, and these files. `sort_as` has just the surname, as it does in example/households.csv.
+
+    households.csv
+    id,name,sort_as
+    z,Zoe and Tom Smith,Smith
+    a,Ann and Bo Smith,Smith
+    m,Max Smith,Smith
+
+    donors.csv
+    id,name,kind,household
+    zoe,Zoe Smith,person,z
+    ann,Ann Smith,person,a
+    max,Max Smith,person,m
+
+    gifts.csv
+    id,date,kind,donor,amount,link,shared_with,anonymous
+    1,2026-02-01,gift,ann,100,,,
+    2,2026-02-01,gift,max,100,,,
+    3,2026-02-01,gift,zoe,100,,,
+
+**Right answer:** Ann and Bo, Max, then Zoe and Tom. NOTES.md says that lists of names are alphabetical, and README.md offers `sort_as` "to sort by surname".
+
+**What it did:** the public `roll` lists Zoe and Tom, Ann and Bo, then Max, which is the file's order. So does `households`, and `credit` does the same with donors whose `sort_as` is `Smith`.
+
+### Bug: two unused columns whose headings are a space get a file refused
+Use the same files, but with this households.csv. Each of its last two headings is one space, so both look empty in a spreadsheet.
+
+    id,name," "," "
+    z,Zoe and Tom Smith,,
+    a,Ann and Bo Smith,,
+    m,Max Smith,,
+
+**Right answer:** the report. README.md says that other columns are ignored, and NOTES.md lets two unread columns have one heading. Two empty headings are accepted, and so are two called `note`.
+
+**What it did:** it exits with 1, and says "households.csv, line 1: two columns have the same name", without saying which. gifts.csv is refused in the same way.
+
+### More on the open ditto bug
+- Stray quotes in the `name` column put private columns on the public roll. With the heading `id,kind,household,name,address,phone`, the rows `ann,person,,"Ann Lee,1 High St,555-0101` and `bo,person,,Bo Lee",9 Low Rd,555-0102`, and a gift of 6,000 from Ann alone, `roll` exits with 0. Its Benefactor is `Ann Lee,1 High St,555-0101�bo,person,,Bo Lee`.
+- It needs no extra column. Ditto marks in `sort_as`, for a spouse's surname, credit the Dunns too, if that column is before `household`.
+
+### More gaps for the owner to decide
+Each was tried, and gives no warning.
+
+Not yet settled:
+- **Naming the employee in a match's `shared_with` overrides the policy.** With matches `"excluded"`, Ann's gift of 3,000 and such a match of 3,000 make her a Benefactor. If it's a late match of last year's gift, it also makes her Renewed.
+- **Cash for an anonymous pledge that's entered as a `gift` names its donor, and counts twice.** With 6,000 of each, and only the pledge marked, both Ann and "Anonymous" are Benefactors.
+- **Last year's business is in none of this year's reports.** `promises` leaves out an unpaid pledge of 2025-12-01, though the help says "each pledge". `adjustments` leaves out a December gift that bounces in January, and its match. Staff have to run last year's policy to see them.
+- **A replacement can move a gift to the next appeal.** A gift of 2026-12-28 bounces, and is replaced on 2027-01-06 as README.md says. The 2026 appeal gets nothing.
+- **A match may be any size.** A match of 9,000 for a gift of 50 makes the employee a Benefactor, and isn't listed to check.
+- **A spouse can match a gift that she shares.** With 3,000 for each row, Ann and Bo are both recognized for 6,000, and no employer is.
+- **A payment that's scheduled for 2028 is cash received today,** and the pledge shows that much less outstanding.
+- **A heading of `Sort As` is ignored,** so the roll is sorted by first name.
+- **Pasted characters reach the public roll.** A name that ends in a line break prints as `Ann Lee�`, and one that begins with a zero-width space is listed after Z.
+
+Settled before, and still so:
+- A payment of 6,000 in 2026 that links to a paid-up 2025 pledge of 500 is in none of 2026's totals, and its donor isn't on the roll.
+- Bo's first check ever, on 2027-01-05, pays Ann's pledge of 2025. The 2026 report calls him Lapsed, and says that he last gave on 2025-02-01.
