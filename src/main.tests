@@ -252,12 +252,14 @@ fn expect_of_gifts(report: Str, gifts: Str, expected: CommandResult, year: Int =
   expect_of_files("{report} example", small_appeal(gifts, year), expected)
 }
 
-fn refused(line: Int, message: Str) -> CommandResult {
-  CommandResult { exit_code: 1, stderr: "appeal: gifts.csv, line {line}: {message}\n" }
+fn refused(line: Int, message: Str, file: Str = "gifts.csv") -> CommandResult {
+  CommandResult { exit_code: 1, stderr: "appeal: {file}, line {line}: {message}\n" }
 }
 
-const swallowed =
-  "a stray quote may have swallowed rows, since a cell has a line break and 8 or more commas"
+fn swallowed(commas: Int) -> Text {
+  reason = "a cell has a line break and {commas} or more commas"
+  "a stray quote may have swallowed rows, since {reason}"
+}
 
 test "two ditto marks don't lose a gift" with scenarios {
   gifts = """
@@ -267,7 +269,7 @@ test "two ditto marks don't lose a gift" with scenarios {
     g3,2026-02-01,gift,cy,4000,,,,"
     """
 
-  expect_of_gifts("progress", gifts, refused(3, swallowed))
+  expect_of_gifts("progress", gifts, refused(3, swallowed(8)))
 }
 
 test "nor do an unclosed quote and an inch mark" with scenarios {
@@ -277,7 +279,46 @@ test "nor do an unclosed quote and an inch mark" with scenarios {
     g2,2026-02-01,gift,bo,2000,,,,wants a plaque of 12"
     """
 
-  expect_of_gifts("roll", gifts, refused(2, swallowed))
+  expect_of_gifts("roll", gifts, refused(2, swallowed(8)))
+}
+
+const lees_and_dunns = "id,name\nlee,Ann and Bo Lee\ndunn,The Dunns\n"
+const anns_gift = "{columns}\ng,2026-02-01,gift,ann,6000,,,"
+
+test "ditto marks in donors.csv don't honor the Dunns for Ann's gift" with scenarios {
+  donors = """
+    id,name,address,kind,household
+    bo,Bo Lee,1 High St,person,lee
+    ann,Ann Lee,",person,lee
+    cy,Cy Dunn,9 Low Rd,person,dunn
+    di,Di Dunn,",person,dunn
+    """
+
+  files = Files { ..small_appeal(anns_gift), households: lees_and_dunns, donors }
+  expect_of_files("roll example", files, refused(3, swallowed(4), "donors.csv"))
+}
+
+test "nor do ditto marks in households.csv" with scenarios {
+  households = """
+    id,town,name
+    lee,",Ann and Bo Lee
+    dunn,",The Dunns
+    """
+
+  donors = "id,name,kind,household\nann,Ann Lee,person,lee\nbo,Bo Lee,person,lee\n"
+  files = Files { ..small_appeal(anns_gift), households, donors }
+  expect_of_files("roll example", files, refused(2, swallowed(2), "households.csv"))
+}
+
+test "stray quotes around names don't put an address on the roll" with scenarios {
+  donors = """
+    id,kind,household,name,address,phone
+    ann,person,,"Ann Lee,1 High St,555-0101
+    bo,person,,Bo Lee",9 Low Rd,555-0102
+    """
+
+  files = Files { ..small_appeal(anns_gift), donors }
+  expect_of_files("roll example", files, refused(2, swallowed(5), "donors.csv"))
 }
 
 fn households_in(year: Int, lists: Str) -> CommandResult {
