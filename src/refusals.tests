@@ -182,6 +182,28 @@ test "a row that's there twice is refused" (sample: Sample) {
   }
 }
 
+table Sheet  | file: Str        | separators: Int {
+  households | "households.csv" | 1
+  donors     | "donors.csv"     | 3
+  gifts      | "gifts.csv"      | 7
+}
+
+fn Sheet.text_in(self, files: Files) -> Str {
+  match self {
+    :households => files.households
+    :donors => files.donors
+    :gifts => files.gifts
+  }
+}
+
+fn Sheet.replace_in(self, files: Files, text: Str) -> Files {
+  match self {
+    :households => Files { ..files, households: text }
+    :donors => Files { ..files, donors: text }
+    :gifts => Files { ..files, gifts: text }
+  }
+}
+
 // A file with columns that aren't read, some before the others and the rest after.
 data Layout { before: Few, after: Few }
 type Few = Int where 0 <= it <= 2
@@ -189,20 +211,29 @@ type Few = Int where 0 <= it <= 2
 fn Layout.unread(self) -> Int { @before + @after }
 
 // `note` gives the cell for a position among the lines, headings included, and an unread column.
-fn Layout.add_notes(self, files: Files, ending: Str, note: fn(Int, Int) -> Text) -> Files {
-  var gifts = ""
-  for position, line in files.gifts.lines() {
+fn Layout.add_notes(
+  self,
+  files: Files,
+  sheet: Sheet,
+  ending: Str,
+  note: fn(Int, Int) -> Text,
+) -> Files {
+  var noted = ""
+  for position, line in sheet.text_in(files).lines() {
     var cells = List.filled_by(@unread(), column => note(position, column))
     cells.insert(@before, line)
-    gifts.add(cells.join(",") + ending)
+    noted.add(cells.join(",") + ending)
   }
 
-  Files { ..files, gifts }
+  sheet.replace_in(files, noted)
 }
 
-fn ids_read(files: Files) -> List<Text> {
+// Returns each row of the three files, as it was read.
+fn rows_read(files: Files) -> List<Text> {
   known = directory.read(files.households, files.donors)
-  records.read(files.gifts, known).all.map(record => record.id)
+  known.parties.map(party => "{party.id} {party.name.text}")
+    + known.donors.map(donor => "{donor.id} {donor.name.text} {known.parties[donor.party].id}")
+    + records.read(files.gifts, known).all.map(record => record.id)
 }
 
 table Note | text: Str {
@@ -221,23 +252,30 @@ test "every row is read or the file is refused, wherever stray quotes are in two
   is_crlf: Bool,
 ) {
   rows = sample.in_file_order(link_up(sample.draws))
+  valid = sample.files(rows)
+  expect rows_read(valid).ends_with(rows.map(row => "{row.ids[0]}"))
+
   layout = Layout { before, after: 2 - before }
-  files = layout.add_notes(
-    sample.files(rows),
-    if is_crlf { "\r\n" } else { "\n" },
-    (at, column) => {
+  for sheet in Sheet.all {
+    row_count = sheet.text_in(valid).lines().size - 1
+    files = layout.add_notes(valid, sheet, if is_crlf { "\r\n" } else { "\n" }, (at, column) => {
       drawn = notes.first_where(((place, is_second, _)) => {
-        at == 1 + Int(place) % max(rows.size, 1) and is_second == (column == 1)
+        at == 1 + Int(place) % max(row_count, 1) and is_second == (column == 1)
       })
 
       drawn?.2.text else ""
-    },
-  )
+    })
 
-  expect refusal(files) is not none or ids_read(files) == rows.map(row => "{row.ids[0]}")
+    expect refusal(files) is not none or rows_read(files) == rows_read(valid)
+  }
 }
 
-const swallowed = "a stray quote may have swallowed rows"
+fn is_refused_as_swallowed(files: Files, sheet: Sheet, line: Int) -> Bool {
+  refusal(files) is some(problem)
+    and problem.file == sheet.file
+    and problem.line == line
+    and problem.message.starts_with("a stray quote may have swallowed rows")
+}
 
 test "a quote that runs on to a later row is refused at the line where it opens" (
   sample: Sample,
@@ -245,18 +283,36 @@ test "a quote that runs on to a later row is refused at the line where it opens"
   place: u8,
 ) {
   valid = sample.files(link_up(sample.draws))
-  lines = valid.gifts.lines().size
-  opens = Int(place) % lines
-  for closes in opens + 1..lines {
-    for first in 0..layout.unread() {
-      for second in first..layout.unread() {
-        files = layout.add_notes(valid, "\n", (at, column) => {
-          if (at, column) == (opens, first) or (at, column) == (closes, second) { `"` } else { "" }
-        })
+  for sheet in Sheet.all {
+    lines = sheet.text_in(valid).lines().size
+    opens = Int(place) % lines
+    for closes in opens + 1..lines {
+      for first in 0..layout.unread() {
+        for second in first..layout.unread() {
+          files = layout.add_notes(valid, sheet, "\n", (at, column) => {
+            if [(opens, first), (closes, second)].has((at, column)) { `"` } else { "" }
+          })
 
-        expect refusal(files) is some(problem)
-          and problem.line == opens + 1
-          and problem.message.starts_with(swallowed)
+          expect is_refused_as_swallowed(files, sheet, opens + 1)
+        }
+      }
+    }
+  }
+}
+
+test "so is one in a column that's read" (sample: Sample, place: u8) {
+  valid = sample.files(link_up(sample.draws))
+  for sheet in Sheet.all {
+    lines = sheet.text_in(valid).lines()
+    opens = Int(place) % lines.size
+    for closes in opens + 1..lines.size {
+      for column in 0..=sheet.separators {
+        var cells = lines.map(line => line.split(',').map(each => "{each}"))
+        cells[opens][column].insert(0, `"`)
+        cells[closes][column].add(`"`)
+
+        files = sheet.replace_in(valid, cells.map(row => row.join(",")).join("\n"))
+        expect is_refused_as_swallowed(files, sheet, opens + 1)
       }
     }
   }
@@ -267,24 +323,24 @@ test "a quoted cell is refused just when it has a line break and a row's commas"
   layout: Layout,
   place: u8,
 ) {
-  rows = sample.in_file_order(link_up(sample.draws))
-  position = Int(place) % (rows.size + 1)
-  separators = 7 + layout.unread()
-  for noted in 0..layout.unread() {
-    for line_break in ["", "\n", "\r\n", "\r"] {
-      for commas in separators - 1..=separators + 1 {
-        // The other notes' commas don't count toward this one's.
-        files = layout.add_notes(sample.files(rows), "\n", (at, column) => {
-          is_noted = (at, column) == (position, noted)
-          if is_noted { "\"a,{line_break}{"b,".repeat(commas - 1)}\"" } else { `"c, d"` }
-        })
+  valid = sample.files(link_up(sample.draws))
+  for sheet in Sheet.all {
+    position = Int(place) % sheet.text_in(valid).lines().size
+    separators = sheet.separators + layout.unread()
+    for noted in 0..layout.unread() {
+      for line_break in ["", "\n", "\r\n", "\r"] {
+        for commas in separators - 1..=separators + 1 {
+          // The other notes' commas don't count toward this one's.
+          files = layout.add_notes(valid, sheet, "\n", (at, column) => {
+            is_noted = (at, column) == (position, noted)
+            if is_noted { "\"a,{line_break}{"b,".repeat(commas - 1)}\"" } else { `"c, d"` }
+          })
 
-        if line_break.is_empty() or commas < separators {
-          expect ids_read(files) == rows.map(row => "{row.ids[0]}")
-        } else {
-          expect refusal(files) is some(problem)
-            and problem.line == position + 1
-            and problem.message.starts_with(swallowed)
+          if line_break.is_empty() or commas < separators {
+            expect rows_read(files) == rows_read(valid)
+          } else {
+            expect is_refused_as_swallowed(files, sheet, position + 1)
+          }
         }
       }
     }
