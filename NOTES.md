@@ -11,7 +11,7 @@
 5. Anonymous giving, and whatever is taken back from it, never changes a name or a named donor's tier on the public roll. A star is part of the name.
 6. A household that gave to this appeal is never called lapsed, and one that gave before is never called new. On the same records, no household is new in two appeals whose dates don't overlap. A row that's taken back in full is nobody's giving, and nor is a refund or a write-off.
 7. Records that don't make sense are refused, with their file and line. No total is printed from part of them.
-8. No row of gifts.csv is lost inside another row's cell: it's read, or the file is refused. The first settled rule below has what gets past the check.
+8. No row of the three CSV files is lost inside another row's cell: it's read, or the file is refused. The first settled rule below has what gets past the check.
 9. No more is taken back from a row than its amount. No refund or write-off raises the cash received, the committed total or any donor's recognition.
 10. If no row is taken back in full, every report but `adjustments` is just as if each row had been entered at what's left of it.
 11. Nobody is recognized for a match through a matched row that's taken back in full, or through that row's pledge.

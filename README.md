@@ -48,7 +48,7 @@ A `match` or a `match_pledge` is refused if it links to a gift, a pledge or a pa
 
 `shared_with` lists other donors to recognize, as in `bo;cy`. `anonymous` is `yes`, `no` or blank. An `amount` with exactly three digits after the point is refused, since 1.500 may mean 1500 or 1.50. Other padding, as in 1.5000, is fine.
 
-Two stray quotes, such as ditto marks, can make one cell of the rows between them. So gifts.csv is refused if any cell, even a note or a heading, has both a line break and as many commas as separate a row's cells, or more: eight, in a file of nine columns. If it's a real note, put it on one line or use fewer commas.
+Two stray quotes, such as ditto marks, can make one cell of the rows between them. So **each of the three CSV files is refused if any cell, as written, has both a line break and as many commas as separate a row's cells, or more.** That's eight in a file of nine columns, and just one in a file of two. It goes for a name, an address, a note or a heading. Replace a ditto mark with what it stands for. If the cell is real, such as an address of several lines, put it on one line or use fewer commas. A cell with fewer commas is always read as one cell, so a row can still be lost if it's short of a cell, or if stray quotes are in three or more columns.
 
 **policy.json** has the appeal's `name`, its first and last days (`starts` and `ends`), its `goal`, and its `tiers`, each with a `name` and a `minimum`. The optional `lapsed_since` leaves households that last gave before that date off the lapsed list. `toward_goal` and `recognition` each say what counts:
 - `"pledges"`: `"promised"` counts a pledge in full, and `"received"` only what's been paid.
@@ -136,7 +136,7 @@ These rules are proved for any rows that the program accepts. Each row counts at
 
 These are only tested:
 - Reading the policy, and the rows and cells of the other files. That includes amounts, dates, `anonymous`, whether a donor is a person, and which donor, household or record an id names.
-- That no row of gifts.csv is lost to stray quotes, when they're in one or two columns. [NOTES.md](NOTES.md) has two rare cases that get past the check. **donors.csv and households.csv have no such check,** and two ditto marks there can credit a gift to the wrong household ([REVIEWS.md](REVIEWS.md)).
+- That no row of the three CSV files is lost to stray quotes, when they're in one or two columns. [NOTES.md](NOTES.md) has two rare cases that get past the check.
 - That no refund or write-off raises one donor's recognition in the credit report, and that rows taken back in part give the same five reports as rows entered at what's left.
 - That good files are accepted, the other refusals, and each refusal's line, message and advice.
 - That each report asks for the right figures, and then sorts, totals and prints them. That includes the names on the printed roll, putting each star beside the right one, the footnote, and that `--mark-renewed` changes nothing else.

@@ -54,12 +54,19 @@ test "a mistake in a membership is refused" {
   expect read("id,name\nh,A\nh,B", "id,name,kind,household") fails Problem { line: 3, .. }
 }
 
-test "a cell may have several lines and any number of commas" {
-  address = "\"1 High St, Flat 2,\nRiverside, CA, USA\""
+test "an address may have several lines, if it has fewer commas than a row" {
+  address = "\"1 High St\nRiverside, CA\""
   directory = read(
     "id,name,address\nlee,The Lees,{address}",
-    "id,name,kind,household,address\nann,Ann,person,lee,{address}",
+    "id,name,kind,household,address\nann,Ann,person,lee,{address.replace("St", "St, Flat 2,")}",
   )
 
   expect party_of(directory, "ann") == ("The Lees", true)
+}
+
+test "a real address with more is refused, until it's put on one line" {
+  with_address = "id,name,address\nlee,The Lees,\"1 High St, Flat 2,\nRiverside, CA, USA\""
+  donors = "id,name,kind,household\nann,Ann,person,lee"
+  expect read(with_address, donors) fails Problem { file: "households.csv", line: 2, .. }
+  expect party_of(read(with_address.replace(",\n", ", "), donors), "ann") == ("The Lees", true)
 }

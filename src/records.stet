@@ -78,7 +78,7 @@ pub fn read(text: Str, directory: Directory) -> Records {
     }
   }
 
-  rows = sheet.read_rows<GiftRow>(file, text, refuse_swallowed_rows: true, check_row: check_amount)
+  rows = sheet.read_rows<GiftRow>(file, text, check_row: check_amount)
   positions = sheet.positions_by_id(file, rows, row => row.id)
   var all = rows.map(row => unlinked_record(row, directory))
 

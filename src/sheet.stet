@@ -20,10 +20,9 @@ pub fn read_rows<T: csv.Csv + Owned>(
   file: Str,
   text: Str,
   optional_columns: [Str] = [],
-  refuse_swallowed_rows: Bool = false,
   check_row: fn(csv.Reader) fails Problem = accept,
 ) -> List<Row<T>> {
-  decode_rows<T>(file, text, optional_columns, refuse_swallowed_rows, check_row) catch e {
+  decode_rows<T>(file, text, optional_columns, check_row) catch e {
     fail match e {
       Problem(problem) => problem
       csv.ParseError(syntax) => Problem {
@@ -45,12 +44,11 @@ fn decode_rows<T: csv.Csv + Owned>(
   file: Str,
   text: Str,
   optional_columns: [Str],
-  refuse_swallowed_rows: Bool,
   check_row: fn(csv.Reader) fails Problem,
 ) -> List<Row<T>> {
   renamed = with_unused_repeats_renamed(text, csv.column_names<T>())
   var reader = csv.named_reader(if renamed is some(changed) { changed[..] } else { text }, ',')
-  if refuse_swallowed_rows { check_no_rows_swallowed(file, reader, reader.names) }
+  check_no_rows_swallowed(file, reader, reader.names)
   reader.rename_columns(name => unicode.name_key(name))
   for column in csv.column_names<T>() {
     if not reader.names.has(column) and not optional_columns.has(column) {
@@ -63,12 +61,12 @@ fn decode_rows<T: csv.Csv + Owned>(
   loop {
     // A stray quote can also leave its row with too few cells, and it's the better thing to report.
     has_row = reader.next() catch e {
-      if refuse_swallowed_rows { check_no_rows_swallowed(file, reader, reader.row) }
+      check_no_rows_swallowed(file, reader, reader.row)
       fail e
     }
 
     if not has_row { break }
-    if refuse_swallowed_rows { check_no_rows_swallowed(file, reader, reader.row) }
+    check_no_rows_swallowed(file, reader, reader.row)
     if reader.row.all(cell => cell.is_blank()) { continue }
     check_row(reader)
     rows.push(Row { line: reader.line, cells: reader.decode<T>(options) })
