@@ -96,13 +96,14 @@ fn Sample.parties(self) -> List<Party> {
 fn rank(id: Str) -> Int { alphabetical.find(id) else panic("every id is listed") }
 
 // A row that has nothing to link to becomes a pledge.
-pub fn link_up(
-  draws: [Draw],
+pub fn Sample.link_up(
+  self,
   allow_double_entry: Bool = false,
   allow_own_match: Bool = false,
+  allow_employee_sharers: Bool = false,
 ) -> List<Linked> {
   var all = List<Linked>()
-  for id, draw in draws {
+  for id, draw in @draws {
     choices = all
       .filter(target => can_link(draw.row, target))
       .map(target => {
@@ -115,16 +116,34 @@ pub fn link_up(
       row = Row { ..draw.row, kind: if draw.row.kind is :gift { :gift } else { :pledge } }
       all.push(Linked { row, chain: [row], ids: [id] })
     } else {
-      all.push(choices[Int(draw.choice) % choices.size])
+      linked = choices[Int(draw.choice) % choices.size]
+      all.push(if allow_employee_sharers { linked } else { @without_employee_sharers(linked) })
     }
   }
 
   all
 }
 
+// For a match, or cash toward one, returns the members of each household whose giving it matches.
+pub fn Sample.employees(self, linked: Linked) -> List<Who> {
+  giving = linked.chain[linked.own_rows().size..]
+  @parties()
+    .filter(party => party.is_household and names(giving, party.members))
+    .flat_map(party => party.members)
+}
+
+fn Sample.without_employee_sharers(self, linked: Linked) -> Linked {
+  var row = linked.row
+  for edit place in row.shared_with {
+    if place is some(sharer) and @employees(linked).has(sharer) { place = none }
+  }
+
+  Linked { ..linked, row, chain: [row] + copy linked.chain[1..] }
+}
+
 // The drawn rows, with their refunds and write-offs.
 pub fn Sample.rows(self) -> List<Linked> {
-  var all = link_up(@draws)
+  var all = @link_up()
   if all.is_empty() { return all }
 
   for number, cut in @cuts {

@@ -5,8 +5,8 @@ import ./commitments { Amount, Money }
 import ./directory { Directory, DonorId, donors_file }
 import ./policy { Positive }
 import ./rows {
-  can_adjust, cents_taken_back, is_adjustment, is_double_entry, is_own_match, is_well_linked,
-  link_place, linked, pays_a_promise,
+  can_adjust, cents_taken_back, is_adjustment, is_double_entry, is_own_match,
+  is_shared_with_employee, is_well_linked, link_place, linked, pays_a_promise,
 }
 import ./sheet { Problem, Required, Row }
 
@@ -70,6 +70,10 @@ pub fn read(text: Str, directory: Directory) -> Records {
 
   claim if succeeds {
     every record in result.all { not is_own_match(result.all, record, directory) }
+  }
+
+  claim if succeeds {
+    every record in result.all { not is_shared_with_employee(result.all, record, directory) }
   }
 
   claim if succeeds {

@@ -1,9 +1,7 @@
 // Generates files with mistakes in them, and has the model say which have to be refused, and where.
 import ./appeal { Files }
 import ./directory
-import ./model {
-  Adjustment, Draw, Linked, Row, Sample, Who, can_link, cell, is_double_entry, link_up,
-}
+import ./model { Adjustment, Draw, Linked, Row, Sample, Who, can_link, cell, is_double_entry }
 import ./records
 import ./sheet { Problem }
 
@@ -40,13 +38,16 @@ fn expect_only_double_entry_refused(sample: Sample, rows: [Linked]) {
 }
 
 test "rows are refused just when a promised match is entered twice" (sample: Sample) {
-  expect_only_double_entry_refused(sample, link_up(sample.draws, allow_double_entry: true))
+  expect_only_double_entry_refused(sample, sample.link_up(allow_double_entry: true))
 }
 
 // Drawn rows seldom have one employer matching the same money, so this gives them all one donor.
 test "the same holds when one employer makes every match" (sample: Sample) {
   draws = sample.draws.map(draw => Draw { ..draw, row: Row { ..draw.row, donor: :acme } })
-  expect_only_double_entry_refused(sample, link_up(draws, allow_double_entry: true))
+  expect_only_double_entry_refused(
+    sample,
+    Sample { ..sample, draws }.link_up(allow_double_entry: true),
+  )
 }
 
 // Drawn rows seldom have the same donor, so this also tries each donor on all of them.
@@ -56,13 +57,51 @@ test "rows are refused just when a person matches their own giving" (sample: Sam
   })
 
   for draws in with_one_donor + [copy sample.draws[..]] {
-    rows = link_up(draws, allow_own_match: true)
+    rows = Sample { ..sample, draws }.link_up(allow_own_match: true)
     expected = sample.in_file_order(rows).find_where(row => row.is_own_match()).map(position => {
       message = "a person can't match their own giving, so the donor should be the employer"
       Problem { file: "gifts.csv", line: first_line + position, message }
     })
 
     expect refusal(sample.files(rows)) == expected
+  }
+}
+
+fn is_refused_for_sharing(files: Files, line: Int, sharers: [Who]) -> Bool {
+  refusal(files) is some(problem)
+    and problem.file == "gifts.csv"
+    and problem.line == line
+    and sharers.any(sharer => problem.message.starts_with("{sharer.name} can't share this match, "))
+}
+
+test "rows are refused just when a match is shared with a household that it matches" (
+  sample: Sample,
+) {
+  rows = sample.link_up(allow_employee_sharers: true)
+  for position, linked in sample.in_file_order(rows) {
+    mistaken = linked.row.sharers().filter(sharer => sample.employees(linked).has(sharer))
+    if not mistaken.is_empty() {
+      expect is_refused_for_sharing(sample.files(rows), first_line + position, mistaken)
+      return
+    }
+  }
+
+  expect refusal(sample.files(rows)) is none
+}
+
+// Only the first mistake is reported, so this tries each donor on each row of a good file.
+test "the same holds for any one sharer of any row" (sample: Sample) {
+  rows = sample.in_file_order(sample.link_up())
+  for position, linked in rows {
+    for sharer in Who.all {
+      var shared = copy rows
+      shared[position].row.shared_with[2] = sharer
+      if sample.employees(linked).has(sharer) {
+        expect is_refused_for_sharing(sample.files(shared), first_line + position, [sharer])
+      } else {
+        expect refusal(sample.files(shared)) is none
+      }
+    }
   }
 }
 
@@ -79,7 +118,7 @@ test "a row is refused at its line unless it links to what it can pay or match" 
   place: u8,
 ) {
   // The new row has a donor of its own, so it can't be a double entry.
-  all = link_up(sample.draws)
+  all = sample.link_up()
   valid = sample.files(all)
   files = Files { ..valid, donors: "{valid.donors}zed,Zed,organization,\n" }
   line = first_line + Int(place) % (all.size + 1)
@@ -131,20 +170,24 @@ test "a refund or a write-off is refused at its line unless it fits its row" (
 }
 
 test "taking every row back in full changes no refusal" (sample: Sample) {
-  rows = link_up(sample.draws, allow_double_entry: true, allow_own_match: true)
-  taken_back = rows.map(linked => {
-    // These come last in the file, so the other rows keep their lines.
-    whole = Adjustment {
-      id: "x{linked.ids[0]}",
-      when: :next_year,
-      cents: linked.left(),
-      place: 255,
-    }
+  for rows in [
+    sample.link_up(allow_double_entry: true, allow_own_match: true),
+    sample.link_up(allow_employee_sharers: true),
+  ] {
+    taken_back = rows.map(linked => {
+      // These come last in the file, so the other rows keep their lines.
+      whole = Adjustment {
+        id: "x{linked.ids[0]}",
+        when: :next_year,
+        cents: linked.left(),
+        place: 255,
+      }
 
-    Linked { ..linked, adjustments: [whole] }
-  })
+      Linked { ..linked, adjustments: [whole] }
+    })
 
-  expect refusal(sample.files(taken_back)) == refusal(sample.files(rows))
+    expect refusal(sample.files(taken_back)) == refusal(sample.files(rows))
+  }
 }
 
 table Mistake    | row: Str                           | complaint: Str {
@@ -160,7 +203,7 @@ table Mistake    | row: Str                           | complaint: Str {
 }
 
 test "a mistaken row is refused at its line, wherever it is" (sample: Sample, place: u8) {
-  all = link_up(sample.draws)
+  all = sample.link_up()
   line = first_line + Int(place) % (all.size + 1)
   for mistake in Mistake.all {
     expect refusal(with_row(sample.files(all), line, mistake.row)) is some(problem)
@@ -171,7 +214,7 @@ test "a mistaken row is refused at its line, wherever it is" (sample: Sample, pl
 }
 
 test "a row that's there twice is refused" (sample: Sample) {
-  rows = sample.in_file_order(link_up(sample.draws))
+  rows = sample.in_file_order(sample.link_up())
   last_line = first_line + rows.size
   for position, row in rows {
     expect refusal(with_row(sample.files(rows), last_line, row.line())) == Problem {
@@ -251,7 +294,7 @@ test "every row is read or the file is refused, wherever stray quotes are in two
   notes: List<(u8, Bool, Note)>,
   is_crlf: Bool,
 ) {
-  rows = sample.in_file_order(link_up(sample.draws))
+  rows = sample.in_file_order(sample.link_up())
   valid = sample.files(rows)
   expect rows_read(valid).ends_with(rows.map(row => "{row.ids[0]}"))
 
@@ -282,7 +325,7 @@ test "a quote that runs on to a later row is refused at the line where it opens"
   layout: Layout,
   place: u8,
 ) {
-  valid = sample.files(link_up(sample.draws))
+  valid = sample.files(sample.link_up())
   for sheet in Sheet.all {
     lines = sheet.text_in(valid).lines().size
     opens = Int(place) % lines
@@ -301,7 +344,7 @@ test "a quote that runs on to a later row is refused at the line where it opens"
 }
 
 test "so is one in a column that's read" (sample: Sample, place: u8) {
-  valid = sample.files(link_up(sample.draws))
+  valid = sample.files(sample.link_up())
   for sheet in Sheet.all {
     lines = sheet.text_in(valid).lines()
     opens = Int(place) % lines.size
@@ -323,7 +366,7 @@ test "a quoted cell is refused just when it has a line break and a row's commas"
   layout: Layout,
   place: u8,
 ) {
-  valid = sample.files(link_up(sample.draws))
+  valid = sample.files(sample.link_up())
   for sheet in Sheet.all {
     position = Int(place) % sheet.text_in(valid).lines().size
     separators = sheet.separators + layout.unread()

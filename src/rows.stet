@@ -96,6 +96,26 @@ pub spec fn is_own_match(all: [Record], row: Record, directory: Directory) -> Bo
     and donor.is_person
 }
 
+// Whether the row is a match, a promised match or cash toward one, and the party is a household
+// that's named on the matched row or on that row's pledge, whatever is left of them.
+pub spec fn is_match_for(all: [Record], row: Record, directory: Directory, party: PartyId) -> Bool {
+  opener = if pays_a_promise(all, row) { linked(all, row) } else { row }
+  matched = linked(all, opener)
+
+  opener.kind is :match | :match_pledge
+    and is_household(directory, party)
+    and (has_member(named_on(matched), directory, party)
+      or has_member(named_on(linked(all, matched)), directory, party))
+}
+
+// Whether the row is shared with a member of a household whose giving it matches.
+pub spec fn is_shared_with_employee(all: [Record], row: Record, directory: Directory) -> Bool {
+  row.shared_with.any(sharer => {
+    directory.donors.get(Int(sharer)) is some(donor)
+      and is_match_for(all, row, directory, donor.party)
+  })
+}
+
 // Whether the row is anonymous, or its links lead to one that is.
 pub spec fn is_hidden(all: [Record], row: Record) -> Bool {
   row.is_anonymous
