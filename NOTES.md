@@ -17,6 +17,7 @@
 11. Nobody is recognized for a match through a matched row that's taken back in full, or through that row's pledge.
 12. A household that never gave before this appeal never has a star.
 13. Apart from the stars and their footnote, the roll is the same with `--mark-renewed` as without it, in the same order.
+14. Naming an employee's household in a match's `shared_with` never raises its recognition, or changes its list or star.
 
 ## Other rules
 The owner has settled these:
@@ -45,6 +46,7 @@ The rest:
 - A `match_pledge` is refused beside any other match by that employer of the same money, unless the other links to it. A pledge and its payments are the same money, but two payments aren't. A match can't be matched.
 - That refusal says how to make one match of the two, and to mark it anonymous if it would otherwise expose anonymous money.
 - A person's match is only compared with the donor of the row that it links to. So a person may match a row that they only share, another member's gift, or someone else's payment on their own pledge.
+- A match's sharers are only compared with those named on the matched row and its pledge. So someone who only paid toward a matched pledge may share its match, and so may an organization that's in no household, even if it's the matched row's donor. If a member of the matched household is the donor of the match, or pays toward it, that's the household's own giving.
 - Whoever pays another's pledge is recognized for that payment and its matches, and not for the rest of the pledge.
 - An employer is recognized for the matches that it paid, even if the policy excludes matches from the employee's recognition.
 - An organization that belongs to a household, such as a family foundation, gives as a member of it. Any other has its own line on the roll, and is on no list of households.

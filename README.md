@@ -44,6 +44,8 @@ Start from a copy of [example/](example). The files are UTF-8, dates are like 20
 
 A `match` or a `match_pledge` is refused if it links to a gift, a pledge or a payment with the same donor, and that donor is a `person`. Its donor should be the employer. An organization may do that, since a workplace giving agent sends both checks, and anyone may pay a `match_pledge`.
 
+**Don't name the employee in a match's `shared_with`.** The link already recognizes their household, as far as the policy allows. So a `match`, a `match_pledge` or a payment of one is refused if it's shared with any member of a household that's named on the matched row, or on that row's pledge, as donor or sharer. A household of one counts. Remove the name, or put it on the giving itself. Anyone else may share a match, such as the employer whose agent sent the check.
+
 **If an employer's agent or foundation sends the check for a promised match, link it to the `match_pledge`.** If it links to the gift, both the check and the open promise will count.
 
 `shared_with` lists other donors to recognize, as in `bo;cy`. `anonymous` is `yes`, `no` or blank. An `amount` with exactly three digits after the point is refused, since 1.500 may mean 1500 or 1.50. Other padding, as in 1.5000, is fine.
@@ -106,6 +108,7 @@ These rules are proved for any rows that the program accepts. Each row counts at
 
 **Recognition**
 - A household is recognized for just the rows that name a member, and their payments and matches, as far as the policy counts them. If a matched row is taken back in full, the match is credited only to those named on the match's own rows.
+- Whoever shares a match, it adds nothing to the recognition of a household whose giving it matches, if the policy excludes matches or the matched row is taken back in full. Nor does it ever count as that household's giving, for a list or a star. Both leave out a household that pays or promises a match of its own giving.
 - A household gets each amount once, however many members share it, and never more than the committed total.
 - A household, or an organization that's in none, is named on the roll once, in the highest tier that its named giving reaches. If that reaches no tier, it isn't named.
 - Adding anonymous giving, or a refund or a write-off of it, doesn't change who is named on the roll, or in which tier. The "Anonymous" lines may change. An anonymous payment doesn't hide a named pledge, so mark the pledge to hide its donor.
@@ -129,7 +132,7 @@ These rules are proved for any rows that the program accepts. Each row counts at
 
 **Refusals**
 - Each accepted refund or write-off has its row's donor, isn't dated before it, names no sharers and isn't marked anonymous. That check refuses nothing else, apart from taking back too much.
-- Each accepted row links only to what it can pay, match or take back, and no person's match links to a gift, pledge or payment of their own. An employer that has promised to match some money has no other match of it, apart from cash that links to that promise. Those three checks refuse nothing else.
+- Each accepted row links only to what it can pay, match or take back, and no person's match links to a gift, pledge or payment of their own. An employer that has promised to match some money has no other match of it, apart from cash that links to that promise. No match, promised match or payment of one is shared with a household that's named on the matched row or its pledge. Those four checks refuse nothing else.
 - No report is printed unless the files were accepted.
 
 [src/rows.stet](src/rows.stet) defines the terms that these claims use, and [src/guarantees/](src/guarantees) carries the claims on each function from the rows to the reports.

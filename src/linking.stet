@@ -1,7 +1,6 @@
 // Follows the records' links, to gather each promise and its cash into one commitment. Each
 // counts at what's left of it, after refunds and write-offs.
 import ./commitments { Commitment, Payment }
-import ./directory { DonorId }
 import ./records { Record, RecordId, Records }
 import ./rows {
   cash_rows, first_act, is_hidden, is_promise, named_on, named_on_matched, openers, opens,
@@ -75,9 +74,9 @@ fn begin(records: Records, id: RecordId, take paid: List<Payment>) -> Commitment
     act_date: records.all[records.origin(id)].date,
     promised: if is_promised { record.left } else { 0 },
     payments: if is_promised { paid } else { [payment(record)] },
-    credited: credited(record),
+    credited: record.credited(),
     matched: if is_match_shared {
-      sources.flat_map(source => credited(records.all[source]))
+      sources.flat_map(source => records.all[source].credited())
     } else {
       []
     },
@@ -92,12 +91,10 @@ fn payment(record: Record) -> Payment {
     date: record.date,
     payer: record.donor,
     amount: record.left,
-    credited: credited(record),
+    credited: record.credited(),
     is_anonymous: record.is_anonymous,
   }
 }
-
-fn credited(record: Record) -> List<DonorId> { [record.donor] + record.shared_with }
 
 // Whether these are the commitments that the rows at `places` open, one for one.
 pub spec fn are_commitments_of(commitments: [Commitment], all: [Record], places: [Int]) -> Bool {

@@ -40,6 +40,8 @@ pub data Record {
 
 pub fn Record.takes_back(self) -> Bool { @kind is :refund | :write_off }
 
+pub fn Record.credited(self) -> List<DonorId> { [@donor] + @shared_with }
+
 // Only `read` makes these, so any sum of the giving, or of what's taken back, fits in Money.
 pub type Records { pub readonly all: List<Record> }
   claim every record in @all { is_well_linked(@all, record) }
@@ -101,6 +103,7 @@ pub fn read(text: Str, directory: Directory) -> Records {
   records.check_own_matches(directory)
   records.check_promised_matches()
   records.check_total()
+  records.check_match_sharers(directory)
   records
 }
 
@@ -363,6 +366,39 @@ spec fn is_match_pledge(all: [Record], at: Int, donor: DonorId) -> Bool {
 
 spec fn is_none_or(found: RecordId?, at: Int) -> Bool {
   if found is some(id) { Int(id) == at } else { true }
+}
+
+// Those who share a row are recognized whatever the policy says of matches, and count as giving. So
+// a household has to get a match of its own giving through the link alone.
+fn Records.check_match_sharers(self, directory: Directory) {
+  claim succeeds == every record in @all { not is_shared_with_employee(@all, record, directory) }
+
+  for record in @all {
+    if @employee_sharing(record, directory) is some(sharer) {
+      who = directory.donors[sharer].id
+      reason = "the link already recognizes their household as far as the policy allows"
+      advice = "so remove the name, or put it on the giving itself"
+      fail problem(record.line, "{who} can't share this match, since {reason}, {advice}")
+    }
+  }
+}
+
+// Returns the record's first sharer who is in a household whose giving it matches, if any.
+fn Records.employee_sharing(self, record: Record, directory: Directory) -> DonorId? {
+  claim if is_well_linked(@all, record) {
+    (result is not none) == is_shared_with_employee(@all, record, directory)
+  }
+
+  if record.shared_with.is_empty() { return none }
+  opener = if @promise_paid_by(record) is some(promise) { @all[promise] } else { record }
+  if @matched_by(opener) is none { return none }
+
+  givers = @sources_of(opener).flat_map(source => @all[source].credited())
+  parties = Set.of(givers.map(giver => directory.donors[giver].party))
+  record.shared_with.first_where(sharer => {
+    party = directory.donors[sharer].party
+    directory.parties[party].is_household and parties.has(party)
+  })
 }
 
 fn Records.check_total(self) {

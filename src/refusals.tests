@@ -67,40 +67,41 @@ test "rows are refused just when a person matches their own giving" (sample: Sam
   }
 }
 
-fn is_refused_for_sharing(files: Files, line: Int, sharers: [Who]) -> Bool {
-  refusal(files) is some(problem)
-    and problem.file == "gifts.csv"
-    and problem.line == line
-    and sharers.any(sharer => problem.message.starts_with("{sharer.name} can't share this match, "))
+// The message is at the first row that a matched household shares, and names one of its members.
+fn expect_only_employee_sharers_refused(sample: Sample, rows: [Linked]) {
+  answer = refusal(sample.files(rows))
+  for position, linked in sample.in_file_order(rows) {
+    mistaken = linked.row.sharers().filter(sharer => sample.employees(linked).has(sharer))
+    if mistaken.is_empty() { continue }
+
+    expect answer is some(problem)
+      and problem.file == "gifts.csv"
+      and problem.line == first_line + position
+      and mistaken.any(who => problem.message.starts_with("{who.name} can't share this match, "))
+    return
+  }
+
+  expect answer is none
 }
 
 test "rows are refused just when a match is shared with a household that it matches" (
   sample: Sample,
 ) {
-  rows = sample.link_up(allow_employee_sharers: true)
-  for position, linked in sample.in_file_order(rows) {
-    mistaken = linked.row.sharers().filter(sharer => sample.employees(linked).has(sharer))
-    if not mistaken.is_empty() {
-      expect is_refused_for_sharing(sample.files(rows), first_line + position, mistaken)
-      return
-    }
-  }
-
-  expect refusal(sample.files(rows)) is none
+  expect_only_employee_sharers_refused(sample, sample.link_up(allow_employee_sharers: true))
 }
 
 // Only the first mistake is reported, so this tries each donor on each row of a good file.
 test "the same holds for any one sharer of any row" (sample: Sample) {
-  rows = sample.in_file_order(sample.link_up())
-  for position, linked in rows {
+  rows = sample.link_up()
+  for id in 0..rows.size {
     for sharer in Who.all {
       var shared = copy rows
-      shared[position].row.shared_with[2] = sharer
-      if sample.employees(linked).has(sharer) {
-        expect is_refused_for_sharing(sample.files(shared), first_line + position, [sharer])
-      } else {
-        expect refusal(sample.files(shared)) is none
-      }
+      shared[id].row.shared_with[2] = sharer
+      relinked = shared.map(linked => {
+        Linked { ..linked, chain: linked.ids.map(each => shared[each].row) }
+      })
+
+      expect_only_employee_sharers_refused(sample, relinked)
     }
   }
 }

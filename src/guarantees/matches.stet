@@ -4,8 +4,7 @@ import ../directory { Directory, PartyId }
 import ../policy { Policy }
 import ../records { Record }
 import ../rows {
-  Audience, Period, cash_rows, cents_recognized, cents_shared, has_member, is_giving, is_match_for,
-  linked, named_on, opens, pays_toward, stands,
+  Audience, Period, cents_recognized, has_member, is_giving, is_match_for, linked, stands,
 }
 
 // Whoever shares it, a match adds nothing to that household's recognition if the policy excludes
