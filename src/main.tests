@@ -153,6 +153,41 @@ test "the roll counts anonymous donors, and is plain about being empty" with sce
   })
 }
 
+test "names with the same sort_as are in order of the names themselves" with scenarios {
+  households = """
+    id,name,sort_as
+    z,Zoe and Tom Smith,Smith
+    a,Ann and Bo Smith,Smith
+    m,Max Smith,Smith
+    """
+
+  donors = """
+    id,name,kind,household,sort_as
+    zoe,Zoe Smith,person,z,
+    ann,Ann Smith,person,a,
+    max,Max Smith,person,m,
+    eva,Éva Smith,person,,smith
+    al,Al Young,person,,Young
+    """
+
+  tiers = """
+    Friends (50.00 and up)
+      Ann and Bo Smith
+      Éva Smith
+      Max Smith
+      Zoe and Tom Smith
+      Al Young
+    """
+
+  files = Files {
+    ..small_appeal(gifts_from(["zoe", "ann", "max", "eva", "al"])),
+    households,
+    donors,
+  }
+
+  expect_of_files("roll example", files, roll_with(tiers))
+}
+
 test "a name can't add lines to a report, or control the terminal" with scenarios {
   report = each("promises", "credit", "households", "roll", "roll --mark-renewed", "adjustments")
   with_example(() => {
@@ -236,6 +271,11 @@ fn small_appeal(gifts: Str, year: Int = 2026) -> Files {
     """
 
   Files { policy: small_policy(year), households: "id,name\n", donors, gifts: "{gifts}\n" }
+}
+
+// A gift of 100 from each.
+fn gifts_from(donors: [Str]) -> Text {
+  "{columns}\n{donors.map(id => "{id},2026-02-01,gift,{id},100,,,").join("\n")}"
 }
 
 fn expect_of_files(command: Str, files: Files, expected: CommandResult) {
