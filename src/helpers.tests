@@ -15,7 +15,7 @@ const donors_csv = """
   acme,Acme,organization,
   """
 
-const policy_json = """
+pub const policy_json = """
   \{
     "name": "Fund",
     "starts": "2026-01-01",
@@ -28,7 +28,7 @@ const policy_json = """
   }
   """
 
-fn gifts_csv(rows: [Str]) -> Text {
+pub fn gifts_csv(rows: [Str]) -> Text {
   "id,date,kind,donor,amount,link,shared_with,anonymous\n{rows.join("\n")}"
 }
 
