@@ -10,8 +10,10 @@ pub const donors_file = "donors.csv"
 pub type DonorId = index of Directory.donors
 pub type PartyId = index of Directory.parties
 
-// `sort_key` puts lists in alphabetical order.
-pub data Name { text: Text, sort_key: Text }
+pub type Name { pub readonly text: Text, folded: Text, folded_sort_as: Text? }
+
+// Puts lists in alphabetical order. Those who sort as the same word are in order of their names.
+pub fn Name.sort_key(self) -> (Str, Str) { (@folded_sort_as else @folded, @folded) }
 
 // A person or an organization.
 pub data Donor { id: Text, name: Name, party: PartyId, is_person: Bool }
@@ -73,7 +75,9 @@ pub fn read(households_text: Str, donors_text: Str) -> Directory {
   directory
 }
 
-// The key leaves out case and accents, so that Évora comes before Ewing, and Łoś before Lyons.
 fn name(text: Str, sort_as: Str?) -> Name {
-  Name { text, sort_key: text_search.fold(unicode.trim(sort_as else text)) }
+  Name { text, folded: fold(text), folded_sort_as: sort_as.map(fold) }
 }
+
+// Leaves out case and accents, so that Évora comes before Ewing, and Łoś before Lyons.
+fn fold(text: Str) -> Text { text_search.fold(unicode.trim(text)) }

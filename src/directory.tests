@@ -29,8 +29,8 @@ test "a donor is recognized with their household, or else alone" {
 }
 
 test "names sort without their case or accents, or as sort_as says" {
-  expect name("Évora", none).sort_key < name("ewing", none).sort_key
-  expect name("Zoe Abel", "Abel, Zoe").sort_key < name("Al Best", "Best, Al").sort_key
+  expect name("Évora", none).sort_key() < name("ewing", none).sort_key()
+  expect name("Zoe Abel", "Abel, Zoe").sort_key() < name("Al Best", "Best, Al").sort_key()
 }
 
 test "a stroke, a ligature or a curly apostrophe doesn't move a name either" {
@@ -39,7 +39,8 @@ test "a stroke, a ligature or a curly apostrophe doesn't move a name either" {
     "Owen", "Yılmaz", "Yin", "Zhang",
   ]
 
-  expect names.sorted_by(each => name(each, none).sort_key) == names
+  sorted = names.map(each => name(each, none)).sorted_by(each => each.sort_key())
+  expect sorted.map(each => each.text[..]) == names
 }
 
 test "a mistake in a membership is refused" {

@@ -80,7 +80,7 @@ pub fn promises_report(appeal: Appeal) -> Text {
 pub fn credit_report(appeal: Appeal) -> Text {
   var lines =
     recognition.donor_credits(appeal.commitments, appeal.policy.recognition, appeal.directory)
-  lines.sort_by(line => appeal.directory.donors[line.donor].name.sort_key[..])
+  lines.sort_by(line => appeal.directory.donors[line.donor].name.sort_key())
 
   var rows: List<List<Text>> = [["Id", "Donor", "Paid", "Owes", "Recognition"]]
   for line in lines {
@@ -102,7 +102,7 @@ pub fn credit_report(appeal: Appeal) -> Text {
 
 pub fn households_report(appeal: Appeal) -> Text {
   var standings = households.standings(appeal)
-  standings.sort_by(standing => appeal.directory.parties[standing.party].name.sort_key[..])
+  standings.sort_by(standing => appeal.directory.parties[standing.party].name.sort_key())
 
   sections = Status.all.map(status => {
     listed = standings.filter(standing => standing.status == status)
@@ -178,7 +178,7 @@ pub fn roll_report(appeal: Appeal, mark_renewed: Bool = false) -> Text {
     var lines = honored.named
       .filter(listing => listing.tier == tier)
       .map(listing => listing.party)
-      .sorted_by(party => appeal.directory.parties[party].name.sort_key[..])
+      .sorted_by(party => appeal.directory.parties[party].name.sort_key())
       .map(party => {
         name = printable(appeal.directory.parties[party].name.text)
         if starred.has(party) { "{name} *" } else { name }
