@@ -188,6 +188,21 @@ test "names with the same sort_as are in order of the names themselves" with sce
   expect_of_files("roll example", files, roll_with(tiers))
 }
 
+test "pasted line breaks and zero-width spaces don't reach the roll" with scenarios {
+  households = "id,name\ndunn,\"Cy and \r\nDi Dunn\"\n"
+  donors = """
+    id,name,kind,household,sort_as
+    ann,"Ann Lee\n",person,,
+    bo,\u{200b}Bo,person,,
+    cy,Cy Dunn,person,dunn,
+    zed,Zed,person,,\u{200b}
+    """
+
+  files = Files { ..small_appeal(gifts_from(["ann", "bo", "cy", "zed"])), households, donors }
+  tiers = "Friends (50.00 and up)\n  Ann Lee\n  Bo\n  Cy and Di Dunn\n  Zed"
+  expect_of_files("roll example", files, roll_with(tiers))
+}
+
 test "a name can't add lines to a report, or control the terminal" with scenarios {
   report = each("promises", "credit", "households", "roll", "roll --mark-renewed", "adjustments")
   with_example(() => {
