@@ -55,3 +55,74 @@ test "every list is in order of sort_as, then of name, and then of the files" (
   expect ids_in(reports.households_report(read)) == households
   expect names_on_roll(read) == households.map(id => "{drawn[id].0.text}")
 }
+
+table Pasted  | text: Str {
+  space       | " "
+  tab         | "\t"
+  line_feed   | "\n"
+  return_key  | "\r"
+  next_line   | "\u{85}"
+  no_break    | "\u{a0}"
+  separator   | "\u{2028}"
+  ideographic | "\u{3000}"
+  zero_width  | "\u{200b}"
+}
+
+// A cell has its words, each with something pasted before it, and something more at the end.
+data Cell { words: List<(List<Pasted>, Spelling)>, end: List<Pasted> }
+
+fn written(pasted: [Pasted]) -> Text { pasted.map(each => each.text).join("") }
+
+fn Cell.as_pasted(self) -> Text {
+  @words.map(((before, word)) => "{written(before)}{word.text}").join("") + written(@end)
+}
+
+fn Cell.as_meant(self) -> Text {
+  var text = ""
+  for at, (before, word) in @words {
+    if at > 0 and before.any(each => each is not :zero_width) { text.add(" ") }
+    text.add(word.text)
+  }
+
+  text
+}
+
+fn reports_with_names(givers: [Giver]) -> List<Text> {
+  read = read_givers(givers)
+  [reports.roll_report(read), reports.households_report(read), reports.credit_report(read)]
+}
+
+test "names are printed and sorted as they were meant, whatever spaces were pasted in" (
+  drawn: List<(Cell, Cell, Bool)>,
+) {
+  named = drawn.filter(((name, _, _)) => not name.words.is_empty())
+  pasted = named.map(((name, sort_as, has_household)) => {
+    Giver { name: name.as_pasted(), sort_as: sort_as.as_pasted(), has_household }
+  })
+
+  meant = named.map(((name, sort_as, has_household)) => {
+    Giver { name: name.as_meant(), sort_as: sort_as.as_meant(), has_household }
+  })
+
+  expect names_on_roll(read_givers(pasted)).sorted() == meant.map(giver => giver.name).sorted()
+  expect reports_with_names(pasted) == reports_with_names(meant)
+}
+
+fn refusal(givers: [Giver]) -> Text {
+  _ = read_givers(givers) catch e { return "{e}" }
+  "accepted"
+}
+
+test "a name that's nothing but pasted spaces is refused as blank" (
+  pasted: List<Pasted>,
+  has_household: Bool,
+) {
+  givers = [Giver { name: written(pasted), sort_as: "", has_household }]
+  expect refusal(givers)
+    == "{if has_household { "households" } else { "donors" }}.csv, line 2: name: can't be blank"
+}
+
+test "any other character stays in a name, even one that can't be seen" {
+  name = "A{each("\u{200c}", "\u{200d}", "\u{ad}", "\u{301}", "-")}B"
+  expect names_on_roll(read_givers([Giver { name, sort_as: "", has_household: false }])) == [name]
+}
