@@ -57,6 +57,7 @@ The rest:
 - "Anonymous" never has a star, so a renewed household that's on the roll only as "Anonymous" brings no footnote.
 - A `*` that was typed into a name is printed as part of it. It brings no footnote, but a reader can't tell it from a star.
 - The roll shows no donor's amount. Its tiers run from the highest down, and empty ones are left out. Lists of names are alphabetical, ignoring case and accents. Where the names tie too, they're in file order, with households.csv before donors.csv.
+- Only the `name` and `sort_as` of households and donors have their spaces tidied, and not ids or the names in policy.json. Other invisible characters, such as a joiner or a soft hyphen, stay in a name, and may affect its order.
 - The percentage of the goal rounds down.
 - Amounts are more than 0, and ids are case-sensitive. Every column but `sort_as` has to be there, so that a misspelled heading can't expose an anonymous gift. Only the first mistake is reported.
 - Two columns can have one heading only if the program doesn't read them.

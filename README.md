@@ -28,7 +28,7 @@ The first report prints:
 ## The files
 Start from a copy of [example/](example). The files are UTF-8, dates are like 2026-01-31, and amounts are like 1250.50. Columns can be in any order, and others are ignored.
 
-**households.csv** has `id` and `name`. **donors.csv** has `id`, `name`, `kind` (`person` or `organization`) and `household`. A person whose household is blank is a household of one. Either file may have a `sort_as` column, to sort by surname. Those with the same `sort_as` are in order of their names.
+**households.csv** has `id` and `name`. **donors.csv** has `id`, `name`, `kind` (`person` or `organization`) and `household`. A person whose household is blank is a household of one. Either file may have a `sort_as` column, to sort by surname. Those with the same `sort_as` are in order of their names. In a `name` or a `sort_as`, zero-width spaces (U+200B) are dropped, and each run of white space, line breaks included, is read as one space, or as none at either end. If nothing is left, the cell is blank, and a blank `name` is refused.
 
 **gifts.csv** has `id`, `date`, `kind`, `donor`, `amount`, `link`, `shared_with` and `anonymous`. Include earlier years, so that renewed and lapsed households can be found.
 

@@ -33,8 +33,10 @@ pub fn Directory.find_donor(self, id: Str) -> DonorId? {
 }
 
 type DonorKind = person | organization
-data HouseholdRow { id: Required, name: Required, sort_as: Text? }
-data DonorRow { id: DonorCode, name: Required, kind: DonorKind, household: Text?, sort_as: Text? }
+data HouseholdRow { id: Required, name: NameCell, sort_as: Text? }
+data DonorRow { id: DonorCode, name: NameCell, kind: DonorKind, household: Text?, sort_as: Text? }
+
+type NameCell = Text where not tidy(it).is_empty(), "can't be blank"
 
 // A record lists the donors who share it with semicolons between them.
 type DonorCode = Required where not it.has(';'), "can't contain a semicolon"
@@ -75,9 +77,18 @@ pub fn read(households_text: Str, donors_text: Str) -> Directory {
   directory
 }
 
-fn name(text: Str, sort_as: Str?) -> Name {
-  Name { text, folded: fold(text), folded_sort_as: sort_as.map(fold) }
+// Folding leaves out case and accents, so that Évora comes before Ewing, and Łoś before Lyons.
+fn name(name_cell: Str, sort_as_cell: Str?) -> Name {
+  text = tidy(name_cell)
+  sort_as = tidy(sort_as_cell else "")
+  Name {
+    folded: text_search.fold(text),
+    folded_sort_as: if sort_as.is_empty() { none } else { text_search.fold(sort_as) },
+    text,
+  }
 }
 
-// Leaves out case and accents, so that Évora comes before Ewing, and Łoś before Lyons.
-fn fold(text: Str) -> Text { text_search.fold(unicode.trim(text)) }
+const zero_width_space = "\u{200b}"
+
+// Names are often pasted, along with line breaks and spaces that can't be seen.
+fn tidy(cell: Str) -> Text { unicode.words(cell.replace(zero_width_space, "")).join(" ") }

@@ -240,10 +240,16 @@ test "the roll shows each unprintable character just as the staff's tables do" {
 
     row = reports.credit_report(sample).lines().first_where(line => line.starts_with("acme"))
       else panic("Acme has a line")
-    in_table = row.words().get(1) else panic("a line has a name")
+    in_table = row.split_text("  ").filter(cell => not cell.is_empty())[1].trim()
 
-    // It's in the title, a tier's heading and that tier's names.
-    expect reports.roll_report(sample).count(in_table) == 3
+    // It's in the title, a tier's heading and that tier's names. Only a name's spaces are tidied.
+    printed = reports.roll_report(sample)
+    if c.is_space() {
+      expect in_table == "Acme Tools" and printed.count(in_table) == 1
+      expect printed.count("Acme\u{fffd}Tools") == 2
+    } else {
+      expect printed.count(in_table) == 3
+    }
   }
 }
 
