@@ -253,6 +253,22 @@ test "the roll shows each unprintable character just as the staff's tables do" {
   }
 }
 
+test "columns whose headings look empty are ignored in all three files" with scenarios {
+  files = Files {
+    ..small_appeal("{columns}, , \ng,2026-02-01,gift,ann,6000,,,,,"),
+    households: "id,name,\" \",\" \"\nlee,Ann and Bo Lee,,\n",
+    donors: "id, ,name,kind,household, \nann,x,Ann Lee,person,lee,y\n",
+  }
+
+  expect_of_files("roll example", files, roll_with("Patrons (1,000.00 and up)\n  Ann and Bo Lee"))
+}
+
+test "a column that's read and repeated is named" with scenarios {
+  files = Files { ..small_appeal(anns_gift), households: "id,name, , ,{each("name", " Name")}\n" }
+  message = "two columns have the same name: name"
+  expect_of_files("roll example", files, refused(1, message, "households.csv"))
+}
+
 test "a mistake in the records prints no report, and exits with 1" with scenarios {
   report = each("progress", "promises", "credit", "households", "roll", "adjustments")
   with_example(() => {
