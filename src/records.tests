@@ -73,7 +73,7 @@ test "a doubt about anonymity is refused, and never read as a no" {
 test "a second anonymous column is refused, and never ignored" {
   twice = "id,date,kind,donor,amount,link,shared_with,anonymous,Anonymous"
   expect read(twice, helpers.sample_directory()) fails Problem {
-    message: "two columns have the same name",
+    message: "two columns have the same name: anonymous",
     ..,
   }
 }

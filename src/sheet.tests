@@ -34,18 +34,26 @@ test "other columns are ignored, even if two have one heading" {
     == [Row { line: 2, cells: Pet { id: "rex", legs: 4, note: none } }]
 }
 
-table Heading | text: Str {
-  blank       | ""
-  phone       | "phone"
-  loud_phone  | " PHONE"
-  two_lines   | "\"home\nphone\""
-  number      | "1"
-  note        | "note"
-  loud_note   | "Note"
-  second_id   | "id"
+// `column` is the one that it's read as, if any.
+table Heading | text: Str          | column: Str {
+  blank       | ""                 | ""
+  space       | " "                | ""
+  quoted      | `" "`              | ""
+  tab         | "\t"               | ""
+  no_break    | "\u{a0}"           | ""
+  zero_width  | "\u{200b}"         | ""
+  line_break  | "\"\r\n\""         | ""
+  phone       | "phone"            | ""
+  loud_phone  | " PHONE"           | ""
+  numbered    | "phone (column 2)" | ""
+  two_lines   | "\"home\nphone\""  | ""
+  number      | "1"                | ""
+  note        | "note"             | "note"
+  loud_note   | "Note"             | "note"
+  second_id   | "id"               | "id"
 }
 
-test "a heading is refused just when it repeats one that's read" (
+test "a heading is refused, by name, just when it repeats one that's read" (
   before: List<Heading>,
   after: List<Heading>,
   has_blank_first_line: Bool,
@@ -55,12 +63,31 @@ test "a heading is refused just when it repeats one that's read" (
   top = "\u{feff}{if has_blank_first_line { "\n" } else { "" }}{headings.join(",")}\n"
   text = top + cells.join(",")
 
-  others = before + after
-  notes = others.count(each => each is :note | :loud_note)
-  if notes > 1 or others.has(:second_id) {
-    expect read_pets(text) fails Problem { message: "two columns have the same name", .. }
-  } else {
+  others = (before + after).map(each => each.column)
+  notes = others.count(column => column == "note")
+  repeated = [("note", notes > 1), ("id", others.has("id"))].filter(each => each.1)
+  if repeated.is_empty() {
     pet = Pet { id: "rex", legs: 4, note: if notes == 1 { "x" } else { none } }
     expect read_pets(text) == [Row { line: top.count("\n") + 1, cells: pet }]
+  } else {
+    place = "pets.csv, line {if has_blank_first_line { 2 } else { 1 }}"
+    expect repeated.any(((column, _)) => {
+      refusal(text) == "{place}: two columns have the same name: {column}"
+    })
+  }
+}
+
+test "unused headings never change whether a file is refused, or for which mistake" {
+  unused = Heading.all.filter(each => each.column.is_empty()).map(each => each.text)
+  for first in unused {
+    for second in unused {
+      for third in unused {
+        top = "{first},{second},{third},id,legs\n"
+        plain = "{"\n".repeat(top.count("\n") - 1)}a,b,c,id,legs\n"
+        for rows in [",,,rex,4", ",,,rex,four\n\"", "\",,,rex,4\n\",,,tom,4\n\",,,bo,2"] {
+          expect refusal(top + rows) == refusal(plain + rows)
+        }
+      }
+    }
   }
 }
