@@ -60,5 +60,5 @@ The rest:
 - Only the `name` and `sort_as` of households and donors have their spaces tidied, and not ids or the names in policy.json. Other invisible characters, such as a joiner or a soft hyphen, stay in a name, and may affect its order.
 - The percentage of the goal rounds down.
 - Amounts are more than 0, and ids are case-sensitive. Every column but `sort_as` has to be there, so that a misspelled heading can't expose an anonymous gift. Only the first mistake is reported.
-- Two columns can have one heading only if the program doesn't read them.
+- Headings are compared without their case, or the spaces around them. A repeated one is named in lower case.
 - The four files have to be in the folder itself. A symbolic link to a file outside it is refused.

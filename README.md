@@ -26,7 +26,7 @@ The first report prints:
 `promises`, `credit`, `households` and `adjustments` are for staff, since they name anonymous donors. The exit code is 1 for a mistake in the files, 2 for a wrong command line or a file that can't be read, and 3 if output was lost.
 
 ## The files
-Start from a copy of [example/](example). The files are UTF-8, dates are like 2026-01-31, and amounts are like 1250.50. Columns can be in any order, and others are ignored.
+Start from a copy of [example/](example). The files are UTF-8, dates are like 2026-01-31, and amounts are like 1250.50. Columns can be in any order. Others are ignored, even if their headings are blank or the same, but a column that's read can't be repeated.
 
 **households.csv** has `id` and `name`. **donors.csv** has `id`, `name`, `kind` (`person` or `organization`) and `household`. A person whose household is blank is a household of one. Either file may have a `sort_as` column, to sort by surname. Those with the same `sort_as` are in order of their names. In a `name` or a `sort_as`, zero-width spaces (U+200B) are dropped, and each run of white space, line breaks included, is read as one space, or as none at either end. If nothing is left, the cell is blank, and a blank `name` is refused.
 

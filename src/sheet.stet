@@ -46,7 +46,7 @@ fn decode_rows<T: csv.Csv + Owned>(
   optional_columns: [Str],
   check_row: fn(csv.Reader) fails Problem,
 ) -> List<Row<T>> {
-  renamed = with_unused_repeats_renamed(text, csv.column_names<T>())
+  renamed = with_distinct_headings(file, text, csv.column_names<T>())
   var reader = csv.named_reader(if renamed is some(changed) { changed[..] } else { text }, ',')
   check_no_rows_swallowed(file, reader, reader.names)
   reader.rename_columns(name => unicode.name_key(name))
@@ -87,23 +87,42 @@ fn check_no_rows_swallowed(file: Str, reader: csv.Reader, cells: [Text]) {
   }
 }
 
-// The reader refuses any heading that's there twice, so this numbers the repeats of those that
-// aren't in `columns`. It returns none if there are none, to save copying a large file.
-fn with_unused_repeats_renamed(text: Str, columns: [Text]) -> Text? {
+// Refuses a repeat of one of `columns`. The reader would refuse any other repeat too, so this then
+// numbers all the unused headings. With no repeats it returns none, to save copying a large file.
+fn with_distinct_headings(file: Str, text: Str, columns: [Text]) -> Text? {
   var header = csv.reader(text, ',')
   if not header.next() { return none }
 
-  var seen = Set<Text>(), changes = List<csv.Change>()
+  var seen = Set<Text>(), changes = List<csv.Change>(), has_repeat = false
   for position, heading in header.row {
+    if heading.is_empty() { continue }
     key = unicode.name_key(heading)
-    if key.is_empty() or columns.has(key) or seen.add(key) { continue }
-    changes.push(:set(header.row_number, position, "{heading} (column {position + 1})"))
+    is_repeat = not seen.add(key)
+    if not columns.has(key) {
+      changes.push(:set(header.row_number, position, "{heading} (column {position + 1})"))
+      has_repeat = has_repeat or is_repeat
+    } else if is_repeat {
+      fail Problem { file, line: header.line, message: "two columns have the same name: {key}" }
+    }
   }
 
-  if changes.is_empty() { return none }
-  csv.with_changes(text, csv.Writer.for_programs(','), changes) catch csv.MissingRow(_) {
+  if not has_repeat { return none }
+
+  // The rows are left out of the rewriting, so that their mistakes are still found in order.
+  var rows = text
+  for _ in 0..header.line + header.row.sum(heading => heading.count("\n")) {
+    rows = rows.cut('\n').1 else ""
+  }
+
+  top = csv.with_changes(
+    text.trim_suffix(rows),
+    csv.Writer.for_programs(','),
+    changes,
+  ) catch csv.MissingRow(_) {
     panic("the header was just read")
   }
+
+  top + rows
 }
 
 pub type Required = Text where not it.is_empty(), "can't be blank"
