@@ -1,7 +1,7 @@
 # Notes
 
 ## Open questions about the spec
-- **Should anonymous giving earn a star on the roll?** It doesn't. The ticket gives "renewed" its usual meaning, which counts anonymous gifts, but that star would tell the public that a named household gave anonymously, against rule 5. So a household whose earlier giving was all anonymous is Renewed in `households`, and has no star. Staff shouldn't pencil one in.
+None.
 
 ## Rules that must always hold
 1. No money is counted twice or lost: what's committed is the cash received plus the promises outstanding.
@@ -33,6 +33,8 @@ The owner has settled these:
 - "Anonymous (2)" counts everyone who's recognized for anonymous money. One anonymous match of a named gift counts the employer and the employee.
 - A bounced payment doesn't affect a match that links to its pledge, since the pledge still stands. So until the pledge is written off in full, its donor is recognized for the match, and may be on the roll for that alone. The match isn't listed to check until the pledge has a write-off.
 - A replacement check earns the match of the one that bounced only if staff change the match's link.
+- Anonymous giving earns no star, since the star would give it away, against rule 5. So a household whose earlier giving was all anonymous is Renewed in `households`, and has no star.
+- Someone whose first check pays an earlier appeal's pledge gave to that appeal, and can earn a star. That's giving before this appeal, for rule 12 too.
 
 The rest:
 - Every row counts as having happened, even one dated in the future. Don't list scheduled installments as payments.

@@ -145,6 +145,6 @@ These are only tested:
 - That each report asks for the right figures, and then sorts, totals and prints them. That includes the names on the printed roll, putting each star beside the right one, the footnote, and that `--mark-renewed` changes nothing else.
 - The count of "Anonymous" in each tier, the promises report, the exact percentage of the goal, the split of progress between donors and matches, and the Recognition and Last gave before columns of the staff's reports.
 
-All six printed reports are compared with a slow model on generated files, the roll byte for byte, with and without its stars. Those files have any mix of households, sharers, links, refunds, write-offs and policies, with their rows in any order. Generated files with mistakes in them have to be refused at the right line. Repeated headings, stray quotes and decimal places are tested on generated files too. Column widths, unusual letters in names and other mistakes in the other three files are tested by examples.
+All six printed reports are compared with a slow model on generated files, the roll byte for byte, with and without its stars. Those files have any mix of households, sharers, links, refunds, write-offs and policies, with their rows in any order. Generated files with mistakes in them have to be refused at the right line. Blank and repeated headings, stray quotes, decimal places, and the spacing and order of names are tested on generated files too. Column widths, unusual letters in names and other mistakes in the other three files are tested by examples.
 
 The proofs are about runs that finish. Overflow and lookups by id are checked at run time, and records whose giving adds up to more than about 92 quadrillion are refused. A report on 3.5 million records took about 6 seconds and 1.9 GB of memory, and the roll with stars about 8 seconds.

@@ -1,5 +1,7 @@
 # Reviews
 
+Each review describes the commit that it names. The bugs in the two below have since been fixed, and so have their gaps about a match's `shared_with` and pasted characters. The two questions about stars are settled in NOTES.md. The other gaps stay as they are.
+
 ## 2027-01-07, of 595b08a
 One bug, in reading donors.csv and households.csv. None was found in the counting.
 
