@@ -1,6 +1,6 @@
 #!/bin/sh
 # Runs every report of the built program, $PROGRAM, on a large appeal. Each household has one act of
-# seven records, and the first argument can ask for more households.
+# seven records, and they all sort as Smith. The first argument can ask for more households.
 set -eu
 
 count=${1:-30000}
@@ -9,17 +9,17 @@ cp "$(dirname "$0")/../example/policy.json" large
 
 awk -v count="$count" 'BEGIN {
   households = "large/households.csv"; donors = "large/donors.csv"; gifts = "large/gifts.csv"
-  print "id,name" > households
+  print "id,name,sort_as, , " > households
   print "id,name,kind,household\nfund,Fund,organization,\nacme,Acme,organization," > donors
   print "id,date,kind,donor,amount,link,shared_with,anonymous" > gifts
   for (i = 1; i <= count; i++) {
-    print "h" i ",Household " i > households
+    print "h" i ",Household  " i ",Smith,," > households
     print "a" i ",A " i ",person,h" i "\nb" i ",B " i ",person,h" i > donors
     print "old" i ",2025-03-01,gift,b" i ",50,,," > gifts
     print "p" i ",2026-03-01,pledge,a" i ",1000,,b" i "," (i % 10 ? "no" : "yes") > gifts
     for (n = 1; n <= 3; n++) print "c" n "-" i ",2026-04-01,payment,a" i ",200,p" i ",," > gifts
     print "f" i ",2026-05-01,payment,fund,300,p" i ",," > gifts
-    print "m" i ",2026-06-01,match,acme,100,p" i ",," > gifts
+    print "m" i ",2026-06-01,match,acme,100,p" i ",fund," > gifts
   }
 }'
 
@@ -43,6 +43,7 @@ expect_line promises "Total $((count * 1000)).00 $((count * 900)).00 $outstandin
 expect_line credit "Total $received $outstanding"
 expect_line households "Renewed ($count)"
 expect_line roll " Anonymous ($((count / 10)))"
+grep '^  Household' out | LC_ALL=C sort -c
 expect_line "roll --mark-renewed" "* Also gave before this appeal"
 expect_stars $((count - count / 10))
 
