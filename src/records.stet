@@ -1,4 +1,5 @@
-// Reads the linked records of giving, and refuses any that don't fit together.
+// The linked records of giving, and the order in which they're checked. Each step of `read` has its
+// rules in a part of this module, in records/.
 import csv
 import time
 import ./commitments { Amount, Money }
@@ -52,6 +53,9 @@ pub type Records { pub readonly all: List<Record> }
     record.left.units == record.amount.units - cents_taken_back(@all, at)
   }
 
+// Each step goes through the whole file before the next begins, and the first mistake that's found
+// is the one reported. So moving a step changes which of several mistakes a user is told about.
+// Every step after `check_links` also relies on the links being good.
 pub fn read(text: Str, directory: Directory) -> Records {
   claim if succeeds {
     every promise in 0..result.all.size {
@@ -73,19 +77,7 @@ pub fn read(text: Str, directory: Directory) -> Records {
     }
   }
 
-  rows = sheet.read_rows<GiftRow>(file, text, check_row: check_amount)
-  positions = sheet.positions_by_id(file, rows, row => row.id)
-  var all = rows.map(row => unlinked_record(row, directory))
-
-  // A link may name a later row.
-  for position, row in rows {
-    invariant every record in all { record.left == record.amount }
-
-    link = row.cells.link else continue
-    target = positions.get(link) else fail problem(row.line, "there's no record {link} to link to")
-    all[position].link = RecordId(target)
-  }
-
+  var all = records_as_entered(text, directory)
   check_links(all)
   take_back(edit all)
   records = Records { all }
@@ -98,6 +90,7 @@ pub fn read(text: Str, directory: Directory) -> Records {
 
 fn problem(line: Int, message: Str) -> Problem { Problem { file, line, message } }
 
+// Refunds and write-offs are left out, since they add up to no more than the giving does.
 fn Records.check_total(self) {
   var total: Money = 0
   for record in @all {

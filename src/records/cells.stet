@@ -14,6 +14,29 @@ data GiftRow {
 
 GiftRow is csv.Csv
 
+// The cells are checked first, then the ids, then each row's donors and `anonymous`, and last that
+// each link names a record. Nothing is taken back yet.
+fn records_as_entered(text: Str, directory: Directory) -> List<Record> {
+  claim if succeeds {
+    every record in result { record.left == record.amount }
+  }
+
+  rows = sheet.read_rows<GiftRow>(file, text, check_row: check_amount)
+  positions = sheet.positions_by_id(file, rows, row => row.id)
+  var all = rows.map(row => unlinked_record(row, directory))
+
+  // A link may name a later row.
+  for position, row in rows {
+    invariant every record in all { record.left == record.amount }
+
+    link = row.cells.link else continue
+    target = positions.get(link) else fail problem(row.line, "there's no record {link} to link to")
+    all[position].link = RecordId(target)
+  }
+
+  all
+}
+
 // Someone who writes 1.500 may mean 1,500. Once it's a number, it can't be told from 1.50.
 fn check_amount(row: csv.Reader) {
   amount = row.get("amount") else panic("the file has every column")
