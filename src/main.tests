@@ -1,6 +1,7 @@
 // These tests run the real main on a simulated machine, with the files in example/.
 import tasks
 import server/scenarios { CommandResult, run_command, start_command, write_file }
+import ./helpers { columns, small_appeal, small_policy }
 
 const policy_json: Str = embed "../example/policy.json"
 const households_csv: Str = embed "../example/households.csv"
@@ -280,36 +281,6 @@ test "a mistake in the records prints no report, and exits with 1" with scenario
   })
 }
 
-const columns = "id,date,kind,donor,amount,link,shared_with,anonymous"
-
-fn small_policy(year: Int) -> Text {
-  """
-    \{
-      "name": "Fund",
-      "starts": "{year}-01-01",
-      "ends": "{year}-12-31",
-      "goal": 5000,
-      "toward_goal": \{"pledges": "promised", "matches": "received"},
-      "recognition": \{"pledges": "promised", "matches": "received"},
-      "tiers": [\{"name": "Patrons", "minimum": 1000}, \{"name": "Friends", "minimum": 50}]
-    }
-    """
-}
-
-// A small appeal that lasts one year.
-fn small_appeal(gifts: Str, year: Int = 2026) -> Files {
-  donors = """
-    id,name,kind,household
-    ann,Ann,person,
-    bo,Bo,person,
-    cy,Cy,person,
-    dee,Dee,person,
-    acme,Acme,organization,
-    """
-
-  Files { policy: small_policy(year), households: "id,name\n", donors, gifts: "{gifts}\n" }
-}
-
 // A gift of 100 from each.
 fn gifts_from(donors: [Str]) -> Text {
   "{columns}\n{donors.map(id => "{id},2026-02-01,gift,{id},100,,,").join("\n")}"
@@ -326,7 +297,7 @@ fn expect_of_files(command: Str, files: Files, expected: CommandResult) {
 }
 
 fn expect_of_gifts(report: Str, gifts: Str, expected: CommandResult, year: Int = 2026) {
-  expect_of_files("{report} example", small_appeal(gifts, year), expected)
+  expect_of_files("{report} example", small_appeal(gifts, small_policy(year)), expected)
 }
 
 fn refused(line: Int, message: Str, file: Str = "gifts.csv") -> CommandResult {
@@ -506,7 +477,8 @@ fn without_matches(gifts: Str) -> Files {
     agent,Giving Agent,,organization,
     """
 
-  rules = small_policy(2026).replace(`"matches": "received"`, `"matches": "excluded"`)
+  counting = policy.Counting { pledges: :promised, matches: :excluded }
+  rules = small_policy(toward_goal: counting, recognition: counting)
   Files { policy: rules, households: lees_and_dunns, donors, gifts: "{columns}\n{gifts}\n" }
 }
 
@@ -912,12 +884,8 @@ test "a very old gift or an unpaid pledge earns a star, but a later gift doesn't
     * Also gave before this appeal
     """
 
-  with_cutoff = small_policy(2026).replace(`"goal"`, `"lapsed_since": "2023-01-01", "goal"`)
-  expect_of_files(
-    marked_roll,
-    Files { ..small_appeal(gifts), policy: with_cutoff },
-    roll_with(tiers),
-  )
+  files = small_appeal(gifts, small_policy(lapsed_since: "2023-01-01"))
+  expect_of_files(marked_roll, files, roll_with(tiers))
 }
 
 test "a row that's taken back in full earns no star" with scenarios {

@@ -1,6 +1,6 @@
 // Generates the names in households.csv and donors.csv, and reads them back from the reports.
 import ./appeal { Appeal, Files }
-import ./helpers { gifts_csv, policy_json }
+import ./helpers { gifts_csv, small_policy }
 import ./reports
 
 // Spellings that differ only in case and accents have the same rank in the alphabet.
@@ -28,7 +28,7 @@ fn read_givers(givers: [Giver]) -> Appeal {
 
   rows = List.filled_by(givers.size, id => "{id},2026-02-01,gift,{id},100,,,")
   gifts = gifts_csv(rows.map(row => row[..]))
-  appeal.read(Files { policy: policy_json, households, donors, gifts })
+  appeal.read(Files { policy: small_policy(), households, donors, gifts })
 }
 
 fn names_on_roll(read: Appeal) -> List<Text> {

@@ -1,4 +1,4 @@
-import ./helpers { read_records }
+import ./helpers { columns, read_records }
 
 const pledge = "P,2026-02-01,pledge,ann,900,,,"
 const gift = "G,2026-02-01,gift,ann,100,,,"
@@ -13,7 +13,7 @@ test "a record is read, and may link to a later row" {
   payment = read_records(["A,2026-03-01,payment,fund,300.5,P,bo; cy;,Yes", pledge]).all[0]
   expect payment.amount == 300.50 and payment.is_anonymous
   expect payment.link is some(link) and Int(link) == 1
-  expect Int(payment.donor) == 3 and payment.shared_with.map(donor => Int(donor)) == [1, 2]
+  expect Int(payment.donor) == 4 and payment.shared_with.map(donor => Int(donor)) == [1, 2]
 }
 
 test "an id that's unknown or used twice is refused" {
@@ -63,7 +63,7 @@ test "amounts whose sum doesn't fit are refused" {
 
 test "a doubt about anonymity is refused, and never read as a no" {
   expect refusal(["G,2026-02-01,gift,ann,1,,,x"]) == "2: anonymous: must be yes, no or blank"
-  misspelled = "id,date,kind,donor,amount,link,shared_with,annonymous"
+  misspelled = columns.replace("anonymous", "annonymous")
   expect read(misspelled, helpers.sample_directory()) fails Problem {
     message: "there's no column named anonymous",
     ..,
@@ -71,7 +71,7 @@ test "a doubt about anonymity is refused, and never read as a no" {
 }
 
 test "a second anonymous column is refused, and never ignored" {
-  twice = "id,date,kind,donor,amount,link,shared_with,anonymous,Anonymous"
+  twice = "{columns},Anonymous"
   expect read(twice, helpers.sample_directory()) fails Problem {
     message: "two columns have the same name: anonymous",
     ..,

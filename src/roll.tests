@@ -1,6 +1,6 @@
 import ./helpers { read_appeal }
 
-// Friends start at 100, and Patrons at 1,000.
+// Friends start at 50, and Patrons at 1,000.
 fn roll_of(rows: [Str]) -> Text {
   sample = read_appeal(rows)
   roll = honor_roll(sample)
@@ -9,8 +9,8 @@ fn roll_of(rows: [Str]) -> Text {
 }
 
 test "a household is in the highest tier whose minimum it has reached" {
-  expect roll_of(["G,2026-02-01,gift,cy,99.99,,,"]) == ""
-  expect roll_of(["G,2026-02-01,gift,cy,100,,,"]) == "cy Friends"
+  expect roll_of(["G,2026-02-01,gift,cy,49.99,,,"]) == ""
+  expect roll_of(["G,2026-02-01,gift,cy,50,,,"]) == "cy Friends"
   expect roll_of(["G,2026-02-01,gift,ann,999.99,,bo,"]) == "lee Friends"
   expect roll_of(["G,2026-02-01,gift,ann,500,,,", "H,2026-02-01,gift,bo,500,,,"]) == "lee Patrons"
   expect roll_of(["G,2025-02-01,gift,cy,1000,,,"]) == ""
@@ -34,7 +34,7 @@ test "whatever pays or matches an anonymous pledge is anonymous too" {
 test "an anonymous payment neither lowers nor raises a named pledge's tier" {
   expect roll_of(["P,2026-02-01,pledge,ann,1000,,,", "A,2026-03-01,payment,cy,400,P,,yes"])
     == "lee Patrons, ? Friends"
-  expect roll_of(["P,2026-02-01,pledge,ann,900,,,", "A,2026-03-01,payment,ann,1000,P,,yes"])
+  expect roll_of(["P,2026-02-01,pledge,ann,950,,,", "A,2026-03-01,payment,ann,1000,P,,yes"])
     == "lee Friends, ? Friends"
 }
 
