@@ -1,3 +1,5 @@
+import ./helpers { refusal }
+
 const households = "id,name\nlee,Ann and Bo Lee\n"
 
 fn read_donors(rows: Str) -> Directory { read(households, "id,name,kind,household\n{rows}") }
@@ -6,11 +8,6 @@ fn party_of(directory: Directory, id: Str) -> (Text, Bool) {
   donor = directory.find_donor(id) else panic("the test has that donor")
   party = directory.parties[directory.donors[donor].party]
   (party.name.text, party.is_household)
-}
-
-fn refusal(rows: Str) -> Text {
-  _ = read_donors(rows) catch e { return "{e}" }
-  "accepted"
 }
 
 test "a donor is recognized with their household, or else alone" {
@@ -44,13 +41,14 @@ test "a stroke, a ligature or a curly apostrophe doesn't move a name either" {
 }
 
 test "a mistake in a membership is refused" {
-  expect refusal("ann,Ann,person,li")
+  expect refusal(() => read_donors("ann,Ann,person,li"))
     == "donors.csv, line 2: there's no household li in households.csv"
-  expect refusal("ann,Ann,person,lee\nann,Ann,person,")
+  expect refusal(() => read_donors("ann,Ann,person,lee\nann,Ann,person,"))
     == "donors.csv, line 3: the id ann is already used on line 2"
-  expect refusal("a;b,Ann,person,") == "donors.csv, line 2: id: can't contain a semicolon"
-  expect refusal(",Ann,person,") == "donors.csv, line 2: id: can't be blank"
-  expect refusal("ann,Ann,pet,")
+  expect refusal(() => read_donors("a;b,Ann,person,"))
+    == "donors.csv, line 2: id: can't contain a semicolon"
+  expect refusal(() => read_donors(",Ann,person,")) == "donors.csv, line 2: id: can't be blank"
+  expect refusal(() => read_donors("ann,Ann,pet,"))
     == "donors.csv, line 2: kind: must be one of the allowed values (person, organization)"
   expect read("id,name\nh,A\nh,B", "id,name,kind,household") fails Problem { line: 3, .. }
 }

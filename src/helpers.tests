@@ -5,6 +5,7 @@ import ./appeal { Appeal, Files }
 import ./directory { Directory, DonorId }
 import ./policy { Counting }
 import ./records { Records }
+import ./sheet { Problem }
 
 pub const columns = "id,date,kind,donor,amount,link,shared_with,anonymous"
 
@@ -83,3 +84,9 @@ pub fn donor(id: Str) -> DonorId {
 }
 
 pub fn day(text: Str) -> time.Date { time.Date.read(text) else panic("that isn't a date") }
+
+// Returns the mistake that `read` finds, as it's shown to the user, or else "accepted".
+pub fn refusal<T>(read: fn() -> T fails Problem) -> Text {
+  _ = read() catch e { return "{e}" }
+  "accepted"
+}

@@ -941,9 +941,9 @@ test "no star gives away an anonymous gift, and Anonymous has none" with scenari
 test "the other reports refuse --mark-renewed" with scenarios {
   report = each("progress", "promises", "credit", "households", "adjustments")
   with_example(() => {
-    refusal = run_command("{report} example --mark-renewed")
-    expect refusal.exit_code == 2 and refusal.stdout == ""
-    expect refusal.stderr.contains("--mark-renewed")
+    answer = run_command("{report} example --mark-renewed")
+    expect answer.exit_code == 2 and answer.stdout == ""
+    expect answer.stderr.contains("--mark-renewed")
   })
 }
 

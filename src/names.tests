@@ -1,6 +1,6 @@
 // Generates the names in households.csv and donors.csv, and reads them back from the reports.
 import ./appeal { Appeal, Files }
-import ./helpers { gifts_csv, small_policy }
+import ./helpers { gifts_csv, refusal, small_policy }
 import ./reports
 
 // Spellings that differ only in case and accents have the same rank in the alphabet.
@@ -108,17 +108,12 @@ test "names are printed and sorted as they were meant, whatever spaces were past
   expect reports_with_names(pasted) == reports_with_names(meant)
 }
 
-fn refusal(givers: [Giver]) -> Text {
-  _ = read_givers(givers) catch e { return "{e}" }
-  "accepted"
-}
-
 test "a name that's nothing but pasted spaces is refused as blank" (
   pasted: List<Pasted>,
   has_household: Bool,
 ) {
   givers = [Giver { name: written(pasted), sort_as: "", has_household }]
-  expect refusal(givers)
+  expect refusal(() => read_givers(givers))
     == "{if has_household { "households" } else { "donors" }}.csv, line 2: name: can't be blank"
 }
 

@@ -1,4 +1,4 @@
-import ./helpers { day }
+import ./helpers { day, refusal }
 
 const sample = """
   \{
@@ -12,10 +12,7 @@ const sample = """
   }
   """
 
-fn refusal(right: Str, wrong: Str) -> Text {
-  _ = read(sample.replace(right, wrong)) catch e { return "{e}" }
-  "accepted"
-}
+fn read_with(right: Str, wrong: Str) -> Policy { read(sample.replace(right, wrong)) }
 
 test "a policy is read" {
   policy = read(sample)
@@ -36,28 +33,29 @@ test "the appeal includes its first and last days" {
 }
 
 test "a mistake in the policy is refused" {
-  expect refusal("2500.50", "0") == `policy.json: "goal": must be more than 0`
-  expect refusal("2500.50", "2500.505")
+  expect refusal(() => read_with("2500.50", "0")) == `policy.json: "goal": must be more than 0`
+  expect refusal(() => read_with("2500.50", "2500.505"))
     == `policy.json: "goal": must have at most 2 digits after the point`
-  expect refusal("2026-12-31", "2025-12-31") == "policy.json: the appeal can't end before it starts"
-  expect refusal("2026-12-31", "2026-02-30")
+  expect refusal(() => read_with("2026-12-31", "2025-12-31"))
+    == "policy.json: the appeal can't end before it starts"
+  expect refusal(() => read_with("2026-12-31", "2026-02-30"))
     == `policy.json: "ends": must be a date, such as 2026-01-02`
-  expect refusal(`"goal"`, `"gaol"`)
+  expect refusal(() => read_with(`"goal"`, `"gaol"`))
     == "policy.json: line 5: gaol isn't allowed here. Did you mean goal?"
-  expect refusal("excluded", "sometimes")
+  expect refusal(() => read_with("excluded", "sometimes"))
     == `policy.json: "recognition.matches": must be promised, received or excluded`
-  expect refusal("1000}]", "1000}")
+  expect refusal(() => read_with("1000}]", "1000}"))
     == "policy.json: must be JSON, but has a syntax error at line 9, column 1"
 }
 
 test "lapsed_since is before the appeal" {
-  expect refusal(`"goal"`, `"lapsed_since": "2025-12-31", "goal"`) == "accepted"
-  expect refusal(`"goal"`, `"lapsed_since": "2026-01-01", "goal"`)
+  expect refusal(() => read_with(`"goal"`, `"lapsed_since": "2025-12-31", "goal"`)) == "accepted"
+  expect refusal(() => read_with(`"goal"`, `"lapsed_since": "2026-01-01", "goal"`))
     == "policy.json: lapsed_since has to be before starts"
 }
 
 test "two tiers can't tie" {
   tied = `policy.json: "tiers": can't have two with the same name or the same minimum`
-  expect refusal("1000", "1") == tied
-  expect refusal("Patrons", "Friends") == tied
+  expect refusal(() => read_with("1000", "1")) == tied
+  expect refusal(() => read_with("Patrons", "Friends")) == tied
 }

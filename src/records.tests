@@ -1,13 +1,7 @@
-import ./helpers { columns, read_records }
+import ./helpers { columns, read_records, refusal }
 
 const pledge = "P,2026-02-01,pledge,ann,900,,,"
 const gift = "G,2026-02-01,gift,ann,100,,,"
-
-// Returns the line and the message.
-fn refusal(rows: [Str]) -> Text {
-  _ = read_records(rows) catch e { return "{e}".trim_prefix("gifts.csv, line ") }
-  "accepted"
-}
 
 test "a record is read, and may link to a later row" {
   payment = read_records(["A,2026-03-01,payment,fund,300.5,P,bo; cy;,Yes", pledge]).all[0]
@@ -17,15 +11,20 @@ test "a record is read, and may link to a later row" {
 }
 
 test "an id that's unknown or used twice is refused" {
-  expect refusal([gift, gift]) == "3: the id G is already used on line 2"
-  expect refusal(["G,2026-02-01,gift,al,1,,,"]) == "2: there's no donor al in donors.csv"
-  expect refusal(["G,2026-02-01,gift,ann,1,,bo;al,"]) == "2: there's no donor al in donors.csv"
-  expect refusal(["A,2026-02-01,payment,ann,1,P,,"]) == "2: there's no record P to link to"
+  expect refusal(() => read_records([gift, gift]))
+    == "gifts.csv, line 3: the id G is already used on line 2"
+  expect refusal(() => read_records(["G,2026-02-01,gift,al,1,,,"]))
+    == "gifts.csv, line 2: there's no donor al in donors.csv"
+  expect refusal(() => read_records(["G,2026-02-01,gift,ann,1,,bo;al,"]))
+    == "gifts.csv, line 2: there's no donor al in donors.csv"
+  expect refusal(() => read_records(["A,2026-02-01,payment,ann,1,P,,"]))
+    == "gifts.csv, line 2: there's no record P to link to"
 }
 
 test "an amount is more than 0, in whole cents" {
   amount = each("0", "-5", "1.005", "", "$5", `"1,000"`, "99999999999999999999")
-  expect refusal(["G,2026-02-01,gift,ann,{amount},,,"]).starts_with("2: amount: ")
+  expect refusal(() => read_records(["G,2026-02-01,gift,ann,{amount},,,"]))
+    .starts_with("gifts.csv, line 2: amount: ")
 }
 
 test "an amount is read to the cent, unless it has three digits after the point" (
@@ -41,7 +40,8 @@ test "an amount is read to the cent, unless it has three digits after the point"
     for written in [amount, " {amount}\t", "+{amount}", "\"{amount} \""] {
       rows = [pledge, "G,2026-02-01,gift,ann,{written},,,"]
       if places == 3 {
-        expect refusal(rows).starts_with("3: amount: can't have three digits after the point, so ")
+        expect refusal(() => read_records(rows))
+          .starts_with("gifts.csv, line 3: amount: can't have three digits after the point, so ")
       } else {
         expect read_records(rows).all[1].amount.units == meant
       }
@@ -52,17 +52,18 @@ test "an amount is read to the cent, unless it has three digits after the point"
 test "points between the thousands never make an amount smaller" (thousands: u16, rest: u16) {
   amount = Int(thousands) * 1000 + Int(rest) % 100 * 10
   rows = ["G,2026-02-01,gift,ann,{amount.with_commas().replace(",", ".")},,,"]
-  expect refusal(rows).starts_with("2: amount: ")
+  expect refusal(() => read_records(rows)).starts_with("gifts.csv, line 2: amount: ")
     or read_records(rows).all[0].amount.units == amount * 100
 }
 
 test "amounts whose sum doesn't fit are refused" {
-  expect refusal(["H,2026-02-01,gift,ann,92233720368547758.07,,,", gift])
-    == "3: the amounts are too large to add up"
+  expect refusal(() => read_records(["H,2026-02-01,gift,ann,92233720368547758.07,,,", gift]))
+    == "gifts.csv, line 3: the amounts are too large to add up"
 }
 
 test "a doubt about anonymity is refused, and never read as a no" {
-  expect refusal(["G,2026-02-01,gift,ann,1,,,x"]) == "2: anonymous: must be yes, no or blank"
+  expect refusal(() => read_records(["G,2026-02-01,gift,ann,1,,,x"]))
+    == "gifts.csv, line 2: anonymous: must be yes, no or blank"
   misspelled = columns.replace("anonymous", "annonymous")
   expect read(misspelled, helpers.sample_directory()) fails Problem {
     message: "there's no column named anonymous",
@@ -103,13 +104,13 @@ test "each kind links only to what it can pay, match or take back" {
 
   its_donor = if link.starts_with("M") { "fund" } else { "ann" }
   donor = if kind is :refund | :write_off { its_donor } else { "acme" }
-  answer = refusal(targets + ["X,2026-04-01,{kind.name},{donor},1,{link},,"])
-  expect answer == if is_allowed { "accepted" } else { "10: {kind.link_rule}" }
+  answer = refusal(() => read_records(targets + ["X,2026-04-01,{kind.name},{donor},1,{link},,"]))
+  expect answer == if is_allowed { "accepted" } else { "gifts.csv, line 10: {kind.link_rule}" }
 }
 
 test "links can't run in a circle" {
   circle = ["A,2026-03-01,payment,ann,1,M,,", "M,2026-03-01,match_pledge,acme,1,A,,"]
-  expect refusal(circle) == "3: {Kind.match_pledge.link_rule}"
+  expect refusal(() => read_records(circle)) == "gifts.csv, line 3: {Kind.match_pledge.link_rule}"
 }
 
 test "an employer's promised match can't be entered a second time" {
@@ -120,7 +121,8 @@ test "an employer's promised match can't be entered a second time" {
   employer = each("acme", "fund")
   promise = "MP,2026-05-01,match_pledge,acme,1,{promised_on},,"
   second = "M,2026-06-01,{kind},{employer},1,{link},,"
-  answer = refusal(giving + if each(true, false) { [promise, second] } else { [second, promise] })
+  pair = if each(true, false) { [promise, second] } else { [second, promise] }
+  answer = refusal(() => read_records(giving[..] + pair))
 
   is_other_money = promised_on == "A" and link == "B"
   if employer == "fund" or is_other_money {
@@ -132,19 +134,20 @@ test "an employer's promised match can't be entered a second time" {
 }
 
 test "the advice to move a match doesn't expose the anonymous payment that it matched" {
-  expect refusal([
+  expect refusal(() => read_records([
     pledge,
     "A,2026-03-01,payment,ann,1,P,,yes",
     "MP,2026-03-01,match_pledge,acme,1,P,,",
     "M,2026-04-01,match,acme,1,A,,",
-  ]).ends_with("link this match to MP, and mark it anonymous")
+  ])).ends_with("link this match to MP, and mark it anonymous")
 }
 
 test "nor does the advice to merge two promised matches" {
   giving = [pledge, "A,2026-03-01,payment,ann,1,P,,yes"]
   named = "MP,2026-03-01,match_pledge,acme,1,P,,"
   hidden = "MA,2026-04-01,match_pledge,acme,1,A,,"
-  expect refusal(giving + if each(true, false) { [named, hidden] } else { [hidden, named] })
+  pair = if each(true, false) { [named, hidden] } else { [hidden, named] }
+  expect refusal(() => read_records(giving[..] + pair))
     .ends_with("merge the two, and mark the result anonymous")
 }
 
@@ -152,37 +155,40 @@ test "a row can be taken back in parts, up to its amount, counting in file order
   parts = ["R,2026-04-01,refund,ann,60,G,,", gift]
   expect read_records(parts).all[1].left == 40
   expect read_records(parts + ["S,2026-03-01,refund,ann,40,G,,"]).all[1].left == 0
-  expect refusal(parts + ["S,2026-03-01,refund,ann,40.01,G,,"])
-    == "4: a refund can't be more than the 40.00 that's left of G"
-  expect refusal([pledge, "W,2026-03-01,write_off,ann,900.01,P,,"])
-    == "3: a write_off can't be more than the 900.00 that's left of P"
+  expect refusal(() => read_records(parts + ["S,2026-03-01,refund,ann,40.01,G,,"]))
+    == "gifts.csv, line 4: a refund can't be more than the 40.00 that's left of G"
+  expect refusal(() => read_records([pledge, "W,2026-03-01,write_off,ann,900.01,P,,"]))
+    == "gifts.csv, line 3: a write_off can't be more than the 900.00 that's left of P"
 }
 
 test "the largest amount can be refunded, but only once" {
   most = "92233720368547758.07"
   rows: List<Str> = ["G,2026-02-01,gift,ann,{most},,,", "R,2026-03-01,refund,ann,{most},G,,"]
-  expect refusal(rows) == "accepted"
-  expect refusal(rows + ["S,2026-03-01,refund,ann,{most},G,,"])
-    == "4: a refund can't be more than the 0.00 that's left of G"
+  expect refusal(() => read_records(rows)) == "accepted"
+  expect refusal(() => read_records(rows + ["S,2026-03-01,refund,ann,{most},G,,"]))
+    == "gifts.csv, line 4: a refund can't be more than the 0.00 that's left of G"
 }
 
 test "the other refusals stand for rows that are taken back in full" {
-  expect refusal([gift, "M,2026-03-01,match,ann,1,G,,", "R,2026-04-01,refund,ann,1,M,,"])
-    .starts_with("3: a person can't match their own giving")
-  expect refusal([
+  expect refusal(() => read_records([
+    gift,
+    "M,2026-03-01,match,ann,1,G,,",
+    "R,2026-04-01,refund,ann,1,M,,",
+  ])).starts_with("gifts.csv, line 3: a person can't match their own giving")
+  expect refusal(() => read_records([
     gift,
     "MP,2026-03-01,match_pledge,acme,1,G,,",
     "W,2026-04-01,write_off,acme,1,MP,,",
     "M,2026-05-01,match,acme,1,G,,",
-  ]).starts_with("5: this employer already promised a match in MP")
+  ])).starts_with("gifts.csv, line 5: this employer already promised a match in MP")
 }
 
 test "an agent's refund isn't a second match of its gift" {
-  expect refusal([
+  expect refusal(() => read_records([
     "G,2026-02-01,gift,acme,100,,,",
     "MP,2026-03-01,match_pledge,acme,100,G,,",
     "R,2026-04-01,refund,acme,10,G,,",
-  ]) == "accepted"
+  ])) == "accepted"
 }
 
 test "a refund or a write-off has its row's donor, isn't earlier, and names and hides nobody" {
@@ -196,9 +202,10 @@ test "a refund or a write-off has its row's donor, isn't earlier, and names and 
 
   // Repeating the row's own sharers or anonymity is refused too.
   giving = ["G,2026-02-01,gift,ann,100,,bo,yes", "P,2026-02-01,pledge,ann,900,,bo,yes"]
-  expect refusal(giving + ["X,2026-02-01,{kind},ann,1,{link},,no"]) == "accepted"
-  expect refusal(giving + ["X,{date},{kind},{donor},1,{link},{marks}"])
-    == "4: a {kind} {complaint} {link}"
+  expect refusal(() => read_records(giving + ["X,2026-02-01,{kind},ann,1,{link},,no"]))
+    == "accepted"
+  expect refusal(() => read_records(giving + ["X,{date},{kind},{donor},1,{link},{marks}"]))
+    == "gifts.csv, line 4: a {kind} {complaint} {link}"
 }
 
 // In the order that they're looked for. No two use the same id, so any two can be in one file.
@@ -218,16 +225,21 @@ table Mistake   | row: Str                                       | complaint: St
 test "of two kinds of mistake, the one that's looked for first is reported, wherever it is" {
   good = [gift, "MP,2026-02-01,match_pledge,acme,1,G,,"]
   for at, first in Mistake.all {
-    expect refusal(good + [first.row]).starts_with("4: {first.complaint}")
+    expect refusal(() => read_records(good + [first.row]))
+      .starts_with("gifts.csv, line 4: {first.complaint}")
     for later in Mistake.all[at + 1..] {
-      expect refusal(good + [first.row, later.row]).starts_with("4: {first.complaint}")
-      expect refusal(good + [later.row, first.row]).starts_with("5: {first.complaint}")
+      expect refusal(() => read_records(good + [first.row, later.row]))
+        .starts_with("gifts.csv, line 4: {first.complaint}")
+      expect refusal(() => read_records(good + [later.row, first.row]))
+        .starts_with("gifts.csv, line 5: {first.complaint}")
     }
   }
 }
 
 test "three digits after the point are reported before the row's other cells, and later rows" {
   three_digits = ",2026-02-30,gift,ann,1.500,,,"
-  expect refusal([three_digits, Mistake.bad_cell.row]).starts_with("2: amount: can't have three")
-  expect refusal([Mistake.bad_cell.row, three_digits]).starts_with("2: date: ")
+  expect refusal(() => read_records([three_digits, Mistake.bad_cell.row]))
+    .starts_with("gifts.csv, line 2: amount: can't have three")
+  expect refusal(() => read_records([Mistake.bad_cell.row, three_digits]))
+    .starts_with("gifts.csv, line 2: date: ")
 }

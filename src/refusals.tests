@@ -5,7 +5,7 @@ import ./model { Adjustment, Draw, Linked, Row, Sample, Who, can_link, cell, is_
 import ./records
 import ./sheet { Problem }
 
-fn refusal(files: Files) -> Problem? {
+fn problem_in(files: Files) -> Problem? {
   _ = appeal.read(files) catch e { return e }
   none
 }
@@ -23,7 +23,7 @@ fn would_expose(reported: Linked, promise: Linked) -> Bool {
 // The rows are refused just when two of them are one match. The message is at one of those, and
 // names the other. Following its advice exposes nothing.
 fn expect_only_double_entry_refused(sample: Sample, rows: [Linked]) {
-  answer = refusal(sample.files(rows))
+  answer = problem_in(sample.files(rows))
   expect (answer is not none) == rows.any(a => rows.any(b => is_double_entry(a, b)))
   problem = answer else return
 
@@ -63,13 +63,13 @@ test "rows are refused just when a person matches their own giving" (sample: Sam
       Problem { file: "gifts.csv", line: first_line + position, message }
     })
 
-    expect refusal(sample.files(rows)) == expected
+    expect problem_in(sample.files(rows)) == expected
   }
 }
 
 // The message is at the first row that a matched household shares, and names one of its members.
 fn expect_only_employee_sharers_refused(sample: Sample, rows: [Linked]) {
-  answer = refusal(sample.files(rows))
+  answer = problem_in(sample.files(rows))
   for position, linked in sample.in_file_order(rows) {
     mistaken = linked.row.sharers().filter(sharer => sample.employees(linked).has(sharer))
     if mistaken.is_empty() { continue }
@@ -127,7 +127,7 @@ test "a row is refused at its line unless it links to what it can pay or match" 
   var links: List<(Text, Bool)> = [("", row.kind is :gift | :pledge), ("X", false)]
   for target in all { links.push(("{target.ids[0]}", can_link(row, target))) }
   for (link, is_allowed) in links {
-    answer = refusal(with_row(files, line, "X,{row.when.date},{row.kind.name},zed,1,{link},,"))
+    answer = problem_in(with_row(files, line, "X,{row.when.date},{row.kind.name},zed,1,{link},,"))
     if is_allowed {
       expect answer is none
     } else {
@@ -160,7 +160,7 @@ test "a refund or a write-off is refused at its line unless it fits its row" (
       ("{date},{kind},{donor},{rest},{id},{sharers},", sharers.is_empty()),
       ("{date},{kind},{donor},{rest},{id},,yes", false),
     ] {
-      answer = refusal(with_row(files, line, "X,{row}"))
+      answer = problem_in(with_row(files, line, "X,{row}"))
       if fits and target.left() > 0 {
         expect answer is none
       } else {
@@ -187,7 +187,7 @@ test "taking every row back in full changes no refusal" (sample: Sample) {
       Linked { ..linked, adjustments: [whole] }
     })
 
-    expect refusal(sample.files(taken_back)) == refusal(sample.files(rows))
+    expect problem_in(sample.files(taken_back)) == problem_in(sample.files(rows))
   }
 }
 
@@ -207,7 +207,7 @@ test "a mistaken row is refused at its line, wherever it is" (sample: Sample, pl
   all = sample.link_up()
   line = first_line + Int(place) % (all.size + 1)
   for mistake in Mistake.all {
-    expect refusal(with_row(sample.files(all), line, mistake.row)) is some(problem)
+    expect problem_in(with_row(sample.files(all), line, mistake.row)) is some(problem)
       and problem.file == "gifts.csv"
       and problem.line == line
       and problem.message.starts_with(mistake.complaint)
@@ -218,7 +218,7 @@ test "a row that's there twice is refused" (sample: Sample) {
   rows = sample.in_file_order(sample.link_up())
   last_line = first_line + rows.size
   for position, row in rows {
-    expect refusal(with_row(sample.files(rows), last_line, row.line())) == Problem {
+    expect problem_in(with_row(sample.files(rows), last_line, row.line())) == Problem {
       file: "gifts.csv",
       line: last_line,
       message: "the id {row.ids[0]} is already used on line {first_line + position}",
@@ -310,12 +310,12 @@ test "every row is read or the file is refused, wherever stray quotes are in two
       drawn?.2.text else ""
     })
 
-    expect refusal(files) is not none or rows_read(files) == rows_read(valid)
+    expect problem_in(files) is not none or rows_read(files) == rows_read(valid)
   }
 }
 
 fn is_refused_as_swallowed(files: Files, sheet: Sheet, line: Int) -> Bool {
-  refusal(files) is some(problem)
+  problem_in(files) is some(problem)
     and problem.file == sheet.file
     and problem.line == line
     and problem.message.starts_with("a stray quote may have swallowed rows")

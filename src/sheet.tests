@@ -1,11 +1,12 @@
+import ./helpers { refusal }
+
 data Pet { id: Required, legs: Int, note: Text? }
 Pet is csv.Csv
 
-fn read_pets(text: Str) -> List<Row<Pet>> { read_rows<Pet>("pets.csv", text, ["note"]) }
-
-fn refusal(text: Str) -> Text {
-  _ = positions_by_id("pets.csv", read_pets(text), pet => pet.id) catch e { return "{e}" }
-  "accepted"
+fn read_pets(text: Str) -> List<Row<Pet>> {
+  pets = read_rows<Pet>("pets.csv", text, ["note"])
+  _ = positions_by_id("pets.csv", pets, pet => pet.id)
+  pets
 }
 
 test "a spreadsheet's export is read, whatever its order, case, spaces and blank rows" {
@@ -17,14 +18,15 @@ test "a spreadsheet's export is read, whatever its order, case, spaces and blank
 }
 
 test "a mistake is refused with its file and line" {
-  expect refusal("") == "pets.csv: there's no column named id"
-  expect refusal("id,lgs\n") == "pets.csv: there's no column named legs"
-  expect refusal("id,legs\nrex,four") == "pets.csv, line 2: legs: must be a whole number"
-  expect refusal("id,legs\n ,4") == "pets.csv, line 2: id: can't be blank"
-  expect refusal("id,legs\n\"rex,4") == "pets.csv, line 2: a quote isn't closed"
-  expect refusal("id,legs\nrex,1,000")
+  expect refusal(() => read_pets("")) == "pets.csv: there's no column named id"
+  expect refusal(() => read_pets("id,lgs\n")) == "pets.csv: there's no column named legs"
+  expect refusal(() => read_pets("id,legs\nrex,four"))
+    == "pets.csv, line 2: legs: must be a whole number"
+  expect refusal(() => read_pets("id,legs\n ,4")) == "pets.csv, line 2: id: can't be blank"
+  expect refusal(() => read_pets("id,legs\n\"rex,4")) == "pets.csv, line 2: a quote isn't closed"
+  expect refusal(() => read_pets("id,legs\nrex,1,000"))
     == "pets.csv, line 2: a row has a different number of cells than the header"
-  expect refusal("id,legs\nrex,4\nrex,2")
+  expect refusal(() => read_pets("id,legs\nrex,4\nrex,2"))
     == "pets.csv, line 3: the id rex is already used on line 2"
 }
 
@@ -72,7 +74,7 @@ test "a heading is refused, by name, just when it repeats one that's read" (
   } else {
     place = "pets.csv, line {if has_blank_first_line { 2 } else { 1 }}"
     expect repeated.any(((column, _)) => {
-      refusal(text) == "{place}: two columns have the same name: {column}"
+      refusal(() => read_pets(text)) == "{place}: two columns have the same name: {column}"
     })
   }
 }
@@ -85,7 +87,7 @@ test "unused headings never change whether a file is refused, or for which mista
         top = "{first},{second},{third},id,legs\n"
         plain = "{"\n".repeat(top.count("\n") - 1)}a,b,c,id,legs\n"
         for rows in [",,,rex,4", ",,,rex,four\n\"", "\",,,rex,4\n\",,,tom,4\n\",,,bo,2"] {
-          expect refusal(top + rows) == refusal(plain + rows)
+          expect refusal(() => read_pets(top + rows)) == refusal(() => read_pets(plain + rows))
         }
       }
     }
