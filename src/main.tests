@@ -1,49 +1,66 @@
 // These tests run the real main on a simulated machine, with the files in example/.
 import tasks
-import server/scenarios { CommandResult, run_command, start_command, write_file }
+import server/scenarios { CommandResult, run_command, start_command }
 import ./helpers { columns, small_appeal, small_policy }
 
-const policy_json: Str = embed "../example/policy.json"
-const households_csv: Str = embed "../example/households.csv"
-const donors_csv: Str = embed "../example/donors.csv"
-const gifts_csv: Str = embed "../example/gifts.csv"
+const example_policy: Str = embed "../example/policy.json"
+const example_households: Str = embed "../example/households.csv"
+const example_donors: Str = embed "../example/donors.csv"
+const example_gifts: Str = embed "../example/gifts.csv"
 
-fn with_example(scene: fn()) {
+pub const example = Files {
+  policy: example_policy,
+  households: example_households,
+  donors: example_donors,
+  gifts: example_gifts,
+}
+
+// Runs the scene on a machine that has the files in a folder called fund.
+fn with_files(files: Files, scene: fn()) {
   scenarios.run(
     main,
     autostart: false,
     files: [
-      ("example/policy.json", policy_json),
-      ("example/households.csv", households_csv),
-      ("example/donors.csv", donors_csv),
-      ("example/gifts.csv", gifts_csv),
+      ("fund/policy.json", files.policy),
+      ("fund/households.csv", files.households),
+      ("fund/donors.csv", files.donors),
+      ("fund/gifts.csv", files.gifts),
     ],
     scene,
   )
 }
 
-fn expect_report(report: Str, expected: Str) {
-  with_example(() => {
-    expect run_command("{report} example") == CommandResult { stdout: "{expected}\n" }
-  })
+pub fn run_with(files: Files, command: Str) -> CommandResult {
+  var answer: CommandResult? = none
+  with_files(files, () => { answer = run_command(command) })
+  answer else panic("the scene ran")
+}
+
+pub fn printed(report: Str) -> CommandResult { CommandResult { stdout: "{report}\n" } }
+
+pub fn printed_roll(tiers: Str) -> CommandResult {
+  printed("Fund: honor roll\n2026-01-01 to 2026-12-31\n\n{tiers}")
+}
+
+pub fn refused(line: Int, message: Str, file: Str = "gifts.csv") -> CommandResult {
+  CommandResult { exit_code: 1, stderr: "appeal: {file}, line {line}: {message}\n" }
 }
 
 test "progress" with scenarios {
-  expect_report(
-    "progress",
+  report = """
+    Riverside Library Annual Fund: progress
+    2026-01-01 to 2026-12-31
+
+                       Received  Outstanding  Committed  Toward goal
+    Donors            11,850.00     1,000.00  12,850.00    12,850.00
+    Employer matches   2,600.00     1,000.00   3,600.00     2,600.00
+    Total             14,450.00     2,000.00  16,450.00    15,450.00
+
+    [########################................] 61%
+    Goal 25,000.00: 9,550.00 to go
     """
-      Riverside Library Annual Fund: progress
-      2026-01-01 to 2026-12-31
 
-                         Received  Outstanding  Committed  Toward goal
-      Donors            11,850.00     1,000.00  12,850.00    12,850.00
-      Employer matches   2,600.00     1,000.00   3,600.00     2,600.00
-      Total             14,450.00     2,000.00  16,450.00    15,450.00
-
-      [########################................] 61%
-      Goal 25,000.00: 9,550.00 to go
-      """,
-  )
+  expect run_with(example, "progress fund") == printed(report)
 }
 
 test "a goal that's been reached or passed fills the bar" with scenarios {
@@ -52,106 +69,98 @@ test "a goal that's been reached or passed fills the bar" with scenarios {
     ("10000", "154%\nGoal 10,000.00: 5,450.00 over\n"),
   )
 
-  with_example(() => {
-    write_file("example/policy.json", policy_json.replace("25000", goal))
-    expect run_command("progress example").stdout.ends_with("[{"#".repeat(40)}] {ending}")
-  })
+  files = Files { ..example, policy: example.policy.replace("25000", goal) }
+  expect run_with(files, "progress fund").stdout.ends_with("[{"#".repeat(40)}] {ending}")
 }
 
 test "promises" with scenarios {
-  expect_report(
-    "promises",
-    """
-      Riverside Library Annual Fund: promises outstanding (confidential: includes anonymous gifts)
-      2026-01-01 to 2026-12-31
+  report = """
+    Riverside Library Annual Fund: promises outstanding (confidential: includes anonymous gifts)
+    2026-01-01 to 2026-12-31
 
-      Record  Kind    Donor       Promised  Received  Outstanding
-      7       pledge  Ann Lee     6,000.00  5,000.00     1,000.00
-      12      match   Acme Tools  3,000.00  2,000.00     1,000.00
-      Total                       9,000.00  7,000.00     2,000.00
-      """,
-  )
+    Record  Kind    Donor       Promised  Received  Outstanding
+    7       pledge  Ann Lee     6,000.00  5,000.00     1,000.00
+    12      match   Acme Tools  3,000.00  2,000.00     1,000.00
+    Total                       9,000.00  7,000.00     2,000.00
+    """
+
+  expect run_with(example, "promises fund") == printed(report)
 }
 
 test "credit" with scenarios {
-  expect_report(
-    "credit",
+  report = """
+    Riverside Library Annual Fund: credit by donor (confidential: includes anonymous gifts)
+    2026-01-01 to 2026-12-31
+
+    Id       Donor                       Paid      Owes  Recognition
+    acme     Acme Tools              2,600.00  1,000.00     2,600.00
+    eva      Eva Évora               5,150.00      0.00     5,150.00
+    leefund  Lee Family Foundation   2,000.00      0.00     2,000.00
+    ann      Ann Lee                 2,000.00  1,000.00     8,000.00
+    bo       Bo Lee                  1,000.00      0.00     8,000.00
+    finn     Finn Marsh                600.00      0.00     1,200.00
+    chidi    Chidi Okafor            1,100.00      0.00     1,100.00
+    dara     Dara Okafor                 0.00      0.00     1,100.00
+    Total                           14,450.00  2,000.00
+
+    Recognition has no total, since several donors may be recognized for the same money.
     """
-      Riverside Library Annual Fund: credit by donor (confidential: includes anonymous gifts)
-      2026-01-01 to 2026-12-31
 
-      Id       Donor                       Paid      Owes  Recognition
-      acme     Acme Tools              2,600.00  1,000.00     2,600.00
-      eva      Eva Évora               5,150.00      0.00     5,150.00
-      leefund  Lee Family Foundation   2,000.00      0.00     2,000.00
-      ann      Ann Lee                 2,000.00  1,000.00     8,000.00
-      bo       Bo Lee                  1,000.00      0.00     8,000.00
-      finn     Finn Marsh                600.00      0.00     1,200.00
-      chidi    Chidi Okafor            1,100.00      0.00     1,100.00
-      dara     Dara Okafor                 0.00      0.00     1,100.00
-      Total                           14,450.00  2,000.00
-
-      Recognition has no total, since several donors may be recognized for the same money.
-      """,
-  )
+  expect run_with(example, "credit fund") == printed(report)
 }
 
 test "households" with scenarios {
-  expect_report(
-    "households",
+  report = """
+    Riverside Library Annual Fund: households (confidential: includes anonymous gifts)
+    2026-01-01 to 2026-12-31
+
+    New (3)
+    Id      Household          Recognition  Last gave before
+    eva     Eva Évora             5,150.00  never
+    finn    Finn Marsh            1,200.00  never
+    okafor  The Okafor Family     1,100.00  never
+
+    Renewed (2)
+    Id    Household       Recognition  Last gave before
+    lee   Ann and Bo Lee     8,000.00  2025-03-10
+    hana  Hana Sato              0.00  2025-12-01
+
+    Lapsed (1)
+    Id     Household          Recognition  Last gave before
+    weiss  Ida and Jon Weiss         0.00  2025-11-20
     """
-      Riverside Library Annual Fund: households (confidential: includes anonymous gifts)
-      2026-01-01 to 2026-12-31
 
-      New (3)
-      Id      Household          Recognition  Last gave before
-      eva     Eva Évora             5,150.00  never
-      finn    Finn Marsh            1,200.00  never
-      okafor  The Okafor Family     1,100.00  never
-
-      Renewed (2)
-      Id    Household       Recognition  Last gave before
-      lee   Ann and Bo Lee     8,000.00  2025-03-10
-      hana  Hana Sato              0.00  2025-12-01
-
-      Lapsed (1)
-      Id     Household          Recognition  Last gave before
-      weiss  Ida and Jon Weiss         0.00  2025-11-20
-      """,
-  )
+  expect run_with(example, "households fund") == printed(report)
 }
 
 test "roll" with scenarios {
-  expect_report(
-    "roll",
+  report = """
+    Riverside Library Annual Fund: honor roll
+    2026-01-01 to 2026-12-31
+
+    Benefactors (5,000.00 and up)
+      Ann and Bo Lee
+      Anonymous
+
+    Patrons (1,000.00 and up)
+      Acme Tools
+      Lee Family Foundation
+      Finn Marsh
+      The Okafor Family
+
+    Friends (50.00 and up)
+      Eva Évora
     """
-      Riverside Library Annual Fund: honor roll
-      2026-01-01 to 2026-12-31
 
-      Benefactors (5,000.00 and up)
-        Ann and Bo Lee
-        Anonymous
-
-      Patrons (1,000.00 and up)
-        Acme Tools
-        Lee Family Foundation
-        Finn Marsh
-        The Okafor Family
-
-      Friends (50.00 and up)
-        Eva Évora
-      """,
-  )
+  expect run_with(example, "roll fund") == printed(report)
 }
 
 test "the roll counts anonymous donors, and is plain about being empty" with scenarios {
-  with_example(() => {
-    write_file("example/gifts.csv", "{gifts_csv}20,2026-05-05,gift,gil,5000,,,yes,\n")
-    expect run_command("roll example").stdout.contains("Ann and Bo Lee\n  Anonymous (2)\n")
+  another = Files { ..example, gifts: "{example.gifts}20,2026-05-05,gift,gil,5000,,,yes,\n" }
+  expect run_with(another, "roll fund").stdout.contains("Ann and Bo Lee\n  Anonymous (2)\n")
 
-    write_file("example/gifts.csv", gifts_csv.lines()[0])
-    expect run_command("roll example").stdout.ends_with("\n\nNobody has reached a tier yet.\n")
-  })
+  empty = Files { ..example, gifts: example.gifts.lines()[0] }
+  expect run_with(empty, "roll fund").stdout.ends_with("\n\nNobody has reached a tier yet.\n")
 }
 
 test "names with the same sort_as are in order of the names themselves" with scenarios {
@@ -186,7 +195,7 @@ test "names with the same sort_as are in order of the names themselves" with sce
     donors,
   }
 
-  expect_of_files("roll example", files, roll_with(tiers))
+  expect run_with(files, "roll fund") == printed_roll(tiers)
 }
 
 test "pasted line breaks and zero-width spaces don't reach the roll" with scenarios {
@@ -201,28 +210,32 @@ test "pasted line breaks and zero-width spaces don't reach the roll" with scenar
 
   files = Files { ..small_appeal(gifts_from(["ann", "bo", "cy", "zed"])), households, donors }
   tiers = "Friends (50.00 and up)\n  Ann Lee\n  Bo\n  Cy and Di Dunn\n  Zed"
-  expect_of_files("roll example", files, roll_with(tiers))
+  expect run_with(files, "roll fund") == printed_roll(tiers)
 }
 
 test "a name can't add lines to a report, or control the terminal" with scenarios {
   report = each("promises", "credit", "households", "roll", "roll --mark-renewed", "adjustments")
-  with_example(() => {
-    adjusted = "20,2026-12-01,write_off,ann,1,7,,,\n21,2026-12-01,write_off,acme,1,12,,,\n"
-    write_file("example/gifts.csv", "{gifts_csv}{adjusted}")
-    plain = run_command("{report} example").stdout
-    write_file("example/policy.json", policy_json.replace("Annual", `\n`).replace("Patr", `\u001b`))
-    write_file("example/donors.csv", donors_csv.replace("Acme Tools", "\"Acme\n\u{1b}[2J\""))
-    write_file("example/households.csv", households_csv.replace("Ann and Bo Lee", "\"A\nB\""))
-    hostile = run_command("{report} example").stdout
-    expect hostile.lines().size == plain.lines().size and not hostile.contains("\u{1b}")
-  })
+  adjusted = "20,2026-12-01,write_off,ann,1,7,,,\n21,2026-12-01,write_off,acme,1,12,,,\n"
+  plain = Files { ..example, gifts: "{example.gifts}{adjusted}" }
+  hostile = Files {
+    ..plain,
+    policy: example.policy.replace("Annual", `\n`).replace("Patr", `\u001b`),
+    households: example.households.replace("Ann and Bo Lee", "\"A\nB\""),
+    donors: example.donors.replace("Acme Tools", "\"Acme\n\u{1b}[2J\""),
+  }
+
+  output = run_with(hostile, "{report} fund").stdout
+  expect output.lines().size == run_with(plain, "{report} fund").stdout.lines().size
+  expect not output.contains("\u{1b}")
 }
 
 test "a name that was pasted with a direction mark is spelled right on the roll" with scenarios {
-  with_example(() => {
-    write_file("example/households.csv", households_csv.replace("Ann and Bo Lee", "כהן\u{200f}"))
-    expect run_command("roll example").stdout.contains("\n  כהן\n")
-  })
+  files = Files {
+    ..example,
+    households: example.households.replace("Ann and Bo Lee", "כהן\u{200f}"),
+  }
+
+  expect run_with(files, "roll fund").stdout.contains("\n  כהן\n")
 }
 
 test "the roll shows each unprintable character just as the staff's tables do" {
@@ -233,10 +246,9 @@ test "the roll shows each unprintable character just as the staff's tables do" {
     name = "Acme{c}Tools"
     escaped = "Acme" + `\u` + Int(c).hex(4) + "Tools"
     sample = appeal.read(Files {
-      policy: policy_json.replace("Riverside", escaped).replace("Patrons", escaped),
-      households: households_csv,
-      donors: donors_csv.replace("Acme Tools", "\"{name}\""),
-      gifts: gifts_csv,
+      ..example,
+      policy: example.policy.replace("Riverside", escaped).replace("Patrons", escaped),
+      donors: example.donors.replace("Acme Tools", "\"{name}\""),
     })
 
     row = reports.credit_report(sample).lines().first_where(line => line.starts_with("acme"))
@@ -261,47 +273,24 @@ test "columns whose headings look empty are ignored in all three files" with sce
     donors: "id, ,name,kind,household, \nann,x,Ann Lee,person,lee,y\n",
   }
 
-  expect_of_files("roll example", files, roll_with("Patrons (1,000.00 and up)\n  Ann and Bo Lee"))
+  expect run_with(files, "roll fund") == printed_roll("Patrons (1,000.00 and up)\n  Ann and Bo Lee")
 }
 
 test "a column that's read and repeated is named" with scenarios {
   files = Files { ..small_appeal(anns_gift), households: "id,name, , ,{each("name", " Name")}\n" }
   message = "two columns have the same name: name"
-  expect_of_files("roll example", files, refused(1, message, "households.csv"))
+  expect run_with(files, "roll fund") == refused(1, message, "households.csv")
 }
 
 test "a mistake in the records prints no report, and exits with 1" with scenarios {
   report = each("progress", "promises", "credit", "households", "roll", "adjustments")
-  with_example(() => {
-    write_file("example/gifts.csv", "{gifts_csv}20,2026-05-05,payment,eva,10,99,,,\n")
-    expect run_command("{report} example") == CommandResult {
-      exit_code: 1,
-      stderr: "appeal: gifts.csv, line 21: there's no record 99 to link to\n",
-    }
-  })
+  files = Files { ..example, gifts: "{example.gifts}20,2026-05-05,payment,eva,10,99,,,\n" }
+  expect run_with(files, "{report} fund") == refused(21, "there's no record 99 to link to")
 }
 
 // A gift of 100 from each.
 fn gifts_from(donors: [Str]) -> Text {
   "{columns}\n{donors.map(id => "{id},2026-02-01,gift,{id},100,,,").join("\n")}"
-}
-
-fn expect_of_files(command: Str, files: Files, expected: CommandResult) {
-  with_example(() => {
-    write_file("example/policy.json", files.policy)
-    write_file("example/households.csv", files.households)
-    write_file("example/donors.csv", files.donors)
-    write_file("example/gifts.csv", files.gifts)
-    expect run_command(command) == expected
-  })
-}
-
-fn expect_of_gifts(report: Str, gifts: Str, expected: CommandResult, year: Int = 2026) {
-  expect_of_files("{report} example", small_appeal(gifts, small_policy(year)), expected)
-}
-
-fn refused(line: Int, message: Str, file: Str = "gifts.csv") -> CommandResult {
-  CommandResult { exit_code: 1, stderr: "appeal: {file}, line {line}: {message}\n" }
 }
 
 fn swallowed(commas: Int) -> Text {
@@ -317,7 +306,7 @@ test "two ditto marks don't lose a gift" with scenarios {
     g3,2026-02-01,gift,cy,4000,,,,"
     """
 
-  expect_of_gifts("progress", gifts, refused(3, swallowed(8)))
+  expect run_with(small_appeal(gifts), "progress fund") == refused(3, swallowed(8))
 }
 
 test "nor do an unclosed quote and an inch mark" with scenarios {
@@ -327,7 +316,7 @@ test "nor do an unclosed quote and an inch mark" with scenarios {
     g2,2026-02-01,gift,bo,2000,,,,wants a plaque of 12"
     """
 
-  expect_of_gifts("roll", gifts, refused(2, swallowed(8)))
+  expect run_with(small_appeal(gifts), "roll fund") == refused(2, swallowed(8))
 }
 
 const lees_and_dunns = "id,name\nlee,Ann and Bo Lee\ndunn,The Dunns\n"
@@ -343,7 +332,7 @@ test "ditto marks in donors.csv don't honor the Dunns for Ann's gift" with scena
     """
 
   files = Files { ..small_appeal(anns_gift), households: lees_and_dunns, donors }
-  expect_of_files("roll example", files, refused(3, swallowed(4), "donors.csv"))
+  expect run_with(files, "roll fund") == refused(3, swallowed(4), "donors.csv")
 }
 
 test "nor do ditto marks in households.csv" with scenarios {
@@ -355,7 +344,7 @@ test "nor do ditto marks in households.csv" with scenarios {
 
   donors = "id,name,kind,household\nann,Ann Lee,person,lee\nbo,Bo Lee,person,lee\n"
   files = Files { ..small_appeal(anns_gift), households, donors }
-  expect_of_files("roll example", files, refused(2, swallowed(2), "households.csv"))
+  expect run_with(files, "roll fund") == refused(2, swallowed(2), "households.csv")
 }
 
 test "stray quotes around names don't put an address on the roll" with scenarios {
@@ -366,12 +355,12 @@ test "stray quotes around names don't put an address on the roll" with scenarios
     """
 
   files = Files { ..small_appeal(anns_gift), donors }
-  expect_of_files("roll example", files, refused(2, swallowed(5), "donors.csv"))
+  expect run_with(files, "roll fund") == refused(2, swallowed(5), "donors.csv")
 }
 
-fn households_in(year: Int, lists: Str) -> CommandResult {
+fn printed_lists(year: Int, lists: Str) -> CommandResult {
   title = "Fund: households (confidential: includes anonymous gifts)"
-  CommandResult { stdout: "{title}\n{year}-01-01 to {year}-12-31\n\n{lists}\n" }
+  printed("{title}\n{year}-01-01 to {year}-12-31\n\n{lists}")
 }
 
 test "a pledge and its payment in different years make a household new once" with scenarios {
@@ -412,7 +401,8 @@ test "a pledge and its payment in different years make a household new once" wit
     """
 
   (year, lists) = each((2025, first_year), (2026, second_year))
-  expect_of_gifts("households", gifts, households_in(year, lists), year)
+  expect run_with(small_appeal(gifts, small_policy(year)), "households fund")
+    == printed_lists(year, lists)
 }
 
 test "whoever pays or shares a payment gave on the day of its pledge too" with scenarios {
@@ -438,7 +428,7 @@ test "whoever pays or shares a payment gave on the day of its pledge too" with s
     bo  Bo                0.00  2025-06-01
     """
 
-  expect_of_gifts("households", gifts, households_in(2026, lists))
+  expect run_with(small_appeal(gifts), "households fund") == printed_lists(2026, lists)
 }
 
 test "1.500 isn't read as 1.50" with scenarios {
@@ -449,7 +439,7 @@ test "1.500 isn't read as 1.50" with scenarios {
     """
 
   advice = "can't have three digits after the point, so write it like 1500 or 1.50"
-  expect_of_gifts("progress", gifts, refused(3, "amount: {advice}"))
+  expect run_with(small_appeal(gifts), "progress fund") == refused(3, "amount: {advice}")
 }
 
 test "Ann can't match her own gift" with scenarios {
@@ -460,7 +450,7 @@ test "Ann can't match her own gift" with scenarios {
     """
 
   message = "a person can't match their own giving, so the donor should be the employer"
-  expect_of_gifts("credit", gifts, refused(3, message))
+  expect run_with(small_appeal(gifts), "credit fund") == refused(3, message)
 }
 
 // The Lees and the Dunns, and a policy that excludes matches from recognition.
@@ -495,7 +485,7 @@ test "sharing a match doesn't raise its employee's tier" with scenarios {
     m,2026-03-01,match,acme,3000,g,{sharer},
     """
 
-  expect_of_files("roll example", without_matches(gifts), refused_sharer(3, sharer))
+  expect run_with(without_matches(gifts), "roll fund") == refused_sharer(3, sharer)
 }
 
 test "nor does sharing the check for a late match renew a household" with scenarios {
@@ -506,7 +496,7 @@ test "nor does sharing the check for a late match renew a household" with scenar
     m,2026-03-01,{each("payment", "match")},agent,3000,mp,acme;bo,
     """
 
-  expect_of_files("households example", without_matches(gifts), refused_sharer(5, "bo"))
+  expect run_with(without_matches(gifts), "households fund") == refused_sharer(5, "bo")
 }
 
 test "nor does a shared match keep a household on the roll after its gift bounces" with scenarios {
@@ -516,7 +506,7 @@ test "nor does a shared match keep a household on the roll after its gift bounce
     r,2026-03-05,refund,ann,3000,g,,
     """
 
-  expect_of_files("roll example", without_matches(gifts), refused_sharer(3, "ann"))
+  expect run_with(without_matches(gifts), "roll fund") == refused_sharer(3, "ann")
 }
 
 test "anyone else may share a match" with scenarios {
@@ -536,7 +526,7 @@ test "anyone else may share a match" with scenarios {
       The Dunns
     """
 
-  expect_of_files("roll example", without_matches(gifts), roll_with(tiers))
+  expect run_with(without_matches(gifts), "roll fund") == printed_roll(tiers)
 }
 
 test "long notes, padded amounts, an agent's two checks and any payer are accepted" with scenarios {
@@ -563,7 +553,7 @@ test "long notes, padded amounts, an agent's two checks and any payer are accept
     Goal 5,000.00: 4,459.00 to go
     """
 
-  expect_of_gifts("progress", gifts.join("\n"), CommandResult { stdout: "{report}\n" })
+  expect run_with(small_appeal(gifts.join("\n")), "progress fund") == printed(report)
 }
 
 const adjusted_gifts = """
@@ -601,7 +591,7 @@ test "progress counts each row at what's left of it" with scenarios {
     Goal 5,000.00: 850.50 to go
     """
 
-  expect_of_gifts("progress", adjusted_gifts, CommandResult { stdout: "{report}\n" })
+  expect run_with(small_appeal(adjusted_gifts), "progress fund") == printed(report)
 }
 
 test "a refund reopens a promise, and a write-off shrinks it" with scenarios {
@@ -615,7 +605,7 @@ test "a refund reopens a promise, and a write-off shrinks it" with scenarios {
     Total                  5,000.00  2,000.00     3,000.00
     """
 
-  expect_of_gifts("promises", adjusted_gifts, CommandResult { stdout: "{report}\n" })
+  expect run_with(small_appeal(adjusted_gifts), "promises fund") == printed(report)
 }
 
 test "two refunds can't take back more than the gift" with scenarios {
@@ -627,7 +617,7 @@ test "two refunds can't take back more than the gift" with scenarios {
     """
 
   message = "a refund can't be more than the 40.00 that's left of g1"
-  expect_of_gifts("progress", gifts, refused(4, message))
+  expect run_with(small_appeal(gifts), "progress fund") == refused(4, message)
 }
 
 test "a row that's taken back in full is nobody's giving" with scenarios {
@@ -668,7 +658,7 @@ test "a row that's taken back in full is nobody's giving" with scenarios {
     cy   Cy                0.00  2025-07-01
     """
 
-  expect_of_gifts("households", gifts, CommandResult { stdout: "{report}\n" })
+  expect run_with(small_appeal(gifts), "households fund") == printed(report)
 }
 
 test "a bounced check doesn't put its donor on the roll by way of an employer" with scenarios {
@@ -700,7 +690,7 @@ test "a bounced check doesn't put its donor on the roll by way of an employer" w
       Anonymous
     """
 
-  expect_of_gifts("roll", gifts, CommandResult { stdout: "{report}\n" })
+  expect run_with(small_appeal(gifts), "roll fund") == printed(report)
 }
 
 test "nor does a bounced payment's match count for its payer or its pledge" with scenarios {
@@ -730,7 +720,7 @@ test "nor does a bounced payment's match count for its payer or its pledge" with
     Recognition has no total, since several donors may be recognized for the same money.
     """
 
-  expect_of_gifts("credit", gifts, CommandResult { stdout: "{report}\n" })
+  expect run_with(small_appeal(gifts), "credit fund") == printed(report)
 }
 
 test "adjustments lists what was taken back, and the matches to check" with scenarios {
@@ -753,7 +743,7 @@ test "adjustments lists what was taken back, and the matches to check" with scen
     m2      Acme      g1      400.00    249.50
     """
 
-  expect_of_gifts("adjustments", adjusted_gifts, CommandResult { stdout: "{report}\n" })
+  expect run_with(small_appeal(adjusted_gifts), "adjustments fund") == printed(report)
 }
 
 test "another appeal's refunds and matches aren't listed" with scenarios {
@@ -775,13 +765,7 @@ test "another appeal's refunds and matches aren't listed" with scenarios {
     Matches to check (0)
     """
 
-  expect_of_gifts("adjustments", gifts, CommandResult { stdout: "{report}\n" })
-}
-
-const marked_roll = "roll example --mark-renewed"
-
-fn roll_with(tiers: Str) -> CommandResult {
-  CommandResult { stdout: "Fund: honor roll\n2026-01-01 to 2026-12-31\n\n{tiers}\n" }
+  expect run_with(small_appeal(gifts), "adjustments fund") == printed(report)
 }
 
 const renewing_gifts = """
@@ -806,7 +790,7 @@ test "--mark-renewed stars each renewed household, and adds a footnote" with sce
     * Also gave before this appeal
     """
 
-  expect_of_files(marked_roll, small_appeal(renewing_gifts), roll_with(tiers))
+  expect run_with(small_appeal(renewing_gifts), "roll fund --mark-renewed") == printed_roll(tiers)
 }
 
 test "without the option, the roll has no star and no footnote" with scenarios {
@@ -819,7 +803,7 @@ test "without the option, the roll has no star and no footnote" with scenarios {
       Cy
     """
 
-  expect_of_gifts("roll", renewing_gifts, roll_with(tiers))
+  expect run_with(small_appeal(renewing_gifts), "roll fund") == printed_roll(tiers)
 }
 
 test "any member's earlier giving earns a star, but a lone organization's doesn't" with scenarios {
@@ -857,11 +841,8 @@ test "any member's earlier giving earns a star, but a lone organization's doesn'
     * Also gave before this appeal
     """
 
-  expect_of_files(
-    marked_roll,
-    Files { ..small_appeal(gifts), households, donors },
-    roll_with(tiers),
-  )
+  files = Files { ..small_appeal(gifts), households, donors }
+  expect run_with(files, "roll fund --mark-renewed") == printed_roll(tiers)
 }
 
 test "a very old gift or an unpaid pledge earns a star, but a later gift doesn't" with scenarios {
@@ -885,7 +866,7 @@ test "a very old gift or an unpaid pledge earns a star, but a later gift doesn't
     """
 
   files = small_appeal(gifts, small_policy(lapsed_since: "2023-01-01"))
-  expect_of_files(marked_roll, files, roll_with(tiers))
+  expect run_with(files, "roll fund --mark-renewed") == printed_roll(tiers)
 }
 
 test "a row that's taken back in full earns no star" with scenarios {
@@ -911,7 +892,7 @@ test "a row that's taken back in full earns no star" with scenarios {
     * Also gave before this appeal
     """
 
-  expect_of_files(marked_roll, small_appeal(gifts), roll_with(tiers))
+  expect run_with(small_appeal(gifts), "roll fund --mark-renewed") == printed_roll(tiers)
 }
 
 test "a renewed household that reaches no tier brings no line and no footnote" with scenarios {
@@ -922,7 +903,8 @@ test "a renewed household that reaches no tier brings no line and no footnote" w
     3,2026-02-01,gift,bo,100,,,
     """
 
-  expect_of_files(marked_roll, small_appeal(gifts), roll_with("Friends (50.00 and up)\n  Bo"))
+  expect run_with(small_appeal(gifts), "roll fund --mark-renewed")
+    == printed_roll("Friends (50.00 and up)\n  Bo")
 }
 
 test "no star gives away an anonymous gift, and Anonymous has none" with scenarios {
@@ -935,48 +917,35 @@ test "no star gives away an anonymous gift, and Anonymous has none" with scenari
     """
 
   tiers = "Friends (50.00 and up)\n  Ann\n  Anonymous"
-  expect_of_files(marked_roll, small_appeal(gifts), roll_with(tiers))
+  expect run_with(small_appeal(gifts), "roll fund --mark-renewed") == printed_roll(tiers)
 }
 
 test "the other reports refuse --mark-renewed" with scenarios {
   report = each("progress", "promises", "credit", "households", "adjustments")
-  with_example(() => {
-    answer = run_command("{report} example --mark-renewed")
-    expect answer.exit_code == 2 and answer.stdout == ""
-    expect answer.stderr.contains("--mark-renewed")
-  })
+  answer = run_with(example, "{report} fund --mark-renewed")
+  expect answer.exit_code == 2 and answer.stdout == ""
+  expect answer.stderr.contains("--mark-renewed")
 }
 
 test "the help shows --mark-renewed" with scenarios {
   command = each("--help", "roll --help")
-  with_example(() => {
-    expect run_command(command).stdout.contains("--mark-renewed")
-  })
+  expect run_with(example, command).stdout.contains("--mark-renewed")
 }
 
 test "a missing file or a wrong command line exits with 2" with scenarios {
-  with_example(() => {
-    expect run_command("progress x") == CommandResult {
-      exit_code: 2,
-      stderr: "appeal: \"x/policy.json\": no such file or folder\n",
-    }
+  expect run_with(example, "progress x")
+    == CommandResult { exit_code: 2, stderr: "appeal: \"x/policy.json\": no such file or folder\n" }
 
-    expect run_command("totals example").exit_code == 2
-    expect run_command("--help").stdout.contains("usage")
-  })
+  expect run_with(example, "totals fund").exit_code == 2
+  expect run_with(example, "--help").stdout.contains("usage")
 }
 
 // Changes one byte of the records, or truncates them there.
 test "damaged input doesn't hang the program" (position: u16, new_byte: u8?) {
-  var input = copy gifts_csv.bytes
+  var input = copy example.gifts.bytes
   index = Int(position) % input.size
   if new_byte is some(byte) { input[index] = byte } else { input.truncate(index) }
-  files = Files {
-    policy: policy_json,
-    households: households_csv,
-    donors: donors_csv,
-    gifts: input.utf8_lossy(),
-  }
+  files = Files { ..example, gifts: input.utf8_lossy() }
 
   _ = tasks.isolated(
     limits: tasks.Limits { cpu: :total(1s), memory: 1 << 28 },
@@ -985,8 +954,8 @@ test "damaged input doesn't hang the program" (position: u16, new_byte: u8?) {
 }
 
 test "a reader that goes away ends the tool with 141" with scenarios {
-  with_example(() => {
-    process = start_command("progress example")
+  with_files(example, () => {
+    process = start_command("progress fund")
     process.close_output()
     expect process.wait_for_exit(1m) == 141
   })
