@@ -30,7 +30,7 @@ test "names sort without their case or accents, or as sort_as says" {
   expect name("Zoe Abel", "Abel, Zoe").sort_key() < name("Al Best", "Best, Al").sort_key()
 }
 
-test "a stroke, a ligature or a curly apostrophe doesn't move a name either" {
+test "a stroke, a ligature or a curly apostrophe doesn't move a name in the order" {
   names = [
     "Adams", "Æbelø", "Đặng", "Dunn", "Łukasiewicz", "Lyons", "O’Brien", "O'Connor", "Østergaard",
     "Owen", "Yılmaz", "Yin", "Zhang",
@@ -63,7 +63,7 @@ test "an address may have several lines, if it has fewer commas than a row" {
   expect party_of(directory, "ann") == ("The Lees", true)
 }
 
-test "a real address with more is refused, until it's put on one line" {
+test "an address of several lines and a row's commas is refused, until it's put on one line" {
   with_address = "id,name,address\nlee,The Lees,\"1 High St, Flat 2,\nRiverside, CA, USA\""
   donors = "id,name,kind,household\nann,Ann,person,lee"
   expect read(with_address, donors) fails Problem { file: "households.csv", line: 2, .. }

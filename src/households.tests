@@ -51,7 +51,7 @@ test "a household that pays a late match gave on both dates" {
     == "lee lapsed, cy renewed"
 }
 
-test "so did one that pays or shares the check for a promised match" {
+test "a household that pays or shares the check for a promised match gave on both dates" {
   promised = ["G,2025-12-20,gift,ann,10,,,", "MP,2025-12-22,match_pledge,acme,10,G,,"]
   check = each("M,2026-02-01,match,acme,10,MP,cy,", "M,2026-02-01,payment,cy,10,MP,,")
   expect statuses(promised + [check]) == "lee lapsed, cy renewed"

@@ -46,7 +46,7 @@ pub fn refused(line: Int, message: Str, file: Str = "gifts.csv") -> CommandResul
   CommandResult { exit_code: 1, stderr: "appeal: {file}, line {line}: {message}\n" }
 }
 
-test "progress" with scenarios {
+test "progress prints the example's totals, and how near they are to the goal" with scenarios {
   report = """
     Riverside Library Annual Fund: progress
     2026-01-01 to 2026-12-31
@@ -73,7 +73,7 @@ test "a goal that's been reached or passed fills the bar" with scenarios {
   expect run_with(files, "progress fund").stdout.ends_with("[{"#".repeat(40)}] {ending}")
 }
 
-test "promises" with scenarios {
+test "promises lists the example's unpaid pledge and match" with scenarios {
   report = """
     Riverside Library Annual Fund: promises outstanding (confidential: includes anonymous gifts)
     2026-01-01 to 2026-12-31
@@ -87,7 +87,7 @@ test "promises" with scenarios {
   expect run_with(example, "promises fund") == printed(report)
 }
 
-test "credit" with scenarios {
+test "credit gives what each of the example's donors paid, owes and earned" with scenarios {
   report = """
     Riverside Library Annual Fund: credit by donor (confidential: includes anonymous gifts)
     2026-01-01 to 2026-12-31
@@ -109,7 +109,7 @@ test "credit" with scenarios {
   expect run_with(example, "credit fund") == printed(report)
 }
 
-test "households" with scenarios {
+test "households lists the example's new, renewed and lapsed" with scenarios {
   report = """
     Riverside Library Annual Fund: households (confidential: includes anonymous gifts)
     2026-01-01 to 2026-12-31
@@ -133,7 +133,7 @@ test "households" with scenarios {
   expect run_with(example, "households fund") == printed(report)
 }
 
-test "roll" with scenarios {
+test "the roll puts the example's names in their tiers" with scenarios {
   report = """
     Riverside Library Annual Fund: honor roll
     2026-01-01 to 2026-12-31
@@ -309,7 +309,7 @@ test "two ditto marks don't lose a gift" with scenarios {
   expect run_with(small_appeal(gifts), "progress fund") == refused(3, swallowed(8))
 }
 
-test "nor do an unclosed quote and an inch mark" with scenarios {
+test "an unclosed quote and an inch mark don't lose a gift" with scenarios {
   gifts = """
     {columns},notes
     g1,2026-02-01,gift,ann,100,,,,"in memory of Al
@@ -335,7 +335,7 @@ test "ditto marks in donors.csv don't honor the Dunns for Ann's gift" with scena
   expect run_with(files, "roll fund") == refused(3, swallowed(4), "donors.csv")
 }
 
-test "nor do ditto marks in households.csv" with scenarios {
+test "ditto marks in households.csv don't honor the Dunns for Ann's gift" with scenarios {
   households = """
     id,town,name
     lee,",Ann and Bo Lee
@@ -488,7 +488,7 @@ test "sharing a match doesn't raise its employee's tier" with scenarios {
   expect run_with(without_matches(gifts), "roll fund") == refused_sharer(3, sharer)
 }
 
-test "nor does sharing the check for a late match renew a household" with scenarios {
+test "sharing the check for a late match doesn't renew a household" with scenarios {
   gifts = """
     p,2025-11-01,pledge,ann,3000,,,
     c,2025-12-01,payment,cy,3000,p,,
@@ -499,7 +499,7 @@ test "nor does sharing the check for a late match renew a household" with scenar
   expect run_with(without_matches(gifts), "households fund") == refused_sharer(5, "bo")
 }
 
-test "nor does a shared match keep a household on the roll after its gift bounces" with scenarios {
+test "a shared match doesn't keep a household on the roll after its gift bounces" with scenarios {
   gifts = """
     g,2026-02-01,gift,ann,3000,,,
     m,2026-03-01,{each("match", "match_pledge")},acme,3000,g,ann,
@@ -509,7 +509,7 @@ test "nor does a shared match keep a household on the roll after its gift bounce
   expect run_with(without_matches(gifts), "roll fund") == refused_sharer(3, "ann")
 }
 
-test "anyone else may share a match" with scenarios {
+test "anyone outside the employee's household may share a match" with scenarios {
   gifts = """
     g,2026-02-01,gift,ann,3000,,bo,
     m,2026-03-01,match,agent,3000,g,acme,
@@ -693,7 +693,7 @@ test "a bounced check doesn't put its donor on the roll by way of an employer" w
   expect run_with(small_appeal(gifts), "roll fund") == printed(report)
 }
 
-test "nor does a bounced payment's match count for its payer or its pledge" with scenarios {
+test "a bounced payment's match doesn't count for its payer or its pledge" with scenarios {
   gifts = """
     {columns}
     p1,2026-01-10,pledge,ann,1000,,bo,
@@ -793,7 +793,7 @@ test "--mark-renewed stars each renewed household, and adds a footnote" with sce
   expect run_with(small_appeal(renewing_gifts), "roll fund --mark-renewed") == printed_roll(tiers)
 }
 
-test "without the option, the roll has no star and no footnote" with scenarios {
+test "without --mark-renewed, the roll has no star and no footnote" with scenarios {
   tiers = """
     Patrons (1,000.00 and up)
       Ann
@@ -920,7 +920,7 @@ test "no star gives away an anonymous gift, and Anonymous has none" with scenari
   expect run_with(small_appeal(gifts), "roll fund --mark-renewed") == printed_roll(tiers)
 }
 
-test "the other reports refuse --mark-renewed" with scenarios {
+test "every report but the roll refuses --mark-renewed" with scenarios {
   report = each("progress", "promises", "credit", "households", "adjustments")
   answer = run_with(example, "{report} fund --mark-renewed")
   expect answer.exit_code == 2 and answer.stdout == ""

@@ -536,7 +536,7 @@ test "deleting the anonymous rows takes only Anonymous off the printed roll" (sa
   }
 }
 
-test "the option adds only stars and their footnote to the roll" (sample: Sample) {
+test "--mark-renewed adds only stars and their footnote to the roll" (sample: Sample) {
   read = sample.read_by_program(sample.rows())
   marked = reports.roll_report(read, mark_renewed: true)
   expect marked.replace(" *\n", "\n")

@@ -117,7 +117,7 @@ test "a name that's nothing but pasted spaces is refused as blank" (
     == "{if has_household { "households" } else { "donors" }}.csv, line 2: name: can't be blank"
 }
 
-test "any other character stays in a name, even one that can't be seen" {
+test "a character that isn't a space stays in a name, even one that can't be seen" {
   name = "A{each("\u{200c}", "\u{200d}", "\u{ad}", "\u{301}", "-")}B"
   expect names_on_roll(read_givers([Giver { name, sort_as: "", has_household: false }])) == [name]
 }

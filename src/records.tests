@@ -142,7 +142,7 @@ test "the advice to move a match doesn't expose the anonymous payment that it ma
   ])).ends_with("link this match to MP, and mark it anonymous")
 }
 
-test "nor does the advice to merge two promised matches" {
+test "the advice to merge two promised matches doesn't expose an anonymous payment" {
   giving = [pledge, "A,2026-03-01,payment,ann,1,P,,yes"]
   named = "MP,2026-03-01,match_pledge,acme,1,P,,"
   hidden = "MA,2026-04-01,match_pledge,acme,1,A,,"
@@ -169,7 +169,7 @@ test "the largest amount can be refunded, but only once" {
     == "gifts.csv, line 4: a refund can't be more than the 0.00 that's left of G"
 }
 
-test "the other refusals stand for rows that are taken back in full" {
+test "a mistaken match is refused even if it's taken back in full" {
   expect refusal(() => read_records([
     gift,
     "M,2026-03-01,match,ann,1,G,,",

@@ -42,7 +42,9 @@ test "rows are refused just when a promised match is entered twice" (sample: Sam
 }
 
 // Drawn rows seldom have one employer matching the same money, so this gives them all one donor.
-test "the same holds when one employer makes every match" (sample: Sample) {
+test "with one employer, rows are refused just when a promised match is entered twice" (
+  sample: Sample,
+) {
   draws = sample.draws.map(draw => Draw { ..draw, row: Row { ..draw.row, donor: :acme } })
   expect_only_double_entry_refused(
     sample,
@@ -90,8 +92,10 @@ test "rows are refused just when a match is shared with a household that it matc
   expect_only_employee_sharers_refused(sample, sample.link_up(allow_employee_sharers: true))
 }
 
-// Only the first mistake is reported, so this tries each donor on each row of a good file.
-test "the same holds for any one sharer of any row" (sample: Sample) {
+// Only one mistake is reported, so this tries each donor on each row of a good file.
+test "one more sharer is refused just when the row matches their household's giving" (
+  sample: Sample,
+) {
   rows = sample.link_up()
   for id in 0..rows.size {
     for sharer in Who.all {
@@ -344,7 +348,10 @@ test "a quote that runs on to a later row is refused at the line where it opens"
   }
 }
 
-test "so is one in a column that's read" (sample: Sample, place: u8) {
+test "a quote that runs on from a column that's read is refused at the line where it opens" (
+  sample: Sample,
+  place: u8,
+) {
   valid = sample.files(sample.link_up())
   for sheet in Sheet.all {
     lines = sheet.text_in(valid).lines()
