@@ -53,6 +53,9 @@ pub fn small_appeal(gifts: Str, policy: Str = small_policy()) -> Files {
   Files { policy, households: "id,name\n", donors, gifts: "{gifts}\n" }
 }
 
+// A households.csv, for tests that write their own donors.
+pub const lees_and_dunns = "id,name\nlee,Ann and Bo Lee\ndunn,The Dunns\n"
+
 // The small appeal as the functions below read it. Ann and Bo are the household `lee`, a promised
 // match is recognized in full, and the lapsed list goes back to 2024.
 fn with_the_lees(rows: [Str]) -> Files {

@@ -1,7 +1,117 @@
-// Generates the names in households.csv and donors.csv, and reads them back from the reports.
-import ./appeal { Appeal, Files }
-import ./helpers { gifts_csv, refusal, small_policy }
-import ./reports
+// How names are sorted and printed, by examples and then on generated names.
+import server/scenarios
+import ../appeal { Appeal, Files }
+import ../helpers { columns, gifts_csv, refusal, small_appeal, small_policy }
+import ../main { example, printed_roll, run_with }
+import ../reports
+
+// A gift of 100 from each.
+fn gifts_from(donors: [Str]) -> Text {
+  "{columns}\n{donors.map(id => "{id},2026-02-01,gift,{id},100,,,").join("\n")}"
+}
+
+test "names with the same sort_as are in order of the names themselves" with scenarios {
+  households = """
+    id,name,sort_as
+    z,Zoe and Tom Smith,Smith
+    a,Ann and Bo Smith,Smith
+    m,Max Smith,Smith
+    """
+
+  donors = """
+    id,name,kind,household,sort_as
+    zoe,Zoe Smith,person,z,
+    ann,Ann Smith,person,a,
+    max,Max Smith,person,m,
+    eva,Éva Smith,person,,smith
+    al,Al Young,person,,Young
+    """
+
+  tiers = """
+    Friends (50.00 and up)
+      Ann and Bo Smith
+      Éva Smith
+      Max Smith
+      Zoe and Tom Smith
+      Al Young
+    """
+
+  files = Files {
+    ..small_appeal(gifts_from(["zoe", "ann", "max", "eva", "al"])),
+    households,
+    donors,
+  }
+
+  expect run_with(files, "roll fund") == printed_roll(tiers)
+}
+
+test "pasted line breaks and zero-width spaces don't reach the roll" with scenarios {
+  households = "id,name\ndunn,\"Cy and \r\nDi Dunn\"\n"
+  donors = """
+    id,name,kind,household,sort_as
+    ann,"Ann Lee\n",person,,
+    bo,\u{200b}Bo,person,,
+    cy,Cy Dunn,person,dunn,
+    zed,Zed,person,,\u{200b}
+    """
+
+  files = Files { ..small_appeal(gifts_from(["ann", "bo", "cy", "zed"])), households, donors }
+  tiers = "Friends (50.00 and up)\n  Ann Lee\n  Bo\n  Cy and Di Dunn\n  Zed"
+  expect run_with(files, "roll fund") == printed_roll(tiers)
+}
+
+test "a name can't add lines to a report, or control the terminal" with scenarios {
+  report = each("promises", "credit", "households", "roll", "roll --mark-renewed", "adjustments")
+  adjusted = "20,2026-12-01,write_off,ann,1,7,,,\n21,2026-12-01,write_off,acme,1,12,,,\n"
+  plain = Files { ..example, gifts: "{example.gifts}{adjusted}" }
+  hostile = Files {
+    ..plain,
+    policy: example.policy.replace("Annual", `\n`).replace("Patr", `\u001b`),
+    households: example.households.replace("Ann and Bo Lee", "\"A\nB\""),
+    donors: example.donors.replace("Acme Tools", "\"Acme\n\u{1b}[2J\""),
+  }
+
+  output = run_with(hostile, "{report} fund").stdout
+  expect output.lines().size == run_with(plain, "{report} fund").stdout.lines().size
+  expect not output.contains("\u{1b}")
+}
+
+test "a name that was pasted with a direction mark is spelled right on the roll" with scenarios {
+  files = Files {
+    ..example,
+    households: example.households.replace("Ann and Bo Lee", "כהן\u{200f}"),
+  }
+
+  expect run_with(files, "roll fund").stdout.contains("\n  כהן\n")
+}
+
+test "the roll shows each unprintable character just as the staff's tables do" {
+  for code in u32(0)..0x3000 {
+    c = Char.of(code) else continue
+    if not c.is_unsafe_to_print() { continue }
+
+    name = "Acme{c}Tools"
+    escaped = "Acme" + `\u` + Int(c).hex(4) + "Tools"
+    sample = appeal.read(Files {
+      ..example,
+      policy: example.policy.replace("Riverside", escaped).replace("Patrons", escaped),
+      donors: example.donors.replace("Acme Tools", "\"{name}\""),
+    })
+
+    row = reports.credit_report(sample).lines().first_where(line => line.starts_with("acme"))
+      else panic("Acme has a line")
+    in_table = row.split_text("  ").filter(cell => not cell.is_empty())[1].trim()
+
+    // It's in the title, a tier's heading and that tier's names. Only a name's spaces are tidied.
+    printed = reports.roll_report(sample)
+    if c.is_space() {
+      expect in_table == "Acme Tools" and printed.count(in_table) == 1
+      expect printed.count("Acme\u{fffd}Tools") == 2
+    } else {
+      expect printed.count(in_table) == 3
+    }
+  }
+}
 
 // Spellings that differ only in case and accents have the same rank in the alphabet.
 table Spelling | text: Str | rank: Int {
