@@ -136,3 +136,17 @@ test "damaged input doesn't hang the program" (position: u16, new_byte: u8?) {
     () => appeal.read(files).commitments.size catch sheet.Problem(_) { 0 },
   )
 }
+
+test "a mistake keeps its line below a blank line, and repeated and two-line headings"
+    with scenarios {
+  donors = [
+    "",
+    " , ,\"home\r\nphone\",ID,name,kind,household",
+    ",,555,ann,Ann,person,",
+    ",,556,bo,\u{200b},person,\r\n",
+  ]
+
+  gifts = "{columns}\ng1,2026-02-01,gift,ann,100,,,"
+  files = Files { ..small_appeal(gifts), donors: donors.join("\r\n") }
+  expect run_with(files, "roll fund") == refused(5, "name: can't be blank", "donors.csv")
+}

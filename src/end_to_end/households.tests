@@ -2,6 +2,7 @@
 import server/scenarios { CommandResult }
 import ../helpers { columns, small_appeal, small_policy }
 import ../main { example, printed, run_with }
+import ../policy { Counting }
 
 fn printed_lists(year: Int, lists: Str) -> CommandResult {
   title = "Fund: households (confidential: includes anonymous gifts)"
@@ -98,4 +99,32 @@ test "whoever pays or shares a payment gave on the day of its pledge too" with s
     """
 
   expect run_with(small_appeal(gifts), "households fund") == printed_lists(2026, lists)
+}
+
+test "the lapsed list stops at lapsed_since, but an older gift still renews" with scenarios {
+  gifts = """
+    {columns}
+    1,2023-12-31,gift,ann,100,,,
+    2,2024-01-01,gift,bo,100,,,yes
+    3,2019-05-05,gift,cy,100,,,
+    4,2026-12-31,pledge,cy,70,,,
+    5,2027-01-01,gift,dee,100,,,
+    6,2025-06-01,gift,acme,100,,,
+    """
+
+  lists = """
+    New (0)
+
+    Renewed (1)
+    Id  Household  Recognition  Last gave before
+    cy  Cy                0.00  2019-05-05
+
+    Lapsed (1)
+    Id  Household  Recognition  Last gave before
+    bo  Bo                0.00  2024-01-01
+    """
+
+  recognition = Counting { pledges: :received, matches: :received }
+  rules = small_policy(recognition: recognition, lapsed_since: "2024-01-01")
+  expect run_with(small_appeal(gifts, rules), "households fund") == printed_lists(2026, lists)
 }

@@ -91,3 +91,17 @@ test "anyone outside the employee's household may share a match" with scenarios 
 
   expect run_with(without_matches(gifts), "roll fund") == printed_roll(tiers)
 }
+
+test "a second match of an anonymous payment is refused, with advice that hides it" with scenarios {
+  gifts = """
+    {columns}
+    p,2026-02-01,pledge,ann,900,,,
+    c,2026-03-01,payment,ann,300,p,,yes
+    mp,2026-03-01,match_pledge,acme,900,p,,
+    m,2026-04-01,match,acme,300,c,,
+    """
+
+  advice = "so link this match to mp, and mark it anonymous"
+  message = "this employer already promised a match in mp, {advice}"
+  expect run_with(small_appeal(gifts), "progress fund") == refused(5, message)
+}

@@ -2,7 +2,7 @@
 import server/scenarios
 import ../appeal { Files }
 import ../helpers { columns, small_appeal }
-import ../main { example, printed, run_with }
+import ../main { example, printed, printed_roll, run_with }
 
 test "the roll puts the example's names in their tiers" with scenarios {
   report = """
@@ -64,4 +64,26 @@ test "a bounced check doesn't put its donor on the roll by way of an employer" w
     """
 
   expect run_with(small_appeal(gifts), "roll fund") == printed(report)
+}
+
+test "an anonymous match or payment moves no name on the roll" with scenarios {
+  gifts = """
+    {columns}
+    1,2026-02-01,gift,ann,999.99,,,
+    2,2026-03-01,match,acme,1000,1,,yes
+    3,2026-04-01,pledge,bo,1000,,,
+    4,2026-05-01,payment,cy,400,3,,yes
+    """
+
+  tiers = """
+    Patrons (1,000.00 and up)
+      Bo
+      Anonymous (2)
+
+    Friends (50.00 and up)
+      Ann
+      Anonymous
+    """
+
+  expect run_with(small_appeal(gifts), "roll fund") == printed_roll(tiers)
 }

@@ -182,3 +182,17 @@ test "another appeal's refunds and matches aren't listed" with scenarios {
 
   expect run_with(small_appeal(gifts), "adjustments fund") == printed(report)
 }
+
+test "too large a refund is reported before mistaken matches on earlier lines" with scenarios {
+  gifts = """
+    {columns}
+    g1,2026-02-01,gift,ann,100,,,
+    m1,2026-03-01,match,acme,100,g1,ann,
+    g2,2026-02-01,gift,bo,100,,,
+    m2,2026-03-01,match,bo,100,g2,,
+    r,2026-04-01,refund,bo,100.01,g2,,
+    """
+
+  message = "a refund can't be more than the 100.00 that's left of g2"
+  expect run_with(small_appeal(gifts), "roll fund") == refused(6, message)
+}
