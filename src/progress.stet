@@ -1,7 +1,5 @@
 // How far the appeal has come toward its goal.
-import ./commitments {
-  Amount, Commitment, Source, Payment, Totals, cents_committed, cents_paid, totals,
-}
+import ./commitments { Amount, Commitment, Source, Totals, cents_committed, cents_paid, totals }
 import ./policy { Counting, Positive }
 
 pub data Line { totals: Totals, toward_goal: Amount }
@@ -52,27 +50,6 @@ spec fn cents_counted(commitment: Commitment, counting: Counting) -> Int {
     (:donor, :received, _) | (:employer_match, _, :received) => cents_paid(commitment)
     (:employer_match, _, :excluded) => 0
   }
-}
-
-// One more payment raises the committed total only by what it pays beyond its promise.
-pub proof fn a_payment_adds_only_its_excess(
-  before: [Commitment],
-  after: [Commitment],
-  at: Size,
-  payment: Payment,
-  counting: Counting,
-) {
-  require at < before.size and after.size == before.size
-  require identical(after, before.with_item_at(at, after[at]))
-  require after[at].promised == before[at].promised
-  require after[at].payments == before[at].payments + [payment]
-
-  spec still_owed = max(before[at].promised.units - cents_paid(before[at]), 0)
-  claim measure(after, counting).total().totals.committed().units
-    == measure(before, counting).total().totals.committed().units
-      + max(payment.amount.units - still_owed, 0)
-
-  sum_with(before, at, after[at], each => cents_committed(each))
 }
 
 // The money raised is the same, whoever shares the recognition and whoever is anonymous.

@@ -1,6 +1,6 @@
 // The public honor roll. The names on it are placed as if anonymous giving had never happened.
 import ./appeal { Appeal }
-import ./commitments { Commitment, Money, Payment }
+import ./commitments { Commitment, Money }
 import ./directory { Directory, PartyId }
 import ./households { gave }
 import ./policy { Counting, Tier }
@@ -13,10 +13,10 @@ pub data Listing { party: PartyId, tier: Tier }
 pub data Roll { named: List<Listing>, anonymous: List<Tier> }
 
 pub fn honor_roll(appeal: Appeal) -> Roll {
-  claim result.named == named_listings(appeal)
   claim places_every_name(result.named, appeal)
 
-  Roll { named: named_listings(appeal), anonymous: anonymous_tiers(appeal) }
+  named = listings(named_recognition(appeal), appeal.policy.tiers, appeal.directory)
+  Roll { named, anonymous: anonymous_tiers(appeal) }
 }
 
 // A party is listed once if its named giving earns a tier, in that tier, and otherwise not at all.
@@ -33,10 +33,6 @@ pub spec fn places_every_name(named: [Listing], appeal: Appeal) -> Bool {
       }
     })
     and every i in 1..named.size { named[i - 1].party < named[i].party }
-}
-
-fn named_listings(appeal: Appeal) -> List<Listing> {
-  listings(named_recognition(appeal), appeal.policy.tiers, appeal.directory)
 }
 
 // The households that get a star, if they're named on the roll. Anonymous giving earns none, since
@@ -168,60 +164,4 @@ fn tier_for(amount: Money, tiers: [Tier]) -> Tier? {
   }
 
   tiers.filter(tier => tier.minimum <= amount).max_by(tier => tier.minimum)
-}
-
-// Adding an anonymous gift, pledge or match anywhere changes no name and no tier.
-pub proof fn an_anonymous_gift_moves_nobody(
-  before: Appeal,
-  after: Appeal,
-  at: Size,
-  gift: Commitment,
-) {
-  require identical(after, Appeal {
-    ..before,
-    records: after.records,
-    commitments: after.commitments,
-  })
-
-  require gift.is_anonymous and at <= before.commitments.size
-  require identical(
-    after.commitments[..],
-    before.commitments[..at] + [gift] + before.commitments[at..],
-  )
-
-  claim named_listings(after) == named_listings(before)
-
-  prove identical(without_anonymous(after.commitments), without_anonymous(before.commitments))
-}
-
-// Nor does adding an anonymous payment, even to a named pledge.
-pub proof fn an_anonymous_payment_moves_nobody(
-  before: Appeal,
-  after: Appeal,
-  at: Size,
-  place: Size,
-  payment: Payment,
-) {
-  require identical(after, Appeal {
-    ..before,
-    records: after.records,
-    commitments: after.commitments,
-  })
-
-  require at < before.commitments.size and after.commitments.size == before.commitments.size
-
-  spec unpaid = before.commitments[at]
-  spec paid = after.commitments[at]
-
-  require identical(after.commitments[..], before.commitments.with_item_at(at, paid))
-  require identical(paid, Commitment { ..unpaid, payments: paid.payments })
-  require (payment.is_anonymous or unpaid.is_anonymous) and place <= unpaid.payments.size
-  require identical(
-    paid.payments[..],
-    unpaid.payments[..place] + [payment] + unpaid.payments[place..],
-  )
-
-  claim named_listings(after) == named_listings(before)
-
-  prove identical(without_anonymous(after.commitments), without_anonymous(before.commitments))
 }

@@ -80,7 +80,7 @@ pub proof fn an_anonymous_row_moves_nobody(
   require identical(before.policy, after.policy), identical(before.directory, after.directory)
   require is_added(was.all, now.all, at), is_private(now.all, now.all[at])
   claim if honor_roll(before) returns first {
-    if honor_roll(after) returns second { have_the_same_names(first.named, second.named) }
+    if honor_roll(after) returns second { first.named == second.named }
   }
 
   prove every party: PartyId {
@@ -96,13 +96,33 @@ pub proof fn an_anonymous_row_moves_nobody(
     if honor_roll(after) returns second {
       stays_listed(before, after, first.named, second.named)
       stays_listed(after, before, second.named, first.named)
+      the_order_is_the_same(first.named, second.named)
     }
   }
 }
 
-// Each party that's in one list is in the other, in the same tier.
-spec fn have_the_same_names(a: [Listing], b: [Listing]) -> Bool {
-  a.all(listing => b.has(listing)) and b.all(listing => a.has(listing))
+proof fn the_order_is_the_same(a: [Listing], b: [Listing]) {
+  require a.all(listing => b.has(listing)), b.all(listing => a.has(listing))
+  require is_in_party_order(a), is_in_party_order(b)
+  claim a == b
+
+  if a.size > 0 and b.size > 0 {
+    the_last_is_highest(a)
+    the_last_is_highest(b)
+    prove a[a.size - 1] == b[b.size - 1]
+    the_order_is_the_same(a[..a.size - 1], b[..b.size - 1])
+  }
+}
+
+proof fn the_last_is_highest(named: [Listing]) {
+  require is_in_party_order(named)
+  claim every i in 0..named.size - 1 { named[i].party < named[named.size - 1].party }
+
+  if named.size > 1 { the_last_is_highest(named[..named.size - 1]) }
+}
+
+spec fn is_in_party_order(named: [Listing]) -> Bool {
+  every i in 1..named.size { named[i - 1].party < named[i].party }
 }
 
 proof fn stays_listed(a: Appeal, b: Appeal, in_a: [Listing], in_b: [Listing]) {
