@@ -31,51 +31,44 @@ pub fn standings(appeal: Appeal) -> List<Standing> {
 
   claim every i in 1..result.size { result[i - 1].party < result[i].party }
 
-  history = History.of(appeal)
+  history = History.of(appeal.commitments, appeal.other_commitments, appeal)
   recognized = recognition.by_party(appeal.commitments, appeal.policy.recognition, appeal.directory)
   var found = List<Standing>()
   for party: PartyId, details in appeal.directory.parties {
+    invariant every other: PartyId {
+      if Int(other) < Int(party) and status_due(appeal, other) is not none {
+        found.any(standing => standing.party == other)
+      }
+    }
+
     if not details.is_household { continue }
-    before = history.last_gave_before.get(party)
-    status =
-      status_of(history.gave_now.has(party), before, appeal.policy.lapsed_since) else continue
+    status = history.listed_status(party, appeal.policy.lapsed_since) else continue
     found.push(Standing {
       party,
       status,
       recognition: recognized.of(party),
-      last_gave_before: before,
+      last_gave_before: history.last_gave_before.get(party),
     })
   }
 
   found
 }
 
-// The households that have renewed, going by these commitments alone.
-pub fn renewed(commitments: [Commitment], appeal: Appeal) -> Set<PartyId> {
+// The households that `standings` would list as renewed, if these were the only commitments of this
+// appeal and of the others.
+pub fn renewed(ours: [Commitment], others: [Commitment], appeal: Appeal) -> Set<PartyId> {
   claim every party: PartyId {
     result.has(party)
       == (is_household(appeal.directory, party)
-        and any_gave(commitments, appeal, party, :during)
-        and any_gave(commitments, appeal, party, :earlier(none)))
+        and either_gave(ours, others, appeal, party, :during)
+        and either_gave(ours, others, appeal, party, :earlier(none)))
   }
 
-  var history = History { gave_now: Set(), last_gave_before: Map() }
-  history.add_all(commitments, appeal)
-
-  var found = Set<PartyId>()
-  for party: PartyId, details in appeal.directory.parties {
-    invariant every other: PartyId {
-      found.has(other)
-        == (Int(other) < Int(party)
-          and is_household(appeal.directory, other)
-          and history.gave_now.has(other)
-          and history.gave_since(other, none))
-    }
-
-    before = history.last_gave_before.get(party)
-    status = status_of(history.gave_now.has(party), before, appeal.policy.lapsed_since)
-    if details.is_household and status == :renewed { found.add(party) }
-  }
+  history = History.of(ours, others, appeal)
+  var found = copy history.gave_now
+  found.retain(party => {
+    appeal.directory.parties[party].is_household and history.status(party) == :renewed
+  })
 
   found
 }
@@ -93,8 +86,17 @@ pub spec fn status_due(appeal: Appeal, party: PartyId) -> Status? {
 
 // Only the dates matter, and not which appeal the giving belongs to.
 pub spec fn has_given(appeal: Appeal, party: PartyId, period: Period) -> Bool {
-  any_gave(appeal.commitments, appeal, party, period)
-    or any_gave(appeal.other_commitments, appeal, party, period)
+  either_gave(appeal.commitments, appeal.other_commitments, appeal, party, period)
+}
+
+pub spec fn either_gave(
+  ours: [Commitment],
+  others: [Commitment],
+  appeal: Appeal,
+  party: PartyId,
+  period: Period,
+) -> Bool {
+  any_gave(ours, appeal, party, period) or any_gave(others, appeal, party, period)
 }
 
 pub spec fn any_gave(
@@ -118,21 +120,33 @@ pub spec fn gave(commitment: Commitment, appeal: Appeal, party: PartyId, period:
 
 data History { gave_now: Set<PartyId>, last_gave_before: Map<PartyId, time.Date> }
 
-fn History.of(appeal: Appeal) -> History {
+fn History.of(ours: [Commitment], others: [Commitment], appeal: Appeal) -> History {
   claim every party: PartyId {
-    result.gave_now.has(party) == has_given(appeal, party, :during)
+    result.gave_now.has(party) == either_gave(ours, others, appeal, party, :during)
   }
 
   claim every party: PartyId {
     every since: time.Date? {
-      result.gave_since(party, since) == has_given(appeal, party, :earlier(since))
+      result.gave_since(party, since) == either_gave(ours, others, appeal, party, :earlier(since))
     }
   }
 
   var history = History { gave_now: Set(), last_gave_before: Map() }
-  history.add_all(appeal.commitments, appeal)
-  history.add_all(appeal.other_commitments, appeal)
+  history.add_all(ours, appeal)
+  history.add_all(others, appeal)
   history
+}
+
+fn History.status(self, party: PartyId) -> Status? {
+  status_of(@gave_now.has(party), @last_gave_before.get(party))
+}
+
+// `lapsed_since` only shortens the list of the lapsed. It doesn't stop a household from renewing.
+fn History.listed_status(self, party: PartyId, lapsed_since: time.Date?) -> Status? {
+  status = @status(party)
+  is_long_ago =
+    @last_gave_before.get(party) is some(last) and lapsed_since is some(since) and last < since
+  if status == :lapsed and is_long_ago { none } else { status }
 }
 
 fn History.add_all(edit self, commitments: [Commitment], appeal: Appeal) {
@@ -250,7 +264,7 @@ fn add_givings(edit found: List<Giving>, donors: [DonorId], date: time.Date, app
   }
 }
 
-fn status_of(gave_now: Bool, last_gave_before: time.Date?, lapsed_since: time.Date?) -> Status? {
+fn status_of(gave_now: Bool, last_gave_before: time.Date?) -> Status? {
   // Someone who gave is always listed and never as lapsed, and a past donor is never called new.
   claim gave_now == (result == :new or result == :renewed)
   claim if last_gave_before is none {
@@ -259,7 +273,9 @@ fn status_of(gave_now: Bool, last_gave_before: time.Date?, lapsed_since: time.Da
     result != :new
   }
 
-  last = last_gave_before else return if gave_now { :new } else { none }
-  if gave_now { return :renewed }
-  if lapsed_since is some(since) and last < since { none } else { :lapsed }
+  if last_gave_before is none {
+    return if gave_now { :new } else { none }
+  }
+
+  if gave_now { :renewed } else { :lapsed }
 }

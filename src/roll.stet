@@ -45,8 +45,9 @@ pub fn renewed_in_public(appeal: Appeal) -> Set<PartyId> {
         and has_given_in_public(appeal, party, :earlier(none)))
   }
 
-  public = without_anonymous(appeal.commitments) + without_anonymous(appeal.other_commitments)
-  households.renewed(public, appeal)
+  ours = without_anonymous(appeal.commitments)
+  others = without_anonymous(appeal.other_commitments)
+  households.renewed(ours, others, appeal)
 }
 
 pub spec fn has_given_in_public(appeal: Appeal, party: PartyId, period: Period) -> Bool {
