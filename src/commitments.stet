@@ -75,3 +75,11 @@ pub spec fn cents_paid(commitment: Commitment) -> Int {
 pub spec fn cents_committed(commitment: Commitment) -> Int {
   max(commitment.promised.units, cents_paid(commitment))
 }
+
+// The commitment without its anonymous payments.
+pub spec fn named_part(commitment: Commitment) -> Commitment {
+  Commitment {
+    ..commitment,
+    payments: commitment.payments.filter(payment => not payment.is_anonymous),
+  }
+}

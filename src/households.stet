@@ -2,10 +2,10 @@
 // much the policy recognizes, so a household whose pledge is still unpaid has given.
 import time
 import ./appeal { Appeal }
-import ./commitments { Amount, Commitment }
+import ./commitments { Amount, Commitment, named_part }
 import ./directory { DonorId, PartyId }
 import ./recognition
-import ./rows { Period, has_member, is_household, is_in_period }
+import ./rows { Audience, Period, has_member, is_household, is_in_period }
 
 pub table Status | heading: Str {
   new            | "New"
@@ -77,16 +77,34 @@ pub spec fn status_due(appeal: Appeal, party: PartyId) -> Status? {
   parties = appeal.directory.parties
   if Int(party) >= parties.size or not parties[Int(party)].is_household { return none }
 
-  if has_given(appeal, party, :during) {
-    if has_given(appeal, party, :earlier(none)) { :renewed } else { :new }
+  if has_given(appeal, party, :during, :staff) {
+    if has_given(appeal, party, :earlier(none), :staff) { :renewed } else { :new }
   } else {
-    if has_given(appeal, party, :earlier(appeal.policy.lapsed_since)) { :lapsed } else { none }
+    if has_given(appeal, party, :earlier(appeal.policy.lapsed_since), :staff) {
+      :lapsed
+    } else {
+      none
+    }
   }
 }
 
 // Only the dates matter, and not which appeal the giving belongs to.
-pub spec fn has_given(appeal: Appeal, party: PartyId, period: Period) -> Bool {
-  either_gave(appeal.commitments, appeal.other_commitments, appeal, party, period)
+pub spec fn has_given(appeal: Appeal, party: PartyId, period: Period, audience: Audience) -> Bool {
+  appeal.commitments.any(each => gave_as_seen(each, appeal, party, period, audience))
+    or appeal.other_commitments.any(each => gave_as_seen(each, appeal, party, period, audience))
+}
+
+pub spec fn gave_as_seen(
+  commitment: Commitment,
+  appeal: Appeal,
+  party: PartyId,
+  period: Period,
+  audience: Audience,
+) -> Bool {
+  match audience {
+    :staff => gave(commitment, appeal, party, period)
+    :public => not commitment.is_anonymous and gave(named_part(commitment), appeal, party, period)
+  }
 }
 
 pub spec fn either_gave(

@@ -1,11 +1,11 @@
 // The public honor roll. The names on it are placed as if anonymous giving had never happened.
 import ./appeal { Appeal }
-import ./commitments { Commitment, Money }
+import ./commitments { Commitment, Money, named_part }
 import ./directory { Directory, PartyId }
-import ./households { gave }
+import ./households { has_given }
 import ./policy { Counting, Tier }
 import ./recognition { Tally, cents_due }
-import ./rows { Period, is_household }
+import ./rows { is_household }
 
 pub data Listing { party: PartyId, tier: Tier }
 
@@ -35,33 +35,19 @@ pub spec fn places_every_name(named: [Listing], appeal: Appeal) -> Bool {
     and every i in 1..named.size { named[i - 1].party < named[i].party }
 }
 
-// The households that get a star, if they're named on the roll. Anonymous giving earns none, since
-// the star would give it away.
+// The households that get a star, if they're named on the roll. A star means renewed, on named
+// giving alone, since a star for anonymous giving would give it away.
 pub fn renewed_in_public(appeal: Appeal) -> Set<PartyId> {
   claim every party: PartyId {
     result.has(party)
       == (is_household(appeal.directory, party)
-        and has_given_in_public(appeal, party, :during)
-        and has_given_in_public(appeal, party, :earlier(none)))
+        and has_given(appeal, party, :during, :public)
+        and has_given(appeal, party, :earlier(none), :public))
   }
 
   ours = without_anonymous(appeal.commitments)
   others = without_anonymous(appeal.other_commitments)
   households.renewed(ours, others, appeal)
-}
-
-pub spec fn has_given_in_public(appeal: Appeal, party: PartyId, period: Period) -> Bool {
-  appeal.commitments.any(each => gave_in_public(each, appeal, party, period))
-    or appeal.other_commitments.any(each => gave_in_public(each, appeal, party, period))
-}
-
-pub spec fn gave_in_public(
-  commitment: Commitment,
-  appeal: Appeal,
-  party: PartyId,
-  period: Period,
-) -> Bool {
-  not commitment.is_anonymous and gave(named_part(commitment), appeal, party, period)
 }
 
 fn anonymous_tiers(appeal: Appeal) -> List<Tier> {
@@ -104,13 +90,6 @@ pub spec fn cents_due_in_public(
 ) -> Int {
   if commitment.is_anonymous { return 0 }
   cents_due(named_part(commitment), counting, parties, party)
-}
-
-spec fn named_part(commitment: Commitment) -> Commitment {
-  Commitment {
-    ..commitment,
-    payments: commitment.payments.filter(payment => not payment.is_anonymous),
-  }
 }
 
 // An anonymous payment is taken out before what's owed is worked out. If it were only hidden

@@ -286,24 +286,40 @@ pub spec fn is_giving(
   stands(row) and is_theirs and is_then
 }
 
-// The giving that the public may know of.
-pub spec fn is_named_giving(
+// The same, of the giving that the audience sees.
+pub spec fn is_seen_giving(
   all: [Record],
   row: Record,
   policy: Policy,
   directory: Directory,
   party: PartyId,
   period: Period,
+  audience: Audience,
 ) -> Bool {
-  not is_hidden(all, row) and is_giving(all, row, policy, directory, party, period)
+  (audience is :staff or not is_hidden(all, row))
+    and is_giving(all, row, policy, directory, party, period)
 }
 
-pub spec fn has_named_giving(
+pub spec fn has_seen_giving(
   all: [Record],
   policy: Policy,
   directory: Directory,
   party: PartyId,
   period: Period,
+  audience: Audience,
 ) -> Bool {
-  all.any(row => is_named_giving(all, row, policy, directory, party, period))
+  all.any(row => is_seen_giving(all, row, policy, directory, party, period, audience))
+}
+
+// For the staff, this is the Renewed list. For the public, it's a star on the roll.
+pub spec fn is_renewed(
+  all: [Record],
+  policy: Policy,
+  directory: Directory,
+  party: PartyId,
+  audience: Audience,
+) -> Bool {
+  is_household(directory, party)
+    and has_seen_giving(all, policy, directory, party, :during, audience)
+    and has_seen_giving(all, policy, directory, party, :earlier(none), audience)
 }

@@ -2,13 +2,25 @@
 import ../appeal { Appeal }
 import ../commitments { Commitment }
 import ../directory { PartyId }
-import ../households { Standing, any_gave, gave, standings, status_due }
+import ../households { Standing, gave_as_seen, has_given, standings }
 import ../linking { are_commitments_of, is_commitment_of }
 import ../records { Record, Records }
 import ../rows {
-  Period, cash_rows, first_act, has_member, is_giving, is_in_appeal, is_promise, link_place,
-  named_on, openers, openers_in, openers_outside, opens, opens_in, pays_a_promise, pays_toward,
-  stands,
+  Audience, Period, cash_rows, first_act, has_member, has_seen_giving, is_hidden, is_in_appeal,
+  is_promise, is_renewed, is_seen_giving, link_place, named_on, openers, openers_in,
+  openers_outside, opens, opens_in, pays_a_promise, pays_toward, stands,
+}
+
+// The Renewed list has just the households with giving both in this appeal and before it.
+pub proof fn renewals_follow_the_rows(appeal: Appeal, records: Records, party: PartyId) {
+  require appeal.is_made_from(records.all)
+  claim if standings(appeal) returns found {
+    found.any(standing => standing.party == party and standing.status is :renewed)
+      == is_renewed(records.all, appeal.policy, appeal.directory, party, :staff)
+  }
+
+  giving_follows_the_rows(appeal, records, party, :during, :staff)
+  giving_follows_the_rows(appeal, records, party, :earlier(none), :staff)
 }
 
 // A household that's named on a row of this appeal, or on cash that arrived during it, is listed as
@@ -30,7 +42,7 @@ pub proof fn a_giver_is_never_lapsed(appeal: Appeal, records: Records, at: Size,
       and not found.any(standing => standing.party == party and standing.status is :lapsed)
   }
 
-  giving_follows_the_rows(appeal, records, party, :during)
+  giving_follows_the_rows(appeal, records, party, :during, :staff)
 }
 
 // A household is never new if it's named on a pledge or cash from before this appeal, or on any row
@@ -47,7 +59,7 @@ pub proof fn a_past_giver_is_never_new(appeal: Appeal, records: Records, at: Siz
 
   claim if standings(appeal) returns found { not is_listed_as_new(found, party) }
 
-  giving_follows_the_rows(appeal, records, party, :earlier(none))
+  giving_follows_the_rows(appeal, records, party, :earlier(none), :staff)
 }
 
 // On the same records, no household is new in two appeals whose dates don't overlap.
@@ -59,26 +71,29 @@ pub proof fn nobody_is_new_twice(first: Appeal, second: Appeal, records: Records
     not (is_listed_as_new(earlier, party) and is_listed_as_new(later, party))
   }
 
-  giving_follows_the_rows(first, records, party, :during)
-  giving_follows_the_rows(second, records, party, :earlier(none))
+  giving_follows_the_rows(first, records, party, :during, :staff)
+  giving_follows_the_rows(second, records, party, :earlier(none), :staff)
 }
 
 spec fn is_listed_as_new(found: [Standing], party: PartyId) -> Bool {
   found.any(standing => standing.party == party and standing.status is :new)
 }
 
-// A status goes by these questions, and each has the answer that the rows give.
+// A status or a star goes by whether a party has given, and that has the answer that the rows give.
 pub proof fn giving_follows_the_rows(
   appeal: Appeal,
   records: Records,
   party: PartyId,
   period: Period,
+  audience: Audience,
 ) {
   require appeal.is_made_from(records.all)
-  claim any_gave(appeal.commitments, appeal, party, period)
-    == any_row_gave(records.all, appeal, party, period, true)
-  claim any_gave(appeal.other_commitments, appeal, party, period)
-    == any_row_gave(records.all, appeal, party, period, false)
+  claim has_given(appeal, party, period, audience)
+    == has_seen_giving(records.all, appeal.policy, appeal.directory, party, period, audience)
+  claim appeal.commitments.any(each => gave_as_seen(each, appeal, party, period, audience))
+    == any_row_gave(records.all, appeal, party, period, audience, true)
+  claim appeal.other_commitments.any(each => gave_as_seen(each, appeal, party, period, audience))
+    == any_row_gave(records.all, appeal, party, period, audience, false)
 
   spec all = records.all
   filter_is(range_list(0, all.size), at => opens(all, at))
@@ -93,6 +108,7 @@ pub proof fn giving_follows_the_rows(
     appeal,
     party,
     period,
+    audience,
   )
   one_list_follows_the_rows(
     appeal.other_commitments,
@@ -102,6 +118,7 @@ pub proof fn giving_follows_the_rows(
     appeal,
     party,
     period,
+    audience,
   )
 }
 
@@ -111,11 +128,12 @@ spec fn any_row_gave(
   appeal: Appeal,
   party: PartyId,
   period: Period,
+  audience: Audience,
   is_ours: Bool,
 ) -> Bool {
   all.any(row => {
     is_in_appeal(all, row, appeal.policy) == is_ours
-      and is_giving(all, row, appeal.policy, appeal.directory, party, period)
+      and is_seen_giving(all, row, appeal.policy, appeal.directory, party, period, audience)
   })
 }
 
@@ -127,6 +145,7 @@ proof fn one_list_follows_the_rows(
   appeal: Appeal,
   party: PartyId,
   period: Period,
+  audience: Audience,
 ) {
   spec all = records.all
 
@@ -136,26 +155,26 @@ proof fn one_list_follows_the_rows(
     if opens(all, at) and opens_in(all, at, appeal.policy) == is_ours { places.has(at) }
   }
 
-  claim any_gave(commitments, appeal, party, period)
-    == any_row_gave(all, appeal, party, period, is_ours)
+  claim commitments.any(each => gave_as_seen(each, appeal, party, period, audience))
+    == any_row_gave(all, appeal, party, period, audience, is_ours)
 
   prove every i in 0..places.size {
-    if gave(commitments[i], appeal, party, period) {
-      any_row_gave(all, appeal, party, period, is_ours)
+    if gave_as_seen(commitments[i], appeal, party, period, audience) {
+      any_row_gave(all, appeal, party, period, audience, is_ours)
     }
   } by {
-    some_row_shows_it(commitments[i], places[i], records, appeal, party, period)
+    some_row_shows_it(commitments[i], places[i], records, appeal, party, period, audience)
   }
 
   prove every at in 0..all.size {
     if is_in_appeal(all, all[at], appeal.policy) == is_ours
-        and is_giving(all, all[at], appeal.policy, appeal.directory, party, period) {
-      any_gave(commitments, appeal, party, period)
+        and is_seen_giving(all, all[at], appeal.policy, appeal.directory, party, period, audience) {
+      commitments.any(each => gave_as_seen(each, appeal, party, period, audience))
     }
   } by {
     spec opener = if pays_a_promise(all, all[at]) { link_place(all, at) } else { at }
     if places.find(opener) is some(i) {
-      its_commitment_shows_it(commitments[i], opener, at, records, appeal, party, period)
+      its_commitment_shows_it(commitments[i], opener, at, records, appeal, party, period, audience)
     }
   }
 }
@@ -167,22 +186,28 @@ proof fn some_row_shows_it(
   appeal: Appeal,
   party: PartyId,
   period: Period,
+  audience: Audience,
 ) {
   spec all = records.all
 
-  require is_commitment_of(commitment, all, at), gave(commitment, appeal, party, period)
+  require is_commitment_of(commitment, all, at),
+    gave_as_seen(commitment, appeal, party, period, audience)
 
-  claim any_row_gave(all, appeal, party, period, opens_in(all, at, appeal.policy))
+  claim any_row_gave(all, appeal, party, period, audience, opens_in(all, at, appeal.policy))
 
   filter_is(all, row => pays_toward(all, row, at))
-  if not is_giving(all, all[at], appeal.policy, appeal.directory, party, period) {
+  filter_is(commitment.payments, payment => not payment.is_anonymous)
+  if not is_seen_giving(all, all[at], appeal.policy, appeal.directory, party, period, audience) {
     prove is_promise(all[at])
     prove every row in cash_rows(all, at) {
-      all.has(row) and is_in_appeal(all, row, appeal.policy) == opens_in(all, at, appeal.policy)
+      all.has(row)
+        and is_in_appeal(all, row, appeal.policy) == opens_in(all, at, appeal.policy)
+        and (audience is :staff or is_hidden(all, row) == row.is_anonymous)
     }
 
-    prove cash_rows(all, at)
-      .any(row => is_giving(all, row, appeal.policy, appeal.directory, party, period))
+    prove cash_rows(all, at).any(
+      row => is_seen_giving(all, row, appeal.policy, appeal.directory, party, period, audience)
+    )
   }
 }
 
@@ -194,12 +219,15 @@ proof fn its_commitment_shows_it(
   appeal: Appeal,
   party: PartyId,
   period: Period,
+  audience: Audience,
 ) {
   spec all = records.all
 
   require is_commitment_of(commitment, all, opener), 0 <= at < all.size
   require at == opener or pays_toward(all, all[at], opener)
-  require is_giving(all, all[at], appeal.policy, appeal.directory, party, period)
+  require is_seen_giving(all, all[at], appeal.policy, appeal.directory, party, period, audience)
 
-  claim gave(commitment, appeal, party, period)
+  claim gave_as_seen(commitment, appeal, party, period, audience)
+
+  filter_is(commitment.payments, payment => not payment.is_anonymous)
 }

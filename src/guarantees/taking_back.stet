@@ -107,8 +107,8 @@ pub proof fn a_bounced_check_earns_nothing(appeal: Appeal, records: Records, par
 
   prove total_recognized(all, policy, known, party, :public) == 0
   the_roll_follows_the_rows(appeal, records, party)
-  giving_follows_the_rows(appeal, records, party, :during)
-  giving_follows_the_rows(appeal, records, party, :earlier(policy.lapsed_since))
+  giving_follows_the_rows(appeal, records, party, :during, :staff)
+  giving_follows_the_rows(appeal, records, party, :earlier(policy.lapsed_since), :staff)
 }
 
 spec fn has_nothing_left(all: [Record], known: Directory, party: PartyId) -> Bool {
