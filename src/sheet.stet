@@ -13,107 +13,118 @@ pub Problem is Shown {
 
 pub data Row<T> { line: Int, cells: T }
 
-// Every column of T has to be there, unless it's in `optional_columns`. Otherwise a misspelled
-// heading such as "annonymous" would read as a column of blanks. Other columns are ignored.
-// `check_row` sees each row as it's written, before its cells are converted.
+// Every column of T has to be there, unless it's in `optional_columns`. Other columns are ignored.
 pub fn read_rows<T: csv.Csv + Owned>(
   file: Str,
   text: Str,
   optional_columns: [Str] = [],
-  check_row: fn(csv.Reader) fails Problem = accept,
 ) -> List<Row<T>> {
-  decode_rows<T>(file, text, optional_columns, check_row) catch e {
-    fail match e {
-      Problem(problem) => problem
-      csv.ParseError(syntax) => Problem {
-        file,
-        line: syntax.line,
-        message: "{syntax.kind.message()}",
-      }
-      csv.RecordError(cell) => {
-        hint = if cell.hint.is_empty() { "" } else { " ({cell.hint})" }
-        Problem { file, line: cell.line, message: "{cell.column}: {cell.message}{hint}" }
-      }
-    }
+  map_rows<T>(file, text, optional_columns, row => row.decode<T>())
+}
+
+// A row as it's written, before its cells are converted.
+pub type WrittenRow { file: Str, reader: read csv.Reader, optional_columns: [Str] }
+
+pub fn WrittenRow.line(self) -> Int { @reader.line }
+
+pub fn WrittenRow.cell(self, column: Str) -> Str? { @reader.get(column) }
+
+pub fn WrittenRow.decode<T: csv.Csv + Owned>(self) -> T {
+  options = csv.RecordOptions { allow_missing: @optional_columns, trim_cells: true }
+  @reader.decode<T>(options) catch e {
+    hint = if e.hint.is_empty() { "" } else { " ({e.hint})" }
+    fail Problem { file: @file, line: e.line, message: "{e.column}: {e.message}{hint}" }
   }
 }
 
-pub fn accept(_row: csv.Reader) {}
-
-fn decode_rows<T: csv.Csv + Owned>(
+// Checks the headings, and then has `convert` make a T of each row that isn't blank. The first
+// mistake that's found is the one reported, so the order of these steps matters.
+pub fn map_rows<T: csv.Csv + Owned>(
   file: Str,
   text: Str,
   optional_columns: [Str],
-  check_row: fn(csv.Reader) fails Problem,
+  convert: fn(WrittenRow) -> T fails Problem,
 ) -> List<Row<T>> {
-  renamed = with_distinct_headings(file, text, csv.column_names<T>())
-  var reader = csv.named_reader(if renamed is some(changed) { changed[..] } else { text }, ',')
-  check_no_rows_swallowed(file, reader, reader.names)
-  reader.rename_columns(name => unicode.name_key(name))
-  for column in csv.column_names<T>() {
-    if not reader.names.has(column) and not optional_columns.has(column) {
-      fail Problem { file, line: none, message: "there's no column named {column}" }
-    }
-  }
+  {
+    columns = csv.column_names<T>()
+    header = read_header(text)
+    check_no_column_repeated(file, header, columns)
+    check_no_rows_swallowed(file, header.line, header.cells, header.cells.size)
 
-  options = csv.RecordOptions { allow_missing: optional_columns, trim_cells: true }
-  var rows = List<Row<T>>()
-  loop {
-    // A stray quote can also leave its row with too few cells, and it's the better thing to report.
-    has_row = reader.next() catch e {
-      check_no_rows_swallowed(file, reader, reader.row)
-      fail e
+    // The text is only copied if it has to change, since it may be large.
+    readable = if header.repeats().is_empty() {
+      text
+    } else {
+      number_unused_headings(text, header, columns)[..]
     }
 
-    if not has_row { break }
-    check_no_rows_swallowed(file, reader, reader.row)
-    if reader.row.all(cell => cell.is_blank()) { continue }
-    check_row(reader)
-    rows.push(Row { line: reader.line, cells: reader.decode<T>(options) })
+    var reader = csv.named_reader(readable, ',')
+    reader.rename_columns(name => unicode.name_key(name))
+    check_no_column_missing(file, reader.names, columns, optional_columns)
+
+    var rows = List<Row<T>>()
+    while next_row(file, edit reader) {
+      if reader.row.all(cell => cell.is_blank()) { continue }
+      cells = convert(WrittenRow { file, reader, optional_columns })
+      rows.push(Row { line: reader.line, cells })
+    }
+
+    rows
+  } catch csv.ParseError(syntax) {
+    fail Problem { file, line: syntax.line, message: "{syntax.kind.message()}" }
+  }
+}
+
+// The row of headings, as it's written. An empty file's has no cells.
+data Header { cells: List<Text>, line: Size, row_number: Size }
+
+fn read_header(text: Str) -> Header {
+  var reader = csv.reader(text, ',')
+  cells = if reader.next() { reader.row } else { [] }
+  Header { cells, line: reader.line, row_number: reader.row_number }
+}
+
+// Returns each heading that repeats an earlier one, in the form that they're compared in.
+fn Header.repeats(self) -> List<Text> {
+  var seen = Set<Text>(), found = List<Text>()
+  for heading in @cells {
+    key = unicode.name_key(heading)
+    if not heading.is_empty() and not seen.add(key) { found.push(key) }
   }
 
-  rows
+  found
+}
+
+fn check_no_column_repeated(file: Str, header: Header, columns: [Text]) {
+  if header.repeats().first_where(key => columns.has(key)) is some(key) {
+    fail Problem { file, line: header.line, message: "two columns have the same name: {key}" }
+  }
 }
 
 const line_breaks = ascii_set("\r\n")
 
 // Two stray quotes in one column are valid CSV, and make one cell of everything between them.
-fn check_no_rows_swallowed(file: Str, reader: csv.Reader, cells: [Text]) {
-  commas = reader.names.size - 1
+fn check_no_rows_swallowed(file: Str, line: Int, cells: [Text], column_count: Int) {
+  commas = column_count - 1
   if cells.any(cell => cell.bytes.find_in(line_breaks) is not none and cell.count(",") >= commas) {
     reason = "a cell has a line break and {commas} or more commas"
-    message = "a stray quote may have swallowed rows, since {reason}"
-    fail Problem { file, line: reader.line, message }
+    fail Problem { file, line, message: "a stray quote may have swallowed rows, since {reason}" }
   }
 }
 
-// Refuses a repeat of one of `columns`. The reader would refuse any other repeat too, so this then
-// numbers all the unused headings. With no repeats it returns none, to save copying a large file.
-fn with_distinct_headings(file: Str, text: Str, columns: [Text]) -> Text? {
-  var header = csv.reader(text, ',')
-  if not header.next() { return none }
-
-  var seen = Set<Text>(), changes = List<csv.Change>(), has_repeat = false
-  for position, heading in header.row {
-    if heading.is_empty() { continue }
-    key = unicode.name_key(heading)
-    is_repeat = not seen.add(key)
-    if not columns.has(key) {
-      changes.push(:set(header.row_number, position, "{heading} (column {position + 1})"))
-      has_repeat = has_repeat or is_repeat
-    } else if is_repeat {
-      fail Problem { file, line: header.line, message: "two columns have the same name: {key}" }
-    }
+// csv.named_reader refuses any repeated heading but an empty one, even in columns that nobody
+// reads, and only takes its names from the text. So this returns the text with those headings made
+// distinct. All of them are numbered, so that a new name can't clash with one that was there.
+fn number_unused_headings(text: Str, header: Header, columns: [Text]) -> Text {
+  var changes = List<csv.Change>()
+  for position, heading in header.cells {
+    if heading.is_empty() or columns.has(unicode.name_key(heading)) { continue }
+    changes.push(:set(header.row_number, position, "{heading} (column {position + 1})"))
   }
 
-  if not has_repeat { return none }
-
-  // The rows are left out of the rewriting, so that their mistakes are still found in order.
-  var rows = text
-  for _ in 0..header.line + header.row.sum(heading => heading.count("\n")) {
-    rows = rows.cut('\n').1 else ""
-  }
-
+  // csv.with_changes parses all that it's given. If it had the rows, it would report a stray quote
+  // near the end before a bad cell near the start.
+  rows = text_below(header, text)
   top = csv.with_changes(
     text.trim_suffix(rows),
     csv.Writer.for_programs(','),
@@ -123,6 +134,38 @@ fn with_distinct_headings(file: Str, text: Str, columns: [Text]) -> Text? {
   }
 
   top + rows
+}
+
+// A reader doesn't say how far into the text it is, so this counts lines. A quoted heading may have
+// several.
+fn text_below(header: Header, text: Str) -> Str {
+  last_line = header.line + header.cells.sum(heading => heading.count("\n"))
+  var rest = text
+  for _ in 0..last_line { rest = rest.cut('\n').1 else "" }
+  rest
+}
+
+// Otherwise a misspelled heading such as "annonymous" would read as a column of blanks.
+fn check_no_column_missing(file: Str, names: [Text], columns: [Text], optional_columns: [Str]) {
+  for column in columns {
+    if not names.has(column) and not optional_columns.has(column) {
+      fail Problem { file, line: none, message: "there's no column named {column}" }
+    }
+  }
+}
+
+// Moves to the next row, if there is one. A stray quote can also leave its row with too few cells,
+// and it's the better thing to report, so a syntax error waits for that check.
+fn next_row(file: Str, edit reader: csv.Reader) -> Bool {
+  var syntax_error: csv.ParseError? = none
+  has_row = reader.next() catch e {
+    syntax_error = e
+    false
+  }
+
+  check_no_rows_swallowed(file, reader.line, reader.row, reader.names.size)
+  if syntax_error is some(e) { fail e }
+  has_row
 }
 
 pub type Required = Text where not it.is_empty(), "can't be blank"

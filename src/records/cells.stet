@@ -21,7 +21,11 @@ fn records_as_entered(text: Str, directory: Directory) -> List<Record> {
     every record in result { record.left == record.amount }
   }
 
-  rows = sheet.read_rows<GiftRow>(file, text, check_row: check_amount)
+  rows = sheet.map_rows<GiftRow>(file, text, [], row => {
+    check_amount(row)
+    row.decode<GiftRow>()
+  })
+
   positions = sheet.positions_by_id(file, rows, row => row.id)
   var all = rows.map(row => unlinked_record(row, directory))
 
@@ -38,13 +42,13 @@ fn records_as_entered(text: Str, directory: Directory) -> List<Record> {
 }
 
 // Someone who writes 1.500 may mean 1,500. Once it's a number, it can't be told from 1.50.
-fn check_amount(row: csv.Reader) {
-  amount = row.get("amount") else panic("the file has every column")
+fn check_amount(row: sheet.WrittenRow) {
+  amount = row.cell("amount") else panic("the file has every column")
   if amount.trim().cut('.').1 is some(places)
       and places.size == 3
       and places.bytes.all(byte => byte.is_digit()) {
     advice = "so write it like 1500 or 1.50"
-    fail problem(row.line, "amount: can't have three digits after the point, {advice}")
+    fail problem(row.line(), "amount: can't have three digits after the point, {advice}")
   }
 }
 
