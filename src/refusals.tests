@@ -292,7 +292,7 @@ table Note | text: Str {
   inches   | `a plaque of 12"`
 }
 
-// Four stray quotes in three columns can get past the owner's rule. See NOTES.md.
+// Four stray quotes in three columns can get past the owner's rule. See README.md.
 test "every row is read or the file is refused, wherever stray quotes are in two columns" (
   sample: Sample,
   before: Few,
