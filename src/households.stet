@@ -162,9 +162,9 @@ fn History.status(self, party: PartyId) -> Status? {
 // `lapsed_since` only shortens the list of the lapsed. It doesn't stop a household from renewing.
 fn History.listed_status(self, party: PartyId, lapsed_since: time.Date?) -> Status? {
   status = @status(party)
-  is_long_ago =
-    @last_gave_before.get(party) is some(last) and lapsed_since is some(since) and last < since
-  if status == :lapsed and is_long_ago { none } else { status }
+  if status != :lapsed { return status }
+  last = @last_gave_before.get(party) else panic("a lapsed household gave before")
+  if lapsed_since is some(since) and last < since { none } else { status }
 }
 
 fn History.add_all(edit self, commitments: [Commitment], appeal: Appeal) {
