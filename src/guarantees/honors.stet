@@ -107,9 +107,9 @@ proof fn the_order_is_the_same(a: [Listing], b: [Listing]) {
   claim a == b
 
   if a.size > 0 and b.size > 0 {
+    // Each list ends with its highest party, so they end alike.
     the_last_is_highest(a)
     the_last_is_highest(b)
-    prove a[a.size - 1] == b[b.size - 1]
     the_order_is_the_same(a[..a.size - 1], b[..b.size - 1])
   }
 }

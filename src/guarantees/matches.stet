@@ -4,7 +4,8 @@ import ../directory { Directory, PartyId }
 import ../policy { Policy }
 import ../records { Record }
 import ../rows {
-  Audience, Period, cents_recognized, has_member, is_giving, is_match_for, linked, stands,
+  Audience, Period, cash_rows, cents_recognized, has_member, is_giving, is_match_for, linked,
+  named_on, stands,
 }
 
 // Whoever shares it, a match adds nothing to that household's recognition if the policy excludes
@@ -22,6 +23,15 @@ pub proof fn sharing_a_match_overrides_no_policy(
         and (policy.recognition.matches is :excluded
           or not stands(linked(accepted.all, accepted.all[at]))) {
       cents_recognized(accepted.all, at, policy, known, party, audience) == 0
+    }
+  }
+
+  if records.read(gifts, known) returns accepted {
+    spec all = accepted.all
+    if is_matched_by_others(all, at, known, party) {
+      // The household is named on none of the match's own rows, so only the link could credit it.
+      prove not has_member(named_on(all[at]), known, party)
+      prove every row in cash_rows(all, at) { not has_member(named_on(row), known, party) }
     }
   }
 }

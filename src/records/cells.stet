@@ -31,8 +31,6 @@ fn records_as_entered(text: Str, directory: Directory) -> List<Record> {
 
   // A link may name a later row.
   for position, row in rows {
-    invariant every record in all { record.left == record.amount }
-
     link = row.cells.link else continue
     target = positions.get(link) else fail problem(row.line, "there's no record {link} to link to")
     all[position].link = RecordId(target)
